@@ -1,0 +1,116 @@
+// A sack's flight. It's worked out once, in full, and knows nothing of how it will be viewed.
+import ./aim { Aim }
+import ./crew { Miner, reach }
+import ./plane { Vector, direction }
+import ./rock { Rock }
+
+pub const time_step = 0.04
+
+// The crew gives up on a sack that gets this far away, or that flies for this many steps.
+pub const max_distance = 42.0
+const max_steps = 900
+
+// Where a sack is on the map of the rock, and its velocity over the turning ground.
+pub data Sample { position: Vector, velocity: Vector }
+
+// `spin` is the rock's, in radians counterclockwise for each unit of time.
+pub data Throw { thrower: Miner, aim: Aim, safe_speed: F64, spin: F64 }
+
+pub type Ending = caught(Miner) | crashed | adrift
+
+// There's a sample for each time step. Only `fly` can make a Flight.
+pub type Flight {
+  pub readonly throw: Throw,
+  pub readonly samples: List<Sample>,
+  pub readonly ending: Ending,
+}
+  claim @samples.size > 0
+  claim if @ending is :caught(miner) {
+    miner.distance_to(@samples[@samples.size - 1].position) <= reach
+      and @samples[@samples.size - 1].velocity.length() < @throw.safe_speed
+  }
+
+pub fn fly(rock: Rock, throw: Throw) -> Flight {
+  claim identical(result.throw, throw)
+  claim (result.ending == :crashed) == rock.is_solid_at(result.landing().position)
+
+  // A sack never flies on from inside the rock, or past a neighbor who could have caught it.
+  claim every sample in result.samples[..result.samples.size - 1] { is_free(sample, rock, throw) }
+
+  hands = throw.thrower.stance().hands
+  var sample = Sample { position: hands, velocity: throw.aim.velocity(throw.thrower) }
+  var samples = List<Sample>(), has_left = false
+  loop {
+    has_left = has_left or throw.thrower.distance_to(sample.position) > reach
+    samples.push(sample)
+    if rock.is_solid_at(sample.position) { return Flight { throw, samples, ending: :crashed } }
+    if catcher_of(sample, throw, has_left) is some(miner) {
+      return Flight { throw, samples, ending: :caught(miner) }
+    }
+
+    if samples.size > max_steps or sample.position.length() > max_distance {
+      return Flight { throw, samples, ending: :adrift }
+    }
+
+    sample = next_sample(sample, rock, throw.spin)
+  }
+}
+
+spec fn is_free(sample: Sample, rock: Rock, throw: Throw) -> Bool {
+  is_catchable = sample.velocity.length() < throw.safe_speed and any miner in Miner.all {
+    miner != throw.thrower and miner.distance_to(sample.position) <= reach
+  }
+
+  not rock.is_solid_at(sample.position) and not is_catchable
+}
+
+// Throwers can catch their own sacks, but only once those have left their reach.
+fn catcher_of(sample: Sample, throw: Throw, has_left: Bool) -> Miner? {
+  is_safe = sample.velocity.length() < throw.safe_speed
+  if not is_safe { return none }
+  Miner.all.first_where(miner => {
+    miner.distance_to(sample.position) <= reach and (has_left or miner != throw.thrower)
+  })
+}
+
+// This is a leapfrog step, which keeps an orbit from gaining or losing energy.
+fn next_sample(sample: Sample, rock: Rock, spin: F64) -> Sample {
+  var halfway = coasted(sample, spin, time_step / 2.0)
+  halfway.velocity += rock.pull_at(halfway.position) * time_step
+  coasted(halfway, spin, time_step / 2.0)
+}
+
+// The sack goes straight on through space, while the ground turns underneath it.
+fn coasted(sample: Sample, spin: F64, time: F64) -> Sample {
+  through_space = sample.velocity + sample.position.perpendicular() * spin
+  turn = direction(-spin * time)
+  position = (sample.position + through_space * time).rotate(turn)
+  Sample { position, velocity: through_space.rotate(turn) - position.perpendicular() * spin }
+}
+
+pub fn Flight.landing(self) -> Sample { @samples[@samples.size - 1] }
+
+pub fn Flight.duration(self) -> F64 { F64(@samples.size - 1) * time_step }
+
+// The sack at any time since the throw. After the flight's end, it stays where it landed.
+pub fn Flight.at(self, time: F64) -> Sample {
+  if time >= @duration() { return @landing() }
+  steps = max(time, 0.0) / time_step
+  index = steps.floor().to_int_clamped(0, @samples.size - 1)
+  (earlier, later) = (@samples[index], @samples.get(index + 1) else @landing())
+  Sample {
+    position: earlier.position.mix(later.position, steps - F64(index)),
+    velocity: earlier.velocity.mix(later.velocity, steps - F64(index)),
+  }
+}
+
+// How many times the sack went around the rock, as the miners saw it.
+pub fn Flight.laps(self) -> F64 {
+  var angle = 0.0
+  for i in 1..@samples.size {
+    (from, to) = (@samples[i - 1].position, @samples[i].position)
+    angle += from.cross(to).atan2(from.dot(to))
+  }
+
+  angle.abs().to_degrees() / 360.0
+}

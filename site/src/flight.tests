@@ -1,0 +1,83 @@
+import ./plane { origin, turned, vector }
+import ./rock { Hollow }
+
+fn throw_by(thrower: Miner, aim: Aim, safe_speed: F64 = 0.0) -> Throw {
+  Throw { thrower, aim, safe_speed, spin: 0.3 }
+}
+
+// What a miner would say moves the sack: gravity, the centrifugal force and the Coriolis force.
+fn felt_pull(rock: Rock, sample: Sample, spin: F64) -> Vector {
+  rock.pull_at(sample.position)
+    + sample.position * (spin * spin)
+    - sample.velocity.perpendicular() * (2.0 * spin)
+}
+
+// One time step by the midpoint rule, taken in four parts.
+fn modeled_step(rock: Rock, start: Sample, spin: F64) -> Sample {
+  time = time_step / 4.0
+  var sample = start
+  for _ in 0..4 {
+    middle = Sample {
+      position: sample.position + sample.velocity * (time / 2.0),
+      velocity: sample.velocity + felt_pull(rock, sample, spin) * (time / 2.0),
+    }
+
+    sample.position += middle.velocity * time
+    sample.velocity += felt_pull(rock, middle, spin) * time
+  }
+
+  sample
+}
+
+test "the flight through space is the one that a miner's own physics predicts" {
+  rock = Rock([Hollow { center: vector(5.0, 1.0), radius: 1.6 }])
+  aim = Aim { lean: each(-40, 10, 70), power: 110 }
+  flight = fly(rock, throw_by(each(Miner.ada, Miner.cruz, Miner.eli), aim))
+  var modeled = flight.samples[0]
+  for sample in flight.samples {
+    expect (sample.position - modeled.position).length() < 0.05
+    expect (sample.velocity - modeled.velocity).length() < 0.05
+    modeled = modeled_step(rock, modeled, 0.3)
+  }
+}
+
+test "with no rock left, a sack goes straight through space, carrying the ground's speed" {
+  nothing = Rock([Hollow { center: origin, radius: 20.0 }])
+  flight = fly(nothing, throw_by(:cruz, Aim { lean: 0, power: 40 }))
+  stance = Miner.cruz.stance()
+  expected = stance.hands + (stance.up * 2.0 + stance.hands.perpendicular() * 0.3) * 5.02
+  expect (turned(flight.at(5.02).position, 0.3 * 5.02) - expected).length() < 0.002
+  expect flight.ending == :adrift
+}
+
+test "a sack that's tossed straight up is caught again, but not as it leaves" {
+  flight = fly(Rock([]), Throw { ..throw_by(:ada, Aim { lean: 0, power: 80 }, 5.0), spin: 0.0 })
+  expect flight.ending == :caught(:ada)
+  expect flight.duration() > 1.0 and flight.laps() < 0.05
+}
+
+test "a sack at exactly the safe speed, or just out of reach, isn't caught" {
+  throw = throw_by(:ada, Aim {}, 4.0)
+  near = Miner.bo.stance().hands + vector(0.0, 1.39)
+  far = Miner.bo.stance().hands + vector(0.0, 1.41)
+  expect catcher_of(Sample { position: near, velocity: vector(0.0, -3.99) }, throw, true) == :bo
+  expect catcher_of(Sample { position: near, velocity: vector(0.0, -4.0) }, throw, true) is none
+  expect catcher_of(Sample { position: far, velocity: vector(0.0, -3.99) }, throw, true) is none
+}
+
+test "digging moves where the same throw lands" {
+  throw = throw_by(:ada, Aim { lean: 30, power: 110 })
+  dug = Rock([Hollow { center: vector(-5.0, 2.0), radius: 1.6 }])
+  expect (fly(dug, throw).landing().position - fly(Rock([]), throw).landing().position).length()
+    > 1.0
+}
+
+test "every flight starts in the thrower's hands and stays where it ends" (
+  thrower: Miner,
+  aim: Aim,
+) {
+  flight = fly(Rock([]), throw_by(thrower, aim, 4.0))
+  expect flight.at(0.0).position == thrower.stance().hands
+  expect flight.at(flight.duration()) == flight.landing() and flight.at(99.0) == flight.landing()
+  expect 0.0 < flight.duration() <= 36.0
+}
