@@ -13,9 +13,9 @@ pub table Miner | title: Str | longitude: F64 | color: Literal {
 }
 
 // How far a miner's net reaches from their hands.
-pub const reach = 1.4
+pub const reach = 1.7
 
-const hand_height = 0.8
+const hand_height = 1.0
 
 pub data Stance { feet: Vector, up: Vector, hands: Vector }
 

@@ -14,7 +14,7 @@ const max_steps = 900
 pub data Sample { position: Vector, velocity: Vector }
 
 // `spin` is the rock's, in radians counterclockwise for each unit of time.
-pub data Throw { thrower: Miner, aim: Aim, safe_speed: F64, spin: F64 }
+pub data Throw { thrower: Miner, aim: Aim, safe_speed: F64, spin: F64, crew: List<Miner> }
 
 pub type Ending = caught(Miner) | crashed | adrift
 
@@ -57,7 +57,7 @@ pub fn fly(rock: Rock, throw: Throw) -> Flight {
 }
 
 spec fn is_free(sample: Sample, rock: Rock, throw: Throw) -> Bool {
-  is_catchable = sample.velocity.length() < throw.safe_speed and any miner in Miner.all {
+  is_catchable = sample.velocity.length() < throw.safe_speed and any miner in throw.crew {
     miner != throw.thrower and miner.distance_to(sample.position) <= reach
   }
 
@@ -68,7 +68,7 @@ spec fn is_free(sample: Sample, rock: Rock, throw: Throw) -> Bool {
 fn catcher_of(sample: Sample, throw: Throw, has_left: Bool) -> Miner? {
   is_safe = sample.velocity.length() < throw.safe_speed
   if not is_safe { return none }
-  Miner.all.first_where(miner => {
+  throw.crew.first_where(miner => {
     miner.distance_to(sample.position) <= reach and (has_left or miner != throw.thrower)
   })
 }

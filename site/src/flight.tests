@@ -2,7 +2,7 @@ import ./plane { origin, turned, vector }
 import ./rock { Hollow }
 
 fn throw_by(thrower: Miner, aim: Aim, safe_speed: F64 = 0.0) -> Throw {
-  Throw { thrower, aim, safe_speed, spin: 0.3 }
+  Throw { thrower, aim, safe_speed, spin: 0.3, crew: Miner.all }
 }
 
 // What a miner would say moves the sack: gravity, the centrifugal force and the Coriolis force.
@@ -58,8 +58,8 @@ test "a sack that's tossed straight up is caught again, but not as it leaves" {
 
 test "a sack at exactly the safe speed, or just out of reach, isn't caught" {
   throw = throw_by(:ada, Aim {}, 4.0)
-  near = Miner.bo.stance().hands + vector(0.0, 1.39)
-  far = Miner.bo.stance().hands + vector(0.0, 1.41)
+  near = Miner.bo.stance().hands + vector(0.0, 1.69)
+  far = Miner.bo.stance().hands + vector(0.0, 1.71)
   expect catcher_of(Sample { position: near, velocity: vector(0.0, -3.99) }, throw, true) == :bo
   expect catcher_of(Sample { position: near, velocity: vector(0.0, -4.0) }, throw, true) is none
   expect catcher_of(Sample { position: far, velocity: vector(0.0, -3.99) }, throw, true) is none

@@ -1,0 +1,173 @@
+// One shift in progress: digging, throwing, and filling orders.
+import ./aim { Aim }
+import ./crew { Miner, reach }
+import ./flight { Flight, Throw, fly }
+import ./rock { Rock }
+import ./shifts { Order, Ore, Shift }
+
+// Each miss teaches the crew this much more of the next flight.
+const forecast_per_miss = 3.0
+
+// A sack has the number of the pocket that it comes from. It's only ever in one place.
+pub type Sack = buried | held(Miner) | flying | delivered(order: Int)
+
+pub data Airborne { sack: Int, flight: Flight }
+
+pub type Game {
+  pub readonly shift: Shift,
+  pub readonly rock: Rock,
+  pub readonly sacks: List<Sack>,
+  pub readonly airborne: Airborne? = none,
+  pub readonly throws: Int = 0,
+  misses: Int = 0,  // These are counted since the last order was filled.
+}
+  claim @sacks.size == @shift.pockets.size
+  // A sack only fills an order for its own ore, and no order takes two sacks.
+  claim every i, sack in @sacks {
+    if sack is :delivered(order) {
+      0 <= order < @shift.orders.size
+        and @shift.orders[order].ore == @shift.pockets[i].ore
+        and every j, other in @sacks { j == i or other != sack }
+    }
+  }
+  // Every sack has left its hollow in the rock, and there are no other hollows.
+  claim every i, sack in @sacks {
+    sack == :buried
+      or any hollow in @rock.hollows { identical(hollow, @shift.pockets[i].site.hollow()) }
+  }
+  claim every hollow in @rock.hollows {
+    any i, sack in @sacks {
+      sack != :buried and identical(hollow, @shift.pockets[i].site.hollow())
+    }
+  }
+  // The sack in the air is flying over the rock as it is now, with its own ore's safe speed.
+  claim if @airborne is some(airborne) {
+    0 <= airborne.sack < @sacks.size
+      and @sacks[airborne.sack] == :flying
+      and airborne.flight.throw.safe_speed == @shift.pockets[airborne.sack].ore.safe_speed
+      and identical(airborne.flight, fly(@rock, airborne.flight.throw))
+  }
+
+pub fn Game.new(take shift: Shift) -> Game {
+  sacks = List.filled(shift.pockets.size, Sack.buried)
+  Game { shift, rock: Rock([]), sacks }
+}
+
+pub fn Game.ore_of(self, sack: Int) -> Ore { @shift.pockets[sack].ore }
+
+pub fn Game.holder_of(self, sack: Int) -> Miner? {
+  if @sacks.get(sack) is some(:held(miner)) { miner } else { none }
+}
+
+pub fn Game.is_filled(self, order: Int) -> Bool { @sacks.has(:delivered(order)) }
+
+pub fn Game.open_orders(self) -> List<Order> {
+  var open = List<Order>()
+  for i, order in @shift.orders {
+    if not @is_filled(i) { open.push(order) }
+  }
+
+  open
+}
+
+pub fn Game.is_finished(self) -> Bool { @open_orders().is_empty() }
+
+pub fn Game.forecast_time(self) -> F64 { @shift.forecast + F64(@misses) * forecast_per_miss }
+
+// Nobody digs while a sack is in the air, since its flight has already been worked out.
+pub fn Game.can_dig(self, sack: Int) -> Bool { @airborne is none and @sacks.get(sack) == :buried }
+
+pub fn Game.dig(edit self, sack: Int) {
+  claim every order: Int { @is_filled(order) == (old self).is_filled(order) }
+
+  if not @can_dig(sack) { return }
+  site = @shift.pockets[sack].site
+  @rock = Rock(@rock.hollows + [site.hollow()])
+  @sacks[sack] = :held(site.miner)
+}
+
+// How a sack would fly. It's none unless someone is holding that sack and the sky is clear.
+pub fn Game.forecast(self, sack: Int, aim: Aim) -> Flight? {
+  if @airborne is not none { return none }
+  thrower = try @holder_of(sack)
+  safe_speed = @ore_of(sack).safe_speed
+  fly(@rock, Throw { thrower, aim, safe_speed, spin: @shift.spin, crew: @shift.crew })
+}
+
+pub fn Game.throw(edit self, sack: Int, aim: Aim) {
+  // The sack flies exactly as it was forecast to.
+  claim match (old self).forecast(sack, aim) {
+    some(flight) => identical(@airborne, some(Airborne { sack, flight }))
+    none => identical(self, old self)
+  }
+
+  claim every order: Int { @is_filled(order) == (old self).is_filled(order) }
+
+  flight = @forecast(sack, aim) else return
+  @airborne = Airborne { sack, flight }
+  @sacks[sack] = :flying
+  @throws += 1
+}
+
+// Ends the flight. A sack that nobody catches is fetched back to its thrower.
+pub fn Game.land(edit self) {
+  spec before = old self
+
+  // One landing fills at most one order, and a sack that has filled one stays with it.
+  claim every a: Int {
+    every b: Int {
+      a == b or not (fills(before, self, a) and fills(before, self, b))
+    }
+  }
+
+  claim every i, earlier in before.sacks {
+    if earlier is :delivered(_) { @sacks[i] == earlier }
+  }
+
+  // It fills an order when, and only when, a miner safely catches ore that they were waiting for.
+  claim every i, order in @shift.orders {
+    if fills(before, self, i) { is_safe_delivery(before, order) }
+  }
+
+  claim every i, order in @shift.orders {
+    if is_safe_delivery(before, order) and not before.is_filled(i) {
+      any j, other in @shift.orders { other == order and fills(before, self, j) }
+    }
+  }
+
+  Airborne { sack, flight } = @airborne else return
+  ore = @ore_of(sack)
+  place: Sack = match flight.ending {
+    :caught(miner) => if @find_open(Order { miner, ore }) is some(order) {
+      :delivered(order)
+    } else {
+      :held(miner)
+    }
+    :crashed | :adrift => :held(flight.throw.thrower)
+  }
+
+  if flight.ending is not :caught(_) { @misses += 1 }
+  if place is :delivered(_) { @misses = 0 }
+  @sacks[sack] = place
+  @airborne = none
+}
+
+spec fn fills(before: Game, after: Game, order: Int) -> Bool {
+  after.is_filled(order) and not before.is_filled(order)
+}
+
+spec fn is_safe_delivery(game: Game, order: Order) -> Bool {
+  Airborne { sack, flight } = game.airborne else return false
+  game.ore_of(sack) == order.ore
+    and flight.ending == :caught(order.miner)
+    and (flight.landing().position - order.miner.stance().hands).length() <= reach
+    and flight.landing().velocity.length() < order.ore.safe_speed
+}
+
+fn Game.find_open(self, wanted: Order) -> Int? {
+  for i, order in @shift.orders {
+    if order == wanted and not @is_filled(i) { return i }
+  }
+
+  none
+}
