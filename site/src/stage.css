@@ -1,0 +1,28 @@
+.stage { position: relative; min-width: 0; min-height: 0; overflow: hidden; user-select: none; }
+canvas { position: absolute; inset: 0; width: 100%; height: 100%; }
+.viewpoints { position: absolute; top: 1rem; left: 1rem; }
+
+.inset {
+  position: absolute;
+  top: 1rem;
+  right: 1rem;
+  width: clamp(6rem, 22%, 15rem);
+  height: auto;
+  aspect-ratio: 1;
+  overflow: hidden;
+  border: 1px solid #ffffff30;
+  border-radius: 0.9rem;
+}
+
+.inset span {
+  position: absolute;
+  inset: auto 0 0.3rem;
+  font-size: 0.75rem;
+  text-align: center;
+  text-shadow: 0 0 4px #000;
+}
+
+@media (max-width: 760px) {
+  .viewpoints { top: 0.5rem; left: 0.5rem; }
+  .inset { top: 0.5rem; right: 0.5rem; }
+}

@@ -1,0 +1,61 @@
+// The two pictures, and the switch between their points of view.
+import browser
+import icons { Icon }
+import ./camera { Viewpoint }
+import ./lens { Picture }
+import ./plane { vector }
+import ./play
+import ./scene
+
+fn keep_painting(canvas: HTMLCanvasElement, picture: Picture) {
+  pen = canvas.get_context("2d") else return
+  loop {
+    size = vector(F64(canvas.client_width), F64(canvas.client_height))
+    sharpness = min(window.device_pixel_ratio, 2.0)
+    width = (size.x * sharpness).to_int_clamped(1, 8192)
+    height = (size.y * sharpness).to_int_clamped(1, 8192)
+    if canvas.width != width { canvas.width = width }
+    if canvas.height != height { canvas.height = height }
+    pen.set_transform(sharpness, 0, 0, sharpness, 0, 0)
+    scene.paint(pen, lens.camera_for(picture, size), picture)
+    _ = await Window.next_frame()
+  }
+}
+
+fn title_of(viewpoint: Viewpoint) -> Text {
+  match viewpoint {
+    :miner => "{play.miner.title}'s view"
+    :space => "From space"
+  }
+}
+
+pub view Stage() {
+  <div class="stage">
+    <canvas
+      id="large"
+      role="img"
+      aria-label="The asteroid. {title_of(lens.viewpoint)}."
+      on.mount={await keep_painting(element, :large)}
+    ></canvas>
+    <div class="segmented viewpoints" role="group" aria-label="Point of view">
+      for viewpoint in Viewpoint.all {
+        <button aria-pressed={lens.viewpoint == viewpoint} on.click={lens.look_from(viewpoint)}>
+          <Icon name={if viewpoint == :space { icons.orbit } else { icons.person_standing }}/>
+          {title_of(viewpoint)}
+        </button>
+      }
+    </div>
+    <button
+      class="plain inset"
+      aria-label="Swap the views"
+      on.click={lens.look_from(lens.viewpoint.other())}
+    >
+      <canvas
+        id="small"
+        aria-hidden="true"
+        on.mount={await keep_painting(element, :small)}
+      ></canvas>
+      <span>{title_of(lens.viewpoint.other())}</span>
+    </button>
+  </div>
+}
