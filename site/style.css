@@ -2,15 +2,27 @@
 
 @palette { color: #ffc94d; gray: cool }
 
-:root { --radius: 0.6rem; color-scheme: dark; }
-body { background: #11152a; }
+:root {
+  color-scheme: dark;
+  --radius: 0.6rem;
+  --gold: #ffc94d;
+  --safe: #6ff0a8;
+  --too-fast: #ff6b6b;
+  --soft: #c5cbe6;
+  --faint: #9aa2c6;
+  --raised: #191e3a;
+  --line: 1px solid #ffffff1c;
+  --background: #11152a;
+  --card: #191e3a;
+  --popover: #191e3a;
+  --muted: #232949;
+  --accent: #2b3258;
+}
 
 .game {
-  --line: 1px solid #ffffff1c;
   display: grid;
   grid-template: auto minmax(0, 1fr) / minmax(0, 1fr) 21rem;
   height: 100dvh;
-  background: #11152a;
 }
 
 .game > header {
@@ -23,8 +35,8 @@ body { background: #11152a; }
   border-bottom: var(--line);
 }
 
-h1 { margin: 0 auto 0 0; font-size: 1.3rem; color: #ffc94d; }
-h1 span { font-size: 1rem; font-weight: 400; color: #c5cbe6; }
+h1 { margin: 0 auto 0 0; font-size: 1.3rem; color: var(--gold); }
+h1 span { font-size: 1rem; font-weight: 400; color: var(--soft); }
 
 @media (max-width: 760px) {
   .game { grid-template: auto min(112vw, 58dvh) auto / minmax(0, 1fr); height: auto; }

@@ -1,5 +1,6 @@
 // Catch on a Tumbling Asteroid: the page's frame, and its clock.
 import ./lens
+import ./panel { Panel }
 import ./play
 import ./stage { Stage }
 
@@ -11,7 +12,7 @@ task keep_time {
     // A hidden tab gets no frames, so a long gap counts as a short one.
     seconds = min(now - last_frame, 250.0) / 1000.0
     last_frame = now
-    lens.follow(seconds, play.game.shift.spin * seconds)
+    lens.follow(seconds, play.game.shift.spin * play.advance(seconds))
   }
 }
 
@@ -19,5 +20,6 @@ view Page() {
   <main class="dark game">
     <header><h1>"Catch " <span>"on a Tumbling Asteroid"</span></h1></header>
     <Stage/>
+    <Panel/>
   </main>
 }

@@ -74,3 +74,6 @@ pub fn Camera.path_of(self, flight: Flight, until: F64, now: F64) -> List<Vector
 pub fn Camera.sunward(self) -> Vector {
   direction(0.75 * pi + @attitude.sky_angle - @attitude.rock_angle)
 }
+
+// The scale of a throw's arrow. It ignores the zoom, so that the arrow stays under a dragging hand.
+pub fn Camera.pixels_per_speed(self) -> F64 { min(@center.x, @center.y) / 14.0 }

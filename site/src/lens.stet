@@ -1,9 +1,10 @@
 // How the game is being looked at. Nothing in play.stet depends on this.
 import ./camera { Attitude, Camera, Viewpoint }
+import ./flight { Flight, time_step }
 import ./plane { Vector }
 import ./play
 
-const closest_radius = 14.5
+const closest_radius = 15.0
 
 // The small picture always shows the view that the large one doesn't.
 pub type Picture = large | small
@@ -24,4 +25,21 @@ pub fn follow(seconds: F64, turn: F64) {
   ease = 1.0 - (-5.0 * seconds).exp()
   @large_attitude.follow(@viewpoint, play.miner, turn, ease)
   @small_attitude.follow(@viewpoint.other(), play.miner, turn, ease)
+  @radius += (wanted_radius() - @radius) * ease / 2.0
+}
+
+// The cameras pull back to fit the path, but give away no more of it than is about to be shown.
+fn wanted_radius() -> F64 {
+  if play.forecast is some(flight) { return radius_to_fit(flight, play.game.forecast_time()) }
+  latest = play.latest else return closest_radius
+  radius_to_fit(latest.flight, (play.flight_time else latest.flight.duration()) + 1.5)
+}
+
+fn radius_to_fit(flight: Flight, until: F64) -> F64 {
+  var widest = closest_radius
+  for step, sample in flight.samples {
+    if F64(step) * time_step <= until { widest = max(widest, sample.position.length() * 1.2) }
+  }
+
+  widest
 }

@@ -6,6 +6,8 @@ import ./paint/figures
 import ./paint/ground
 import ./paint/shapes { Pen }
 import ./paint/sky
+import ./paint/trails
+import ./plane { angle_of }
 import ./play
 
 pub fn paint(pen: Pen, camera: Camera, picture: Picture) {
@@ -19,13 +21,42 @@ pub fn paint(pen: Pen, camera: Camera, picture: Picture) {
   }
 
   paint_crew(pen, camera, picture)
+  paint_latest_throw(pen, camera, picture)
+  paint_next_throw(pen, camera, picture)
 }
 
 fn paint_crew(pen: Pen, camera: Camera, picture: Picture) {
   orders = play.game.open_orders()
   for miner in play.game.shift.crew {
     wanted = orders.filter(order => order.miner == miner).map(order => order.ore)
-    figures.paint_miner(pen, camera, miner, if wanted.is_empty() { :idle } else { :ready })
+    is_idle = wanted.is_empty() and not play.game.sacks.has(:held(miner))
+    figures.paint_miner(pen, camera, miner, if is_idle { :idle } else { :ready })
     if picture == :large { figures.paint_name(pen, camera, miner, wanted) }
+  }
+
+  for sack, pocket in play.game.shift.pockets {
+    stance = play.game.holder_of(sack)?.stance() else continue
+    in_hand = stance.hands + stance.up * 0.7 - stance.up.perpendicular() * 0.8
+    figures.paint_sack(pen, camera, in_hand, pocket.ore, angle_of(stance.up))
+  }
+}
+
+fn paint_latest_throw(pen: Pen, camera: Camera, picture: Picture) {
+  latest = play.latest else return
+  if play.flight_time is some(time) {
+    trails.paint_in_flight(pen, camera, latest.flight, play.game.ore_of(latest.sack), time)
+    if picture == :large { trails.paint_speed(pen, camera, latest.flight, time) }
+  } else {
+    trails.paint_finished(pen, camera, latest.flight)
+  }
+}
+
+fn paint_next_throw(pen: Pen, camera: Camera, picture: Picture) {
+  flight = play.forecast else return
+  trails.paint_forecast(pen, camera, flight, play.game.forecast_time())
+  if picture == :large {
+    start = flight.samples[0]
+    length = camera.to_screen(start.velocity) * camera.pixels_per_speed()
+    trails.paint_arrow(pen, camera.place(start.position), length)
   }
 }

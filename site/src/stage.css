@@ -22,7 +22,22 @@ canvas { position: absolute; inset: 0; width: 100%; height: 100%; }
   text-shadow: 0 0 4px #000;
 }
 
+footer {
+  position: absolute;
+  inset: auto 0.5rem 0.8rem;
+  display: grid;
+  gap: 0.4rem;
+  justify-items: center;
+  text-align: center;
+  pointer-events: none;
+}
+
+p { margin: 0; }
+#news { padding: 0.45rem 1.1rem; border: var(--line); border-radius: 1.2rem; background: #191e3ad8; }
+#news:empty { opacity: 0; }
+
 @media (max-width: 760px) {
   .viewpoints { top: 0.5rem; left: 0.5rem; }
+  #news { padding: 0.25rem 0.7rem; font-size: 0.8rem; }
   .inset { top: 0.5rem; right: 0.5rem; }
 }

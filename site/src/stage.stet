@@ -29,6 +29,11 @@ fn title_of(viewpoint: Viewpoint) -> Text {
   }
 }
 
+fn hint() -> Text {
+  if play.flight_time is not none { return "" }
+  if play.is_aiming { "Aim, then press Throw." } else { "Dig out some ore." }
+}
+
 pub view Stage() {
   <div class="stage">
     <canvas
@@ -57,5 +62,10 @@ pub view Stage() {
       ></canvas>
       <span>{title_of(lens.viewpoint.other())}</span>
     </button>
+    <footer>
+      <p id="news" role="status">
+        {if play.news.is_empty() { hint() } else { play.news }}
+      </p>
+    </footer>
   </div>
 }

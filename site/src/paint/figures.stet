@@ -3,10 +3,10 @@ import browser
 import math { pi }
 import ../camera { Camera }
 import ../crew { Miner, reach }
-import ../plane { Vector, angle_of, vector }
+import ../plane { Vector, angle_of, direction, vector }
 import ../shifts { Ore }
 import ./ground { paint_nugget }
-import ./shapes { Pen, disc, label, line, ring }
+import ./shapes { Pen, disc, glow, label, line, polygon, ring }
 
 const suit = "#f1eee8"
 
@@ -59,4 +59,15 @@ pub fn paint_name(pen: Pen, camera: Camera, miner: Miner, wanted: [Ore]) {
     across = (F64(i) - F64(wanted.size - 1) / 2.0) * 13.0
     paint_nugget(pen, spot + vector(across, 9.0), vector(0.0, 7.0), ore.color)
   }
+}
+
+pub fn paint_sack(pen: Pen, camera: Camera, position: Vector, ore: Ore, tumble: F64) {
+  spot = camera.place(position)
+  size = max(camera.scale * 0.36, 3.5)
+  neck = camera.to_screen(direction(tumble)) * size
+  flare = neck.perpendicular() * 0.6
+  glow(pen, spot, size * 3.2, ore.color, "70")
+  polygon(pen, [spot + neck * 0.5, spot + neck * 1.6 + flare, spot + neck * 1.6 - flare], "#b98a52")
+  disc(pen, spot, size, "#94683a")
+  paint_nugget(pen, spot, neck * 0.75, ore.color)
 }

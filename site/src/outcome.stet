@@ -1,0 +1,58 @@
+// What came of a flight, and how to say it.
+import ./crew { Miner, reach }
+import ./flight { Flight }
+
+pub type Outcome = caught(Miner, F64) | too_fast(Miner, F64) | crashed | adrift
+
+pub fn Outcome.of(flight: Flight) -> Outcome {
+  match flight.ending {
+    :caught(miner) => :caught(miner, flight.landing().velocity.length())
+    :crashed => gentlest_pass(flight) else :crashed
+    :adrift => gentlest_pass(flight) else :adrift
+  }
+}
+
+// The nearest that a sack came to being safe while it was within a neighbor's reach.
+fn gentlest_pass(flight: Flight) -> Outcome? {
+  var gentlest: Outcome? = none, lowest = F64.infinity()
+  for miner in flight.throw.crew.filter(it => it != flight.throw.thrower) {
+    for sample in flight.samples {
+      speed = sample.velocity.length()
+      if flight.throw.safe_speed <= speed < lowest and miner.distance_to(sample.position) <= reach {
+        gentlest = :too_fast(miner, speed)
+        lowest = speed
+      }
+    }
+  }
+
+  gentlest
+}
+
+pub fn Outcome.prediction(self) -> Text {
+  match self {
+    :caught(miner, speed) => "{miner.title} will catch it at {speed_text(speed)}."
+    :too_fast(miner, speed) => "Too fast for {miner.title}, at {speed_text(speed)}."
+    :crashed => "It will hit the ground."
+    :adrift => "It will be left adrift."
+  }
+}
+
+pub fn Outcome.report(self) -> Text {
+  match self {
+    :caught(miner, speed) => "{miner.title} caught it at {speed_text(speed)}."
+    :too_fast(miner, speed) => "It was too fast for {miner.title}, at {speed_text(speed)}."
+    :crashed => "It hit the ground."
+    :adrift => "It was left adrift."
+  }
+}
+
+// This rounds down, so that a safe speed never reads the same as the limit.
+pub fn speed_text(speed: F64) -> Text { "{((speed * 10.0).floor() / 10.0).to_fixed(1)} m/s" }
+
+pub fn time_text(time: F64) -> Text {
+  minutes = (time * 1000.0 / 60.0).round().to_int_clamped(0)
+  if minutes < 60 { "{minutes} min" } else { "{minutes / 60} h {(minutes % 60).zero_pad(2)} min" }
+}
+
+expect speed_text(4.999) == "4.9 m/s" and speed_text(5.0) == "5.0 m/s"
+expect time_text(3.0) == "50 min" and time_text(3.599) == "1 h 00 min"

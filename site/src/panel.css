@@ -1,0 +1,63 @@
+aside { display: flex; flex-direction: column; overflow-y: auto; border-left: var(--line); }
+section { padding: 0.8rem 1rem 0; }
+h2 { margin: 0; font-size: 1.25rem; }
+p { margin: 0.3rem 0 0; font-size: 0.9rem; line-height: 1.4; color: var(--soft); }
+
+h3, dt {
+  margin: 0;
+  font-size: 0.7rem;
+  font-weight: 600;
+  letter-spacing: 0.09em;
+  text-transform: uppercase;
+  color: var(--faint);
+}
+
+dl { display: flex; gap: 2.2rem; margin: 0.8rem 0 0; }
+dd { margin: 0; font-size: 1.3rem; font-weight: 600; font-variant-numeric: tabular-nums; }
+
+.lists { flex: 1; padding-bottom: 0.8rem; }
+ul { margin: 0.2rem 0 0; padding: 0; list-style: none; }
+li { display: flex; gap: 0.55rem; align-items: center; margin: 0; padding: 0.12rem 0; }
+li small { display: flex; gap: 0.25rem; align-items: center; margin-left: auto; color: var(--faint); }
+li.done > span { opacity: 0.5; }
+li.done small, p.good { color: var(--safe); }
+
+.nugget {
+  flex: none;
+  width: 0.7rem;
+  height: 1rem;
+  clip-path: polygon(50% 0, 100% 50%, 50% 100%, 0 50%);
+}
+
+#sacks { display: grid; grid-template-columns: 1fr 1fr; gap: 0.4rem; margin-top: 0.4rem; }
+#sacks button { justify-content: start; }
+#sacks [aria-pressed="true"] { border-color: var(--gold); }
+
+.controls {
+  position: sticky;
+  bottom: 0;
+  display: grid;
+  gap: 0.5rem;
+  padding-bottom: 1rem;
+  border-top: var(--line);
+  background: var(--raised);
+}
+
+fieldset {
+  display: grid;
+  grid-template-columns: auto minmax(0, 1fr) 4.8rem;
+  gap: 0.5rem 0.6rem;
+  align-items: center;
+  margin: 0;
+  padding: 0;
+  border: 0;
+}
+
+input { width: 100%; }
+.reading { font-size: 0.9rem; text-align: right; font-variant-numeric: tabular-nums; }
+#go { width: 100%; min-height: 2.8rem; font-size: 1.05rem; font-weight: 700; }
+
+@media (max-width: 760px) {
+  aside { border-left: 0; }
+  .controls { position: static; order: -1; }
+}

@@ -1,0 +1,141 @@
+// The side panel: the shift's orders and sacks, and the controls for a throw.
+import icons { Icon }
+import ./aim { Aim, max_lean, max_power, min_power }
+import ./crew { Miner }
+import ./outcome { time_text }
+import ./play
+import ./shifts { Ore }
+
+pub view Panel() {
+  <aside>
+    <section class="briefing">
+      <h2>{play.game.shift.title}</h2>
+      <p>{play.game.shift.briefing}</p>
+      <Figures/>
+    </section>
+    <div class="lists">
+      <Orders/>
+      <Sacks/>
+    </div>
+    <Controls/>
+  </aside>
+}
+
+view Figures() {
+  <dl>
+    <div><dt>"Throws"</dt><dd id="throws">{play.game.throws}</dd></div>
+    <div><dt>"Par"</dt><dd id="par">{play.game.shift.par}</dd></div>
+    <div>
+      <dt>"Rock left"</dt>
+      <dd id="rock-left">"{(play.game.rock.share_left() * 100.0).to_fixed(0)}%"</dd>
+    </div>
+  </dl>
+}
+
+view Name(miner: Miner) {
+  <b style.color={miner.color}>{miner.title}</b>
+}
+
+view Nugget(ore: Ore) {
+  <span class="nugget" style.background-color={ore.color}></span>
+}
+
+view Orders() {
+  <section>
+    <h3>"Orders"</h3>
+    <ul id="orders">
+      for i, order in play.game.shift.orders key i {
+        <li class.done={play.game.is_filled(i)}>
+          <Nugget ore={order.ore}/>
+          <span>"{order.ore.title} for " <Name miner={order.miner}/></span>
+          <small>
+            if play.game.is_filled(i) {
+              <Icon name={icons.check}/>
+              "filled"
+            } else {
+              "under {order.ore.safe_speed} m/s"
+            }
+          </small>
+        </li>
+      }
+    </ul>
+  </section>
+}
+
+view Sacks() {
+  if play.game.sacks.all(sack => sack is :delivered(_)) { return }
+  <section>
+    <h3>"Sacks"</h3>
+    <div id="sacks">
+      for sack, pocket in play.game.shift.pockets key sack {
+        if play.game.sacks[sack] is :delivered(_) { continue }
+        <button
+          class="small"
+          aria-pressed={play.chosen_sack == sack}
+          disabled={play.flight_time is not none}
+          on.click={play.choose(sack)}
+        >
+          <Nugget ore={pocket.ore}/>
+          match play.game.sacks[sack] {
+            :buried => "Dig {pocket.site.miner.title}'s {pocket.ore.name}"
+            :held(miner) => "{miner.title} has {pocket.ore.name}"
+            else => "In the air"
+          }
+        </button>
+      }
+    </div>
+  </section>
+}
+
+fn lean_text(lean: Int) -> Text {
+  if lean == 0 { "straight up" } else { "{lean.abs()}° {if lean < 0 { "left" } else { "right" }}" }
+}
+
+fn next_step() -> Text {
+  if play.flight_time is not none { return "Fast forward" }
+  if play.is_aiming { return "Throw" }
+  sack = play.next_sack else return "All delivered"
+  verb = if play.game.can_dig(sack) { "Dig out" } else { "Pick up" }
+  "{verb} the {play.game.ore_of(sack).name}"
+}
+
+fn forecast_text() -> Text {
+  if play.flight_time is some(time) { return "In the air for {time_text(time)}" }
+  if play.foreseen_outcome is some(outcome) { return outcome.prediction() }
+  if play.is_aiming {
+    return "The forecast ends after {time_text(play.game.forecast_time())}."
+  }
+
+  "No sack is in hand."
+}
+
+view Controls() {
+  <section class="controls">
+    <fieldset disabled={not play.is_aiming}>
+      <label for="angle">"Angle"</label>
+      <input
+        id="angle"
+        type="range"
+        min={-max_lean}
+        max={max_lean}
+        aria-valuetext={lean_text(play.aim.lean)}
+        value={play.aim.lean}
+        on.input={play.set_aim(Aim { ..play.aim, lean: value })}
+      />
+      <span class="reading">{lean_text(play.aim.lean)}</span>
+      <label for="speed">"Speed"</label>
+      <input
+        id="speed"
+        type="range"
+        min={min_power}
+        max={max_power}
+        aria-valuetext="{play.aim.speed().to_fixed(2)} m/s"
+        value={play.aim.power}
+        on.input={play.set_aim(Aim { ..play.aim, power: value })}
+      />
+      <span class="reading">"{play.aim.speed().to_fixed(2)} m/s"</span>
+    </fieldset>
+    <p id="forecast" class.good={play.foreseen_outcome is some(:caught(_, _))}>{forecast_text()}</p>
+    <button id="go" class="primary" on.click={play.go_on()}>{next_step()}</button>
+  </section>
+}

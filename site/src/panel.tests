@@ -1,0 +1,56 @@
+import test_tabs { wait }
+import ./steps { open_game, set_aim, text_of, throw }
+
+with test_tabs
+
+test "a sack is dug, aimed, thrown and caught as the forecast said" {
+  tab = open_game()
+  expect text_of(tab, "dd") == "0 | 2 | 100%" and tab.is_disabled("Angle")
+  tab.click("Dig out the ice")
+  expect text_of(tab, "#sacks button") == "Bo has ice | Dig Ada's gold"
+  set_aim(tab, Aim { lean: -62, power: 76 })
+  expect text_of(tab, ".reading") == "62° left | 3.80 m/s"
+  expect text_of(tab, "#forecast") == "Ada will catch it at 3.7 m/s."
+
+  tab.click("Throw")
+  wait(2s)
+  expect text_of(tab, "#orders li") == "Ice for Ada under 5 m/s | Gold for Bo under 6 m/s"
+  expect tab.is_disabled("Dig Ada's gold") and tab.is_disabled("Speed")
+  wait(1s)
+  expect text_of(tab, "#news") == "Ada caught it at 3.7 m/s. Order filled!"
+  expect text_of(tab, "#orders li") == "Ice for Ada filled | Gold for Bo under 6 m/s"
+  expect text_of(tab, "#sacks button") == "Dig Ada's gold"
+  expect text_of(tab, "dd") == "1 | 2 | 95%"
+}
+
+test "a sack that misses or comes too fast fills nothing, and can be thrown again" {
+  tab = open_game()
+  tab.click("Dig Bo's ice")
+  throw(tab, Aim { lean: 0, power: 10 })
+  expect text_of(tab, "#news") == "It hit the ground. A drone fetched it back."
+  throw(tab, Aim { lean: -85, power: 140 })
+  expect text_of(tab, "#news") == "It was too fast for Ada, at 6.3 m/s. A drone fetched it back."
+  throw(tab, Aim { lean: -20, power: 180 })
+  expect text_of(tab, "#news") == "It was left adrift. A drone fetched it back."
+  expect text_of(tab, "#orders small") == "under 5 m/s | under 6 m/s"
+  expect text_of(tab, "dd") == "3 | 2 | 95%"
+}
+
+test "each miner keeps their own aim, and choosing a sack again digs nothing more" {
+  tab = open_game()
+  tab.click("Dig Bo's ice")
+  set_aim(tab, Aim { lean: 15, power: 81 })
+  tab.click("Dig Ada's gold")
+  expect text_of(tab, ".reading") == "straight up | 3.00 m/s"
+  tab.click("Bo has ice")
+  expect text_of(tab, ".reading") == "15° right | 4.05 m/s" and text_of(tab, "#rock-left") == "88%"
+}
+
+test "a double click throws once" {
+  tab = open_game()
+  tab.click("Dig Bo's ice")
+  set_aim(tab, Aim { lean: -62, power: 76 })
+  tab.double_click("Throw")
+  wait(2s)
+  expect text_of(tab, "#throws") == "1"
+}

@@ -1,0 +1,27 @@
+// Steps that the page's tests share.
+import test_tabs { BrowserTab, becomes_true, css, open_tab }
+import ./aim { Aim }
+
+pub fn open_game() -> BrowserTab {
+  tab = open_tab("/")
+  tab.set_frame_rate(4)
+  tab
+}
+
+pub fn text_of(tab: BrowserTab, selector: Str) -> Text { tab.texts(css(selector)).join(" | ") }
+
+pub fn set_aim(tab: BrowserTab, aim: Aim) {
+  tab.type("Angle", "{aim.lean}")
+  tab.type("Speed", "{aim.power}")
+}
+
+pub fn finish_flight(tab: BrowserTab) {
+  tab.click("Fast forward")
+  expect becomes_true(10s, () => text_of(tab, "#go") != "Fast forward")
+}
+
+pub fn throw(tab: BrowserTab, aim: Aim) {
+  set_aim(tab, aim)
+  tab.click("Throw")
+  finish_flight(tab)
+}
