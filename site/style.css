@@ -16,6 +16,7 @@
   --card: #191e3a;
   --popover: #191e3a;
   --muted: #232949;
+  --secondary: #232949;
   --accent: #2b3258;
 }
 

@@ -1,7 +1,9 @@
 // Catch on a Tumbling Asteroid: the page's frame, and its clock.
+import ./keys
 import ./lens
 import ./panel { Panel }
 import ./play
+import ./pointer
 import ./stage { Stage }
 
 task keep_time {
@@ -12,12 +14,15 @@ task keep_time {
     // A hidden tab gets no frames, so a long gap counts as a short one.
     seconds = min(now - last_frame, 250.0) / 1000.0
     last_frame = now
-    lens.follow(seconds, play.game.shift.spin * play.advance(seconds))
+
+    // The rock waits during a drag, or from space the arrow would turn away from the hand.
+    elapsed = if pointer.is_dragging { 0.0 } else { play.advance(seconds) }
+    lens.follow(seconds, play.game.shift.spin * elapsed)
   }
 }
 
 view Page() {
-  <main class="dark game">
+  <main class="dark game" on.keydown={keys.press(event)}>
     <header><h1>"Catch " <span>"on a Tumbling Asteroid"</span></h1></header>
     <Stage/>
     <Panel/>

@@ -31,7 +31,7 @@ li.done small, p.good { color: var(--safe); }
 
 #sacks { display: grid; grid-template-columns: 1fr 1fr; gap: 0.4rem; margin-top: 0.4rem; }
 #sacks button { justify-content: start; }
-#sacks [aria-pressed="true"] { border-color: var(--gold); }
+#sacks [aria-pressed="true"] { box-shadow: inset 0 0 0 1px var(--gold); }
 
 .controls {
   position: sticky;

@@ -111,7 +111,11 @@ fn forecast_text() -> Text {
 
 view Controls() {
   <section class="controls">
-    <fieldset disabled={not play.is_aiming}>
+    // A slider that has the focus keeps the arrow keys for itself.
+    <fieldset
+      disabled={not play.is_aiming}
+      on.keydown={if event.key.starts_with("Arrow") { event.stop_propagation() }}
+    >
       <label for="angle">"Angle"</label>
       <input
         id="angle"

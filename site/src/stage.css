@@ -1,5 +1,7 @@
 .stage { position: relative; min-width: 0; min-height: 0; overflow: hidden; user-select: none; }
 canvas { position: absolute; inset: 0; width: 100%; height: 100%; }
+#large { touch-action: none; cursor: pointer; }
+#large.aiming { cursor: move; }
 .viewpoints { position: absolute; top: 1rem; left: 1rem; }
 
 .inset {

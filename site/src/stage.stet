@@ -5,6 +5,7 @@ import ./camera { Viewpoint }
 import ./lens { Picture }
 import ./plane { vector }
 import ./play
+import ./pointer
 import ./scene
 
 fn keep_painting(canvas: HTMLCanvasElement, picture: Picture) {
@@ -31,16 +32,22 @@ fn title_of(viewpoint: Viewpoint) -> Text {
 
 fn hint() -> Text {
   if play.flight_time is not none { return "" }
-  if play.is_aiming { "Aim, then press Throw." } else { "Dig out some ore." }
+  if not play.is_aiming { return "Tap a glowing pocket of ore to dig it out." }
+  "Drag anywhere to aim. A sack can be caught in a ring, where its dots are green."
 }
 
 pub view Stage() {
   <div class="stage">
     <canvas
       id="large"
+      class.aiming={play.is_aiming}
       role="img"
       aria-label="The asteroid. {title_of(lens.viewpoint)}."
       on.mount={await keep_painting(element, :large)}
+      on.pointerdown={pointer.press(event)}
+      on.pointermove={pointer.move(event)}
+      on.pointerup={pointer.lift(event)}
+      on.pointercancel={pointer.cancel(event)}
     ></canvas>
     <div class="segmented viewpoints" role="group" aria-label="Point of view">
       for viewpoint in Viewpoint.all {

@@ -1,6 +1,8 @@
 // Steps that the page's tests share.
 import test_tabs { BrowserTab, becomes_true, css, open_tab }
 import ./aim { Aim }
+import ./camera { Attitude, Camera }
+import ./plane { Vector, vector }
 
 pub fn open_game() -> BrowserTab {
   tab = open_tab("/")
@@ -25,3 +27,11 @@ pub fn throw(tab: BrowserTab, aim: Aim) {
   tab.click("Throw")
   finish_flight(tab)
 }
+
+// The large picture's camera as the page opens, with Bo upright.
+pub fn first_camera(tab: BrowserTab) -> Camera {
+  box = tab.bounding_box(css("#large"))
+  Camera(Attitude(:miner, :bo), vector(box.width, box.height), 15.0)
+}
+
+pub fn point_at(tab: BrowserTab, pixel: Vector) { tab.point_at(css("#large"), pixel.x, pixel.y) }

@@ -1,0 +1,30 @@
+import test_tabs { wait }
+import ./steps { open_game, text_of }
+
+with test_tabs
+
+test "the keyboard digs, aims, swaps the views and throws" {
+  tab = open_game()
+  for key in ["left", "t", "right", "right", "right", "left", "up", "up", "down", "v"] {
+    tab.press(key)
+  }
+
+  expect text_of(tab, ".reading") == "2° right | 3.05 m/s" and text_of(tab, ".inset") == "Bo's view"
+  tab.press("t")
+  expect text_of(tab, "#throws") == "1"
+}
+
+test "a key that's held down doesn't go on to throw" {
+  tab = open_game()
+  tab.key_down("t")
+  wait(1s)
+  tab.key_repeat("t")
+  expect text_of(tab, "#throws") == "0" and text_of(tab, "#go") == "Throw"
+}
+
+test "a slider keeps its own arrow keys" {
+  tab = open_game()
+  tab.press("t")
+  tab.press_in("Speed", "right")
+  expect text_of(tab, ".reading") == "straight up | 3.05 m/s"
+}

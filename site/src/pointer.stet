@@ -1,0 +1,78 @@
+// A drag on the large picture aims the throw, and a tap digs or takes up a sack.
+import extra/gestures
+import ./aim { Aim }
+import ./camera { Camera }
+import ./crew { reach }
+import ./lens
+import ./plane { Vector, vector }
+import ./play
+
+// `velocity` isn't rounded as an aim is, so that small moves add up.
+data Drag { velocity: Vector, first_aim: Aim }
+
+var pointers = gestures.Pointers()
+var drag: Drag? = none
+
+pub live is_dragging = @drag is not none
+
+// A key can throw the sack or change the shift while the pointer is still down.
+task drop_stale_drag {
+  restart on play.miner, play.is_aiming
+
+  @drag = none
+}
+
+fn camera_under(event: PointerEvent) -> Camera {
+  lens.camera_for(:large, vector(event.width, event.height))
+}
+
+pub fn press(event: PointerEvent) {
+  if event.button != 0 { return }
+  @pointers.press(event)
+  if not play.is_aiming or @is_dragging { return }
+
+  // A drag from the thrower draws a new arrow. One from anywhere else moves the arrow's tip.
+  camera = camera_under(event)
+  from_hands = vector(event.x, event.y) - camera.place(play.miner.stance().hands)
+  velocity = if from_hands.length() < camera.scale {
+    camera.to_map(from_hands) / camera.pixels_per_speed()
+  } else {
+    play.aim.velocity(play.miner)
+  }
+
+  @drag = Drag { velocity, first_aim: play.aim }
+}
+
+pub fn move(event: PointerEvent) {
+  motion = @pointers.move(event) else return
+  held = @drag else return
+  if motion.pointer_count != 1 { return }
+
+  camera = camera_under(event)
+  velocity = held.velocity + camera.to_map(vector(motion.dx, motion.dy)) / camera.pixels_per_speed()
+  @drag = Drag { ..held, velocity }
+  play.set_aim(Aim.nearest(velocity, play.miner))
+}
+
+pub fn lift(event: PointerEvent) {
+  is_tap = @pointers.lift(event)
+  if @pointers.count() == 0 { @drag = none }
+  point = camera_under(event).point_under(vector(event.x, event.y))
+  if is_tap and sack_at(point) is some(sack) { play.choose(sack) }
+}
+
+pub fn cancel(event: PointerEvent) {
+  @pointers.cancel(event)
+  if @drag is some(drag) { play.set_aim(drag.first_aim) }
+  @drag = none
+}
+
+fn sack_at(point: Vector) -> Int? {
+  for sack, pocket in play.game.shift.pockets {
+    if play.game.can_dig(sack) and pocket.site.hollow().contains(point) { return sack }
+    holder = play.game.holder_of(sack) else continue
+    if holder.distance_to(point) <= reach and play.chosen_sack != sack { return sack }
+  }
+
+  none
+}

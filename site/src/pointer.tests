@@ -1,0 +1,66 @@
+import test_tabs { BrowserTab, css, wait }
+import ./crew { Miner }
+import ./steps { first_camera, open_game, point_at, text_of }
+
+with test_tabs
+
+fn drag_by(tab: BrowserTab, from: Vector, speeds: Vector) {
+  point_at(tab, from)
+  tab.pointer_down()
+  point_at(tab, from + speeds * first_camera(tab).pixels_per_speed())
+}
+
+fn click_on(tab: BrowserTab, point: Vector) {
+  point_at(tab, first_camera(tab).place(point))
+  tab.pointer_down()
+  tab.pointer_up()
+}
+
+test "a click on ore digs it out, but a click on plain rock or a drag from the ore doesn't" {
+  tab = open_game()
+  click_on(tab, vector(4.0, 0.0))
+  drag_by(tab, first_camera(tab).place(vector(4.0, 2.3)), vector(1.0, 0.0))
+  tab.pointer_up()
+  expect text_of(tab, "#rock-left") == "100%"
+  click_on(tab, vector(4.0, 2.3))
+  expect text_of(tab, "#sacks button") == "Bo has ice | Dig Ada's gold"
+}
+
+test "a drag moves the arrow's tip, and letting go doesn't throw" {
+  tab = open_game()
+  tab.click("Dig Bo's ice")
+  drag_by(tab, vector(200.0, 600.0), vector(4.0, 0.0))
+  tab.pointer_up()
+  point_at(tab, vector(100.0, 500.0))
+
+  // It was 3 m/s upward, and now has 4 m/s to the right as well.
+  expect text_of(tab, ".reading") == "53° right | 5.00 m/s" and text_of(tab, "#throws") == "0"
+}
+
+test "a drag from the thrower draws a new arrow" {
+  tab = open_game()
+  tab.click("Dig Bo's ice")
+  drag_by(tab, first_camera(tab).place(Miner.bo.stance().hands), vector(-3.0, -4.0))
+  expect text_of(tab, ".reading") == "37° left | 5.00 m/s"
+}
+
+test "a touch that's interrupted puts the aim back" {
+  tab = open_game()
+  tab.click("Dig Bo's ice")
+  tab.finger_down(css("#large"), 200.0, 600.0)
+  tab.finger_move(css("#large"), 300.0, 600.0)
+  expect text_of(tab, ".reading") != "straight up | 3.00 m/s"
+  tab.cancel_touch()
+  expect text_of(tab, ".reading") == "straight up | 3.00 m/s"
+}
+
+test "a throw in the middle of a drag flies, and ends the drag" {
+  tab = open_game()
+  tab.click("Dig Bo's ice")
+  drag_by(tab, vector(200.0, 500.0), vector(0.0, 2.0))
+  tab.press("t")
+  wait(2s)
+  point_at(tab, vector(400.0, 400.0))
+  expect text_of(tab, "#news") == "It hit the ground. A drone fetched it back."
+  expect text_of(tab, ".reading") == "straight up | 1.00 m/s"
+}
