@@ -38,7 +38,10 @@
 
 h1 { margin: 0 auto 0 0; font-size: 1.3rem; color: var(--gold); }
 h1 span { font-size: 1rem; font-weight: 400; color: var(--soft); }
+.tools { display: flex; }
 
 @media (max-width: 760px) {
   .game { grid-template: auto min(112vw, 58dvh) auto / minmax(0, 1fr); height: auto; }
+  .game > header { gap: 0; padding: 0.2rem 0.6rem 0.4rem; }
+  h1 span { font-size: 0.8rem; }
 }

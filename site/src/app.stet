@@ -1,9 +1,12 @@
 // Catch on a Tumbling Asteroid: the page's frame, and its clock.
+import widgets/dialog
+import widgets/tooltips
 import ./keys
 import ./lens
 import ./panel { Panel }
 import ./play
 import ./pointer
+import ./roster { RestartButton, Roster }
 import ./stage { Stage }
 
 task keep_time {
@@ -23,8 +26,16 @@ task keep_time {
 
 view Page() {
   <main class="dark game" on.keydown={keys.press(event)}>
-    <header><h1>"Catch " <span>"on a Tumbling Asteroid"</span></h1></header>
+    <header>
+      <h1>"Catch " <span>"on a Tumbling Asteroid"</span></h1>
+      <Roster/>
+      <div class="tools">
+        <RestartButton/>
+      </div>
+    </header>
     <Stage/>
     <Panel/>
+    <dialog.ConfirmDialog/>
+    <tooltips.Tooltips/>
   </main>
 }

@@ -3,15 +3,17 @@ import ./aim { Aim }
 import ./crew { Miner }
 import ./game { Airborne, Game }
 import ./outcome { Outcome }
+import ./progress
 import ./shifts
 
 const hurried_pace = 5.0
 
-pub var game = Game(shifts.all[0])
+pub var shift_number = progress.first_unfinished()
+pub var game = Game(shifts.all[@shift_number])
 pub var chosen_sack: Int? = none
 
 // The miner who is throwing, and whose point of view is shown.
-pub var miner = Miner.bo
+pub var miner = @game.shift.pockets[0].site.miner
 var aims = Miner.all.map(_ => Aim {})
 
 // The latest throw, and how far through it we are while it's being watched.
@@ -38,6 +40,18 @@ pub live foreseen_outcome: Outcome? = match @forecast {
 }
 
 pub live next_sack = @game.sacks.find_where(sack => sack is :buried | :held(_))
+
+pub fn start(number: Int) {
+  @shift_number = number
+  @game = Game(shifts.all[number])
+  @chosen_sack = none
+  @miner = @game.shift.pockets[0].site.miner
+  @aims.fill(Aim {})
+  @latest = none
+  @flight_time = none
+  @is_hurried = false
+  @news = ""
+}
 
 // Takes up a sack, and digs it out first if it's still buried.
 pub fn choose(sack: Int) {
@@ -100,5 +114,6 @@ fn land() {
   } else {
     @chosen_sack = none
     @news = "{report} Order filled!"
+    if @game.is_finished() { progress.record(@game.shift.title, @game.throws) }
   }
 }

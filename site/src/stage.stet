@@ -6,6 +6,7 @@ import ./lens { Picture }
 import ./plane { vector }
 import ./play
 import ./pointer
+import ./roster { Result }
 import ./scene
 
 fn keep_painting(canvas: HTMLCanvasElement, picture: Picture) {
@@ -70,6 +71,7 @@ pub view Stage() {
       <span>{title_of(lens.viewpoint.other())}</span>
     </button>
     <footer>
+      if play.game.is_finished() { <Result/> }
       <p id="news" role="status">
         {if play.news.is_empty() { hint() } else { play.news }}
       </p>

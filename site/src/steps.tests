@@ -10,6 +10,12 @@ pub fn open_game() -> BrowserTab {
   tab
 }
 
+pub fn open_shift(title: Str) -> BrowserTab {
+  tab = open_game()
+  tab.click(css("nav [data-tip='{title}']"))
+  tab
+}
+
 pub fn text_of(tab: BrowserTab, selector: Str) -> Text { tab.texts(css(selector)).join(" | ") }
 
 pub fn set_aim(tab: BrowserTab, aim: Aim) {

@@ -1,0 +1,51 @@
+nav { display: flex; gap: 0.25rem; }
+
+nav button {
+  display: grid;
+  place-content: center;
+  justify-items: center;
+  gap: 0.1rem;
+  min-width: 2.9rem;
+  padding: 0.3rem 0.4rem;
+  border-radius: var(--radius);
+  font-weight: 600;
+  line-height: 1.1;
+}
+
+nav button:hover { background: var(--muted); }
+nav [aria-current="step"] { background: var(--muted); box-shadow: inset 0 0 0 1px var(--gold); }
+
+.stars { display: flex; font-size: 0.62rem; color: #454c78; }
+.stars :global(svg) { display: block; width: 1em; height: 1em; fill: currentcolor; }
+.earned { color: var(--gold); }
+
+.result {
+  display: flex;
+  gap: 1.2rem;
+  align-items: center;
+  padding: 0.9rem 1.2rem;
+  border: 1px solid var(--gold);
+  border-radius: 1rem;
+  background: var(--raised);
+  text-align: left;
+  pointer-events: auto;
+}
+
+.result .stars { font-size: 2rem; }
+h2 { margin: 0; font-size: 1.2em; }
+p { margin: 0; color: var(--soft); }
+
+@media (prefers-reduced-motion: no-preference) {
+  .result .earned { animation: pop 0.5s cubic-bezier(0.3, 2, 0.6, 1) backwards; }
+  .result .earned:nth-child(2) { animation-delay: 0.2s; }
+  .result .earned:nth-child(3) { animation-delay: 0.4s; }
+}
+
+@keyframes pop { from { scale: 0; } }
+
+@media (max-width: 760px) {
+  nav { order: 1; justify-content: space-between; gap: 0; width: 100%; }
+  nav button { min-width: 0; }
+  .result { gap: 0.6rem; padding: 0.5rem 0.6rem; font-size: 0.75rem; }
+  .result .stars { font-size: 1.1rem; }
+}

@@ -1,0 +1,73 @@
+// Choosing a shift, and the card that ends one.
+import icons { Icon }
+import widgets/dialog
+import ./play
+import ./progress
+import ./shifts
+
+action ask_to_start(number: Int) {
+  skip if running
+
+  has_work_to_lose =
+    play.game.sacks.any(sack => sack is :delivered(_)) and not play.game.is_finished()
+  if has_work_to_lose {
+    detail = "The orders that you've filled in it will be lost."
+    if not await dialog.confirm("Give up this shift?", detail: detail, accept: "Give up") { return }
+  }
+
+  play.start(number)
+}
+
+view Stars(count: Int) {
+  <span class="stars" role="img" aria-label="{count} of 3 stars">
+    for star in 0..3 {
+      <span class.earned={star < count}><Icon name={icons.star}/></span>
+    }
+  </span>
+}
+
+pub view Roster() {
+  <nav aria-label="Shifts">
+    for number, shift in shifts.all key number {
+      <button
+        class="plain"
+        aria-label="{shift.title}, {progress.stars_for(shift)} of 3 stars"
+        aria-current={if number == play.shift_number { "step" } else { "false" }}
+        data-tip={shift.title}
+        on.click={if number != play.shift_number { ask_to_start(number) }}
+      >
+        {number + 1}
+        <Stars count={progress.stars_for(shift)}/>
+      </button>
+    }
+  </nav>
+}
+
+pub view RestartButton() {
+  <button
+    class="ghost icon"
+    aria-label="Start over"
+    data-tip="Start over"
+    on.click={ask_to_start(play.shift_number)}
+  >
+    <Icon name={icons.rotate_ccw}/>
+  </button>
+}
+
+pub view Result() {
+  live throws = play.game.throws
+  live next = play.shift_number + 1
+
+  <section class="result" aria-label="Result">
+    <Stars count={play.game.shift.stars_for(@throws)}/>
+    <div>
+      <h2>"Every order filled"</h2>
+      <p>
+        "{@throws.with_noun("throw", "throws")}. Your best is {progress.best_for(play.game.shift) else @throws}."
+      </p>
+    </div>
+    if @next < shifts.all.size {
+      <button class="primary" autofocus on.click={play.start(@next)}>"Next shift"</button>
+    }
+  </section>
+}
