@@ -17,11 +17,17 @@ task keep_time {
     // A hidden tab gets no frames, so a long gap counts as a short one.
     seconds = min(now - last_frame, 250.0) / 1000.0
     last_frame = now
-
-    // The rock waits during a drag, or from space the arrow would turn away from the hand.
-    elapsed = if pointer.is_dragging { 0.0 } else { play.advance(seconds) }
-    lens.follow(seconds, play.game.shift.spin * elapsed)
+    lens.follow(seconds, play.game.shift.spin * pass_time(seconds))
   }
+}
+
+// Returns how much of the asteroid's time goes by. A second on the screen is usually one unit.
+fn pass_time(seconds: F64) -> F64 {
+  if play.flight_time is not none { return play.advance(seconds) }
+
+  // The rock waits during a drag, or from space the arrow would turn away from the hand.
+  is_waiting = pointer.is_dragging or Window.matches_media("(prefers-reduced-motion: reduce)")
+  if is_waiting { 0.0 } else { seconds }
 }
 
 view Page() {

@@ -3,14 +3,16 @@ import widgets/shortcuts { Command }
 import ./lens
 import ./play
 
-pub type Shortcut = left | right | harder | softer | go_on | swap_views
+pub type Shortcut = left | right | harder | softer | go_on | hurry | replay | swap_views
 
 pub const commands: List<Command<Shortcut>> = [
   Command { id: :left, label: "Aim left", keys: "left" },
   Command { id: :right, label: "Aim right", keys: "right" },
   Command { id: :harder, label: "Throw harder", keys: "up" },
   Command { id: :softer, label: "Throw softer", keys: "down" },
-  Command { id: :go_on, label: "Dig, throw or fast forward", keys: "t" },
+  Command { id: :go_on, label: "Dig or throw", keys: "t" },
+  Command { id: :hurry, label: "Fast forward", keys: "f" },
+  Command { id: :replay, label: "Replay", keys: "r" },
   Command { id: :swap_views, label: "Swap the views", keys: "v" },
 ]
 
@@ -25,6 +27,8 @@ pub fn press(event: KeyEvent) {
     :softer => play.set_aim(play.aim.nudged(power: -1))
     _ if event.repeat => {}
     :go_on => play.go_on()
+    :hurry => play.toggle_hurry()
+    :replay => play.replay()
     :swap_views => lens.look_from(lens.viewpoint.other())
   }
 }

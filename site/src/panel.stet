@@ -92,7 +92,7 @@ fn lean_text(lean: Int) -> Text {
 }
 
 fn next_step() -> Text {
-  if play.flight_time is not none { return "Fast forward" }
+  if play.flight_time is not none { return "In flight…" }
   if play.is_aiming { return "Throw" }
   sack = play.next_sack else return "All delivered"
   verb = if play.game.can_dig(sack) { "Dig out" } else { "Pick up" }
@@ -140,6 +140,13 @@ view Controls() {
       <span class="reading">"{play.aim.speed().to_fixed(2)} m/s"</span>
     </fieldset>
     <p id="forecast" class.good={play.foreseen_outcome is some(:caught(_, _))}>{forecast_text()}</p>
-    <button id="go" class="primary" on.click={play.go_on()}>{next_step()}</button>
+    <button
+      id="go"
+      class="primary"
+      aria-disabled={play.flight_time is not none or play.next_sack is none}
+      on.click={play.go_on()}
+    >
+      {next_step()}
+    </button>
   </section>
 }

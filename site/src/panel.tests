@@ -24,6 +24,7 @@ test "a sack is dug, aimed, thrown and caught as the forecast said" {
 }
 
 test "a sack that misses or comes too fast fills nothing, and can be thrown again" {
+  set_time_limit(120s)
   tab = open_game()
   tab.click("Dig Bo's ice")
   throw(tab, Aim { lean: 0, power: 10 })

@@ -19,7 +19,10 @@ var aims = Miner.all.map(_ => Aim {})
 // The latest throw, and how far through it we are while it's being watched.
 pub var latest: Airborne? = none
 pub var flight_time: F64? = none
-var is_hurried = false
+pub var is_hurried = false
+
+// A replay would be false if the rock that the sack flew over has changed since.
+var has_dug_since_throw = false
 
 pub var news = ""
 
@@ -39,6 +42,7 @@ pub live foreseen_outcome: Outcome? = match @forecast {
   else => none
 }
 
+pub live can_replay = @latest is not none and @flight_time is none and not @has_dug_since_throw
 pub live next_sack = @game.sacks.find_where(sack => sack is :buried | :held(_))
 
 pub fn start(number: Int) {
@@ -56,48 +60,56 @@ pub fn start(number: Int) {
 // Takes up a sack, and digs it out first if it's still buried.
 pub fn choose(sack: Int) {
   if @flight_time is not none { return }
-  @game.dig(sack)
+  if @game.can_dig(sack) { dig(sack) }
   @miner = @game.holder_of(sack) else return
   @chosen_sack = sack
   @news = ""
+}
+
+fn dig(sack: Int) {
+  @game.dig(sack)
+  @has_dug_since_throw = true
 }
 
 pub fn set_aim(chosen: Aim) {
   if @is_aiming { @aims[Int(@miner)] = chosen }
 }
 
-// Does whatever comes next: it hurries a flight, throws the sack in hand, or takes up another.
+pub fn toggle_hurry() { @is_hurried = @flight_time is not none and not @is_hurried }
+
+// Throws the sack in hand, or else takes up the next one.
 pub fn go_on() {
-  if @flight_time is not none {
-    @is_hurried = true
-  } else if @chosen_sack is some(sack) {
-    throw(sack)
-  } else if @next_sack is some(sack) {
-    choose(sack)
-  }
+  if @flight_time is not none { return }
+  if @chosen_sack is some(sack) { throw(sack) } else if @next_sack is some(sack) { choose(sack) }
 }
 
 fn throw(sack: Int) {
   @game.throw(sack, @aim)
   @latest = @game.airborne
+  @has_dug_since_throw = false
   @flight_time = 0.0
   @news = ""
 }
 
-// Lets some seconds go by, and returns how much of the asteroid's time that was.
-pub fn advance(seconds: F64) -> F64 {
-  elapsed = if @is_hurried { seconds * hurried_pace } else { seconds }
-  if @flight_time is some(time) and @latest is some(latest) {
-    @flight_time = time + elapsed
-    if time + elapsed >= latest.flight.duration() { land() }
-  }
+pub fn replay() {
+  if @can_replay { @flight_time = 0.0 }
+}
 
+// Moves the sack on for some seconds, and returns how much of its flight time that took.
+pub fn advance(seconds: F64) -> F64 {
+  time = @flight_time else return 0.0
+  watched = @latest else return 0.0
+  left = watched.flight.duration() - time
+  elapsed = min(if @is_hurried { seconds * hurried_pace } else { seconds }, left)
+  if elapsed == left { land() } else { @flight_time = time + elapsed }
   elapsed
 }
 
 fn land() {
   @flight_time = none
   @is_hurried = false
+
+  // At the end of a replay, nothing is really in the air.
   Airborne { sack, flight } = @game.airborne else return
   @game.land()
 

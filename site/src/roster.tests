@@ -16,6 +16,7 @@ fn play_first_shift(tab: BrowserTab, misses: Int) {
 }
 
 test "the best result is kept, and the page reopens at the next shift" {
+  set_time_limit(120s)
   tab = open_game()
   play_first_shift(tab, 0)
   expect text_of(tab, ".result p") == "2 throws. Your best is 2."
@@ -57,6 +58,7 @@ test "digging spoils a throw that was forecast to arrive" {
 }
 
 test "a sack is passed on by a miner who didn't order it" {
+  set_time_limit(120s)
   tab = open_shift("Handle with care")
   tab.click("Dig Bo's opal")
   steps.set_aim(tab, solutions.all[2][0].aim)

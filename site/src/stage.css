@@ -36,7 +36,9 @@ footer {
 
 p { margin: 0; }
 #news { padding: 0.45rem 1.1rem; border: var(--line); border-radius: 1.2rem; background: #191e3ad8; }
-#news:empty { opacity: 0; }
+#news:empty { position: absolute; opacity: 0; }
+.commentary { display: flex; gap: 0.5rem; align-items: center; }
+.commentary button { flex: none; border-radius: 1.2rem; pointer-events: auto; }
 
 @media (max-width: 760px) {
   .viewpoints { top: 0.5rem; left: 0.5rem; }

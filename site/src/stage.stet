@@ -72,9 +72,23 @@ pub view Stage() {
     </button>
     <footer>
       if play.game.is_finished() { <Result/> }
-      <p id="news" role="status">
-        {if play.news.is_empty() { hint() } else { play.news }}
-      </p>
+      <Commentary/>
     </footer>
+  </div>
+}
+
+view Commentary() {
+  <div class="commentary">
+    <p id="news" role="status">
+      if play.news.is_empty() { {hint()} } else { {play.news} }
+    </p>
+    if play.flight_time is not none {
+      <button aria-pressed={play.is_hurried} on.click={play.toggle_hurry()}>
+        <Icon name={icons.fast_forward}/>
+        "Fast forward"
+      </button>
+    } else if play.can_replay {
+      <button on.click={play.replay()}><Icon name={icons.play}/>"Replay"</button>
+    }
   </div>
 }

@@ -25,7 +25,7 @@ pub fn set_aim(tab: BrowserTab, aim: Aim) {
 
 pub fn finish_flight(tab: BrowserTab) {
   tab.click("Fast forward")
-  expect becomes_true(10s, () => text_of(tab, "#go") != "Fast forward")
+  expect becomes_true(10s, () => tab.is_visible("Replay"))
 }
 
 pub fn throw(tab: BrowserTab, aim: Aim) {

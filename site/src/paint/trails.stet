@@ -23,7 +23,7 @@ pub fn paint_forecast(pen: Pen, camera: Camera, flight: Flight, horizon: F64) {
   if is_whole and flight.ending != :adrift { paint_rock_at_landing(pen, camera, flight) }
 
   path = camera.path_of(flight, horizon, 0.0)
-  size = (camera.scale * 0.16).clamp(1.0, 2.8)
+  size = (camera.scale * 0.16).clamp(1.3, 2.8)
   for step in 0..path.size by 3 {
     pen.global_alpha = if is_whole { 1.0 } else { min(F64(path.size - step) / 18.0, 1.0) }
     if is_safe_at(flight, F64(step) * time_step) {

@@ -1,0 +1,118 @@
+// These read pixels back from both pictures.
+import test_tabs { BrowserTab, TestColor, css, open_blank_tab, wait }
+import ./aim { Aim }
+import ./camera { Attitude }
+import ./flight { Flight }
+import ./game { Game }
+import ./plane { Vector, vector }
+import ./shifts
+import ./steps { finish_flight, set_aim, text_of, throw }
+
+with test_tabs
+
+// This one falls into the waist, and stays low enough that the cameras don't pull back.
+const short_throw = Aim { lean: -80, power: 60 }
+
+// With reduced motion the rock only turns during a flight, so a test knows just how far it has.
+fn open_still_game() -> BrowserTab {
+  tab = open_blank_tab()
+  tab.set_reduced_motion(true)
+  tab.visit("/")
+  tab.set_frame_rate(4)
+  tab
+}
+
+fn short_flight() -> Flight {
+  var game = Game(shifts.all[0])
+  game.dig(0)
+  game.forecast(0, short_throw) else panic("Bo has the sack")
+}
+
+// The color at a point of the rock's map, once the rock has turned for `time`. The sums are done
+// here, so that they check the camera's.
+fn color_on(tab: BrowserTab, canvas: Str, point: Vector, time: F64 = 0.0) -> TestColor {
+  box = tab.bounding_box(css(canvas))
+  angle = point.y.atan2(point.x) + Attitude(:miner, :bo).rock_angle + 0.38 * time
+  distance = point.length() * min(box.width, box.height) / 30.0
+  x = box.width / 2.0 + distance * angle.cos()
+  tab.color_at(css(canvas), x, box.height / 2.0 - distance * angle.sin())
+}
+
+fn is_green(color: TestColor) -> Bool {
+  color.g > 150 and color.g > color.r + 30 and color.g > color.b + 20
+}
+
+fn is_white(color: TestColor) -> Bool { min(color.r, min(color.g, color.b)) > 245 }
+
+test "both pictures forecast the same flight" {
+  tab = open_still_game()
+  tab.click("Dig Bo's ice")
+  set_aim(tab, short_throw)
+  wait(500ms)
+  for time in [0.96, 1.08, 1.2] {
+    position = short_flight().at(time).position
+    expect is_green(color_on(tab, "#large", position))
+    expect is_green(color_on(tab, "#small", position, time))
+    expect not is_green(color_on(tab, "#small", position))
+  }
+
+  // Once it has fallen too fast for ice, its dots are no longer green.
+  late = short_flight().at(1.44)
+  expect late.velocity.length() > 5.0 and not is_green(color_on(tab, "#large", late.position))
+}
+
+test "both pictures mark the same landing, whichever is the large one" {
+  tab = open_still_game()
+  (miner_view, space_view) = each(("#large", "#small"), ("#small", "#large"))
+  if space_view == "#large" { tab.click("Swap the views") }
+  wait(2s)
+  tab.click("Dig Bo's ice")
+  throw(tab, short_throw)
+  set_aim(tab, Aim { lean: 0, power: 10 })
+  wait(500ms)
+
+  flight = short_flight()
+  expect flight.ending == :crashed
+  expect is_white(color_on(tab, miner_view, flight.landing().position))
+  expect is_white(color_on(tab, space_view, flight.landing().position, flight.duration()))
+  expect not is_white(color_on(tab, space_view, flight.landing().position))
+}
+
+test "the sky shows through a hollow once it's dug, and nowhere else" {
+  tab = open_still_game()
+  wait(500ms)
+  expect color_on(tab, "#large", vector(4.0, 2.3)).b > 200
+  tab.click("Dig Bo's ice")
+  wait(2s)
+  for canvas in ["#large", "#small"] {
+    expect color_on(tab, canvas, vector(4.0, 2.3)).r < 45
+    expect color_on(tab, canvas, vector(4.0, 1.1)).r < 45
+    expect color_on(tab, canvas, vector(4.0, 0.2)).r > 80
+  }
+}
+
+test "a replay fills no second order, and isn't offered once the rock has changed" {
+  tab = steps.open_shift("Hollow ground")
+  tab.click("Dig out the ice")
+  throw(tab, Aim { lean: 20, power: 102 })
+  tab.click("Swap the views")
+  tab.click("Replay")
+  expect text_of(tab, "#go") == "In flight…"
+  finish_flight(tab)
+  expect tab.count(css("#orders .done")) == 1 and text_of(tab, "#throws") == "1"
+  tab.click("Dig out the ice")
+  expect not tab.is_visible("Replay")
+}
+
+test "swapping the views all through a flight doesn't change its end" {
+  tab = steps.open_game()
+  tab.click("Dig Bo's ice")
+  set_aim(tab, Aim { lean: -62, power: 76 })
+  tab.click("Throw")
+  for _ in 0..6 {
+    tab.press("v")
+    wait(500ms)
+  }
+
+  expect text_of(tab, "#news") == "Ada caught it at 3.7 m/s. Order filled!"
+}
