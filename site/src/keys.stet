@@ -3,7 +3,7 @@ import widgets/shortcuts { Command }
 import ./lens
 import ./play
 
-pub type Shortcut = left | right | harder | softer | go_on | hurry | replay | swap_views
+pub type Shortcut = left | right | harder | softer | go_on | hurry | replay | swap_views | gravity
 
 pub const commands: List<Command<Shortcut>> = [
   Command { id: :left, label: "Aim left", keys: "left" },
@@ -14,6 +14,7 @@ pub const commands: List<Command<Shortcut>> = [
   Command { id: :hurry, label: "Fast forward", keys: "f" },
   Command { id: :replay, label: "Replay", keys: "r" },
   Command { id: :swap_views, label: "Swap the views", keys: "v" },
+  Command { id: :gravity, label: "Show gravity", keys: "g" },
 ]
 
 var listener = shortcuts.Listener()
@@ -29,6 +30,7 @@ pub fn press(event: KeyEvent) {
     :go_on => play.go_on()
     :hurry => play.toggle_hurry()
     :replay => play.replay()
+    :gravity => lens.toggle_gravity()
     :swap_views => lens.look_from(lens.viewpoint.other())
   }
 }

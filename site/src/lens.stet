@@ -10,11 +10,14 @@ const closest_radius = 15.0
 pub type Picture = large | small
 
 pub var viewpoint = Viewpoint.miner
+pub var shows_gravity = false
 var large_attitude = Attitude(:miner, play.miner)
 var small_attitude = Attitude(:space, play.miner)
 var radius = closest_radius
 
 pub fn look_from(chosen: Viewpoint) { @viewpoint = chosen }
+
+pub fn toggle_gravity() { @shows_gravity = not @shows_gravity }
 
 pub fn camera_for(picture: Picture, size: Vector) -> Camera {
   Camera(if picture == :large { @large_attitude } else { @small_attitude }, size, @radius)

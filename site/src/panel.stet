@@ -2,6 +2,7 @@
 import icons { Icon }
 import ./aim { Aim, max_lean, max_power, min_power }
 import ./crew { Miner }
+import ./lens
 import ./outcome { time_text }
 import ./play
 import ./shifts { Ore }
@@ -16,6 +17,7 @@ pub view Panel() {
     <div class="lists">
       <Orders/>
       <Sacks/>
+      <GravitySwitch/>
     </div>
     <Controls/>
   </aside>
@@ -84,6 +86,26 @@ view Sacks() {
         </button>
       }
     </div>
+  </section>
+}
+
+view GravitySwitch() {
+  <section>
+    <label>
+      <input
+        type="checkbox"
+        role="switch"
+        checked={lens.shows_gravity}
+        on.change={lens.toggle_gravity()}
+      />
+      "Show gravity"
+    </label>
+    if lens.shows_gravity {
+      <p>
+        "Needles turn orange where digging has changed the pull. "
+        "The blue dashes are this throw as it would have flown before anyone dug."
+      </p>
+    }
   </section>
 }
 

@@ -1,19 +1,32 @@
 // Paints the state of play, from back to front. Both views are painted by this one function.
 import browser
 import ./camera { Camera }
+import ./flight { Flight, fly }
 import ./lens { Picture }
 import ./paint/figures
+import ./paint/gravity
 import ./paint/ground
 import ./paint/shapes { Pen }
 import ./paint/sky
 import ./paint/trails
 import ./plane { angle_of }
 import ./play
+import ./rock { Rock }
+
+live needles = gravity.needles_around(play.game.rock)
+
+// How the throw in hand would have flown if nobody had dug.
+live undug_flight: Flight? = if lens.shows_gravity {
+  play.forecast.map(it => fly(Rock([]), it.throw))
+} else {
+  none
+}
 
 pub fn paint(pen: Pen, camera: Camera, picture: Picture) {
   pen.line_cap = :round
   pen.line_join = :round
   sky.paint(pen, camera, play.game.shift.spin)
+  if lens.shows_gravity and picture == :large { gravity.paint(pen, camera, @needles) }
   for miner in play.game.shift.crew { figures.paint_reach(pen, camera, miner) }
   ground.paint(pen, camera, play.game.rock.hollows)
   for sack, pocket in play.game.shift.pockets {
@@ -53,7 +66,9 @@ fn paint_latest_throw(pen: Pen, camera: Camera, picture: Picture) {
 
 fn paint_next_throw(pen: Pen, camera: Camera, picture: Picture) {
   flight = play.forecast else return
-  trails.paint_forecast(pen, camera, flight, play.game.forecast_time())
+  horizon = play.game.forecast_time()
+  if @undug_flight is some(undug) { trails.paint_undug(pen, camera, undug, horizon) }
+  trails.paint_forecast(pen, camera, flight, horizon)
   if picture == :large {
     start = flight.samples[0]
     length = camera.to_screen(start.velocity) * camera.pixels_per_speed()

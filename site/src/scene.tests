@@ -4,6 +4,7 @@ import ./aim { Aim }
 import ./camera { Attitude }
 import ./flight { Flight }
 import ./game { Game }
+import ./paint/gravity
 import ./plane { Vector, vector }
 import ./shifts
 import ./steps { finish_flight, set_aim, text_of, throw }
@@ -115,4 +116,16 @@ test "swapping the views all through a flight doesn't change its end" {
   }
 
   expect text_of(tab, "#news") == "Ada caught it at 3.7 m/s. Order filled!"
+}
+
+test "the gravity switch draws needles over the sky, and takes them away" {
+  tab = open_still_game()
+  field = gravity.needles_around(Game(shifts.all[0]).rock)
+  below = field.first_where(needle => needle.position.y < -7.0) else panic("there are needles")
+  tab.click("Show gravity")
+  wait(500ms)
+  expect color_on(tab, "#large", below.position).b > 110
+  tab.press("g")
+  wait(500ms)
+  expect color_on(tab, "#large", below.position).b < 70 and not tab.is_checked("Show gravity")
 }

@@ -37,6 +37,12 @@ pub fn paint_forecast(pen: Pen, camera: Camera, flight: Flight, horizon: F64) {
   if is_whole { paint_landing(pen, camera, flight, path[path.size - 1]) }
 }
 
+pub fn paint_undug(pen: Pen, camera: Camera, flight: Flight, horizon: F64) {
+  pen.set_line_dash([7.0, 6.0])
+  line(pen, camera.path_of(flight, horizon, 0.0), "#8fb2ff", 1.6)
+  pen.set_line_dash(List<F64>())
+}
+
 // From space, a throw is aimed at where the catcher is going to be.
 fn paint_rock_at_landing(pen: Pen, camera: Camera, flight: Flight) {
   later = camera.after_turn(flight.throw.spin * flight.duration())
