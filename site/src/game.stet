@@ -70,9 +70,13 @@ pub fn Game.open_orders(self) -> List<Order> {
   open
 }
 
-pub fn Game.is_finished(self) -> Bool { @open_orders().is_empty() }
+pub fn Game.is_finished(self) -> Bool { not @shift.is_free_play() and @open_orders().is_empty() }
 
 pub fn Game.forecast_time(self) -> F64 { @shift.forecast + F64(@misses) * forecast_per_miss }
+
+pub fn Game.set_spin(edit self, spin: F64) {
+  if @shift.is_free_play() and @airborne is none { @shift.spin = spin }
+}
 
 // Nobody digs while a sack is in the air, since its flight has already been worked out.
 pub fn Game.can_dig(self, sack: Int) -> Bool { @airborne is none and @sacks.get(sack) == :buried }

@@ -1,5 +1,6 @@
 // The side panel: the shift's orders and sacks, and the controls for a throw.
 import icons { Icon }
+import math { tau }
 import ./aim { Aim, max_lean, max_power, min_power }
 import ./crew { Miner }
 import ./lens
@@ -15,7 +16,7 @@ pub view Panel() {
       <Figures/>
     </section>
     <div class="lists">
-      <Orders/>
+      if play.game.shift.is_free_play() { <SpinSlider/> } else { <Orders/> }
       <Sacks/>
       <GravitySwitch/>
     </div>
@@ -26,7 +27,9 @@ pub view Panel() {
 view Figures() {
   <dl>
     <div><dt>"Throws"</dt><dd id="throws">{play.game.throws}</dd></div>
-    <div><dt>"Par"</dt><dd id="par">{play.game.shift.par}</dd></div>
+    if not play.game.shift.is_free_play() {
+      <div><dt>"Par"</dt><dd>{play.game.shift.par}</dd></div>
+    }
     <div>
       <dt>"Rock left"</dt>
       <dd id="rock-left">"{(play.game.rock.share_left() * 100.0).to_fixed(0)}%"</dd>
@@ -61,6 +64,28 @@ view Orders() {
         </li>
       }
     </ul>
+  </section>
+}
+
+fn spin_text(spin: F64) -> Text {
+  if spin == 0.0 { return "The rock is still." }
+  "One turn in {time_text(tau / spin.abs())}, {if spin < 0.0 { "clockwise" } else { "counterclockwise" }}."
+}
+
+view SpinSlider() {
+  <section>
+    <h3>"Spin"</h3>
+    <input
+      type="range"
+      aria-label="Spin"
+      min="-0.66"
+      max="0.66"
+      step="0.02"
+      disabled={play.flight_time is not none}
+      value={play.game.shift.spin}
+      on.input={play.set_spin(value)}
+    />
+    <p id="spin">{spin_text(play.game.shift.spin)}</p>
   </section>
 }
 

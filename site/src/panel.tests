@@ -55,3 +55,17 @@ test "a double click throws once" {
   wait(2s)
   expect text_of(tab, "#throws") == "1"
 }
+
+test "off duty, the spin can be changed, and the forecast follows it" {
+  tab = steps.open_shift("Off duty")
+  tab.click("Dig Ada's gold")
+  set_aim(tab, Aim { lean: 0, power: 80 })
+
+  // Half a radian in 1,000 seconds is a turn in 12,566 seconds.
+  expect text_of(tab, "#spin") == "One turn in 3 h 29 min, counterclockwise."
+  expect not text_of(tab, "#forecast").starts_with("Ada will catch it")
+  tab.type(test_tabs.role(:field, "Spin"), "0")
+  expect text_of(tab, "#spin") == "The rock is still."
+  expect text_of(tab, "#forecast").starts_with("Ada will catch it")
+  expect not tab.is_visible("Every order filled")
+}

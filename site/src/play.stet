@@ -75,6 +75,12 @@ pub fn set_aim(chosen: Aim) {
   if @is_aiming { @aims[Int(@miner)] = chosen }
 }
 
+pub fn set_spin(spin: F64) {
+  if @flight_time is not none { return }
+  @game.set_spin(spin)
+  @latest = none
+}
+
 pub fn toggle_hurry() { @is_hurried = @flight_time is not none and not @is_hurried }
 
 // Throws the sack in hand, or else takes up the next one.
@@ -113,7 +119,8 @@ fn land() {
   Airborne { sack, flight } = @game.airborne else return
   @game.land()
 
-  report = Outcome.of(flight).report()
+  var report = Outcome.of(flight).report()
+  if flight.ending is :caught(_) and flight.laps() > 0.5 { report = "The long way round! {report}" }
   if @game.holder_of(sack) is some(holder) {
     @miner = holder
     sequel = if flight.ending is :caught(_) {

@@ -3,7 +3,7 @@ import icons { Icon }
 import widgets/dialog
 import ./play
 import ./progress
-import ./shifts
+import ./shifts { Shift }
 
 action ask_to_start(number: Int) {
   skip if running
@@ -26,18 +26,27 @@ view Stars(count: Int) {
   </span>
 }
 
+fn label_for(shift: Shift) -> Text {
+  if shift.is_free_play() { return shift.title }
+  "{shift.title}, {progress.stars_for(shift)} of 3 stars"
+}
+
 pub view Roster() {
   <nav aria-label="Shifts">
     for number, shift in shifts.all key number {
       <button
         class="plain"
-        aria-label="{shift.title}, {progress.stars_for(shift)} of 3 stars"
+        aria-label={label_for(shift)}
         aria-current={if number == play.shift_number { "step" } else { "false" }}
         data-tip={shift.title}
         on.click={if number != play.shift_number { ask_to_start(number) }}
       >
-        {number + 1}
-        <Stars count={progress.stars_for(shift)}/>
+        if shift.is_free_play() {
+          <Icon name={icons.infinity}/>
+        } else {
+          "{number + 1}"
+          <Stars count={progress.stars_for(shift)}/>
+        }
       </button>
     }
   </nav>
@@ -66,8 +75,10 @@ pub view Result() {
         "{@throws.with_noun("throw", "throws")}. Your best is {progress.best_for(play.game.shift) else @throws}."
       </p>
     </div>
-    if @next < shifts.all.size {
-      <button class="primary" autofocus on.click={play.start(@next)}>"Next shift"</button>
+    if shifts.all.get(@next) is some(shift) {
+      <button class="primary" autofocus on.click={play.start(@next)}>
+        if shift.is_free_play() { "Go off duty" } else { "Next shift" }
+      </button>
     }
   </section>
 }

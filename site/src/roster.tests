@@ -80,3 +80,10 @@ test "a sack that's in the air when the shift changes never lands" {
   expect text_of(tab, "aside dd") == "0 | 4 | 100%" and tab.count(css("#orders .done")) == 0
   expect text_of(tab, "#go") == "Dig out the ice"
 }
+
+test "a sack reaches the neighbor by going round the rock" {
+  tab = open_shift("The long way round")
+  tab.click("Dig out the gold")
+  throw(tab, solutions.all[4][0].aim)
+  expect text_of(tab, "#news") == "The long way round! Bo caught it at 3.8 m/s. Order filled!"
+}

@@ -41,6 +41,8 @@ pub data Shift {
   par: Int,       // The most throws that still earn three stars.
 }
 
+pub fn Shift.is_free_play(self) -> Bool { @orders.is_empty() }
+
 pub fn Shift.stars_for(self, throws: Int) -> Int {
   if throws <= @par { 3 } else if throws <= 2 * @par { 2 } else { 1 }
 }
@@ -74,7 +76,7 @@ pub const all: List<Shift> = [
     title: "Handle with care",
     briefing: "Opal is too brittle for a long, hard throw. Anyone who catches a sack can pass it on.",
     spin: 0.42,
-    crew: [:ada, :bo, :cruz, :dara, :eli, :fen],
+    crew: Miner.all,
     pockets: [pocket(:bo_cliff, :opal), pocket(:eli_deep, :opal)],
     orders: [order(:fen, :opal), order(:cruz, :opal)],
     forecast: 3.0,
@@ -104,7 +106,7 @@ pub const all: List<Shift> = [
     title: "Last freighter out",
     briefing: "Six orders, and the whole crew out. By the end, a quarter of the rock will be gone.",
     spin: 0.5,
-    crew: [:ada, :bo, :cruz, :dara, :eli, :fen],
+    crew: Miner.all,
     pockets: [
       pocket(:dara_deep, :gold),
       pocket(:bo_deep, :ice),
@@ -123,5 +125,15 @@ pub const all: List<Shift> = [
     ],
     forecast: 5.0,
     par: 9,
+  },
+  Shift {
+    title: "Off duty",
+    briefing: "No orders, and the whole flight is forecast. Spin the rock up, dig, and play catch.",
+    spin: 0.5,
+    crew: Miner.all,
+    pockets: Site.all.map(site => pocket(site, Ore.all[Int(site) % Ore.all.size])),
+    orders: [],
+    forecast: 40.0,
+    par: 0,
   },
 ]

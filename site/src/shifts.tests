@@ -3,8 +3,9 @@ import ./game { Game }
 import ./rock { Rock }
 import ./solutions
 
-test "every shift can be finished within its par" {
+test "every shift that has orders can be finished within its par" {
   number = each(0..all.size)
+  if all[number].is_free_play() { return }
   var game = Game(all[number])
   for move in solutions.all[number] {
     expect not game.is_finished()
