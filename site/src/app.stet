@@ -1,12 +1,15 @@
 // Catch on a Tumbling Asteroid: the page's frame, and its clock.
+import icons { Icon }
 import widgets/dialog
 import widgets/tooltips
+import ./effects
 import ./keys
 import ./lens
 import ./panel { Panel }
 import ./play
 import ./pointer
 import ./roster { RestartButton, Roster }
+import ./sound
 import ./stage { Stage }
 
 task keep_time {
@@ -18,6 +21,7 @@ task keep_time {
     seconds = min(now - last_frame, 250.0) / 1000.0
     last_frame = now
     lens.follow(seconds, play.game.shift.spin * pass_time(seconds))
+    effects.advance(seconds)
   }
 }
 
@@ -37,6 +41,7 @@ view Page() {
       <Roster/>
       <div class="tools">
         <RestartButton/>
+        <MuteButton/>
       </div>
     </header>
     <Stage/>
@@ -44,4 +49,12 @@ view Page() {
     <dialog.ConfirmDialog/>
     <tooltips.Tooltips/>
   </main>
+}
+
+view MuteButton() {
+  live label = if sound.is_muted { "Turn sound on" } else { "Turn sound off" }
+
+  <button class="ghost icon" aria-label={@label} data-tip={@label} on.click={sound.toggle()}>
+    <Icon name={if sound.is_muted { icons.volume_x } else { icons.volume_2 }}/>
+  </button>
 }

@@ -10,3 +10,10 @@ test "the switch and the small picture both swap the views" {
   tab.click("Swap the views")
   expect tab.texts(css("[aria-pressed=true], .inset")) == ["Bo's view", "From space"]
 }
+
+test "the sound stays off after a reload" {
+  tab = open_tab("/")
+  tab.click("Turn sound off")
+  tab.reload()
+  expect tab.is_visible("Turn sound on")
+}

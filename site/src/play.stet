@@ -1,6 +1,8 @@
 // The state of play, and everything that the player can do to it.
 import ./aim { Aim }
 import ./crew { Miner }
+import ./effects { Effect }
+import ./flight { Flight }
 import ./game { Airborne, Game }
 import ./outcome { Outcome }
 import ./progress
@@ -69,6 +71,7 @@ pub fn choose(sack: Int) {
 fn dig(sack: Int) {
   @game.dig(sack)
   @has_dug_since_throw = true
+  effects.show(:dig, @game.shift.pockets[sack].site.hollow().center, "#c9a98c")
 }
 
 pub fn set_aim(chosen: Aim) {
@@ -95,6 +98,7 @@ fn throw(sack: Int) {
   @has_dug_since_throw = false
   @flight_time = 0.0
   @news = ""
+  effects.show(:throw, @miner.stance().hands, @miner.color)
 }
 
 pub fn replay() {
@@ -119,20 +123,19 @@ fn land() {
   Airborne { sack, flight } = @game.airborne else return
   @game.land()
 
-  var report = Outcome.of(flight).report()
-  if flight.ending is :caught(_) and flight.laps() > 0.5 { report = "The long way round! {report}" }
-  if @game.holder_of(sack) is some(holder) {
-    @miner = holder
-    sequel = if flight.ending is :caught(_) {
-      "Now pass it on."
-    } else {
-      "A drone fetched it back."
-    }
+  if @game.holder_of(sack) is some(holder) { @miner = holder } else { @chosen_sack = none }
+  if @game.is_finished() { progress.record(@game.shift.title, @game.throws) }
+  announce(sack, flight)
+}
 
-    @news = "{report} {sequel}"
-  } else {
-    @chosen_sack = none
-    @news = "{report} Order filled!"
-    if @game.is_finished() { progress.record(@game.shift.title, @game.throws) }
+fn announce(sack: Int, flight: Flight) {
+  (effect, sequel) = match flight.ending {
+    :caught(_) if @game.sacks[sack] is :delivered(_) => (Effect.delivery, "Order filled!")
+    :caught(_) => (Effect.caught, "Now pass it on.")
+    :crashed | :adrift => (Effect.miss, "A drone fetched it back.")
   }
+
+  cheer = if effect != :miss and flight.laps() > 0.5 { "The long way round! " } else { "" }
+  @news = "{cheer}{Outcome.of(flight).report()} {sequel}"
+  effects.show(effect, flight.landing().position, @game.ore_of(sack).color)
 }

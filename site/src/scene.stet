@@ -1,8 +1,10 @@
 // Paints the state of play, from back to front. Both views are painted by this one function.
 import browser
 import ./camera { Camera }
+import ./effects
 import ./flight { Flight, fly }
 import ./lens { Picture }
+import ./paint/bursts
 import ./paint/figures
 import ./paint/gravity
 import ./paint/ground
@@ -36,6 +38,7 @@ pub fn paint(pen: Pen, camera: Camera, picture: Picture) {
   paint_crew(pen, camera, picture)
   paint_latest_throw(pen, camera, picture)
   paint_next_throw(pen, camera, picture)
+  for burst in effects.bursts { bursts.paint(pen, camera, burst) }
 }
 
 fn paint_crew(pen: Pen, camera: Camera, picture: Picture) {

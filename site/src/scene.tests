@@ -70,7 +70,7 @@ test "both pictures mark the same landing, whichever is the large one" {
   tab.click("Dig Bo's ice")
   throw(tab, short_throw)
   set_aim(tab, Aim { lean: 0, power: 10 })
-  wait(500ms)
+  wait(1500ms)  // The dust has to clear.
 
   flight = short_flight()
   expect flight.ending == :crashed
