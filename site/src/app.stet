@@ -3,6 +3,7 @@ import icons { Icon }
 import widgets/dialog
 import widgets/tooltips
 import ./effects
+import ./help { HelpButton }
 import ./keys
 import ./lens
 import ./panel { Panel }
@@ -42,6 +43,7 @@ view Page() {
       <div class="tools">
         <RestartButton/>
         <MuteButton/>
+        <HelpButton/>
       </div>
     </header>
     <Stage/>

@@ -17,3 +17,12 @@ test "the sound stays off after a reload" {
   tab.reload()
   expect tab.is_visible("Turn sound on")
 }
+
+test "the help lists the keys, which do nothing while it's open" {
+  tab = open_tab("/")
+  tab.click("Help")
+  expect tab.is_visible("Dig or throw")
+  tab.press("t")
+  tab.click("Back to work")
+  expect not tab.is_visible("Dig or throw") and tab.texts(css("#rock-left")) == ["100%"]
+}

@@ -1,0 +1,3 @@
+h2 { outline: none; }
+p { font-size: 0.9rem; color: var(--soft); }
+b { color: var(--gold); }

@@ -1,0 +1,42 @@
+// How to play.
+import icons { Icon }
+import widgets/dialog
+import widgets/shortcuts
+import ./keys
+
+pub view HelpButton() {
+  var is_open = false
+
+  <button class="ghost icon" aria-label="Help" data-tip="How to play" on.click={@is_open = true}>
+    <Icon name={icons.circle_question_mark}/>
+  </button>
+  if @is_open {
+    <dialog.Dialog aria-label="How to play" on.close={@is_open = false}>
+      <h2 tabindex="-1" autofocus>"How to play"</h2>
+      <Rules/>
+      <shortcuts.Sheet commands={keys.commands}/>
+      <footer><button class="primary" on.click={@is_open = false}>"Back to work"</button></footer>
+    </dialog.Dialog>
+  }
+}
+
+view Rules() {
+  <p>
+    <b>"Dig. "</b>
+    "Each pocket of ore gives one sack. It leaves a hollow, and rock that's gone no longer pulls."
+  </p>
+  <p>
+    <b>"Aim. "</b>
+    "The dots forecast the flight. If they stop short, each miss shows you more of the next one."
+  </p>
+  <p>
+    <b>"Catch. "</b>
+    "A sack has to come inside a miner's ring below its safe speed. Green dots are slow enough, "
+    "and red circles are too fast. Fill every order within par for three stars."
+  </p>
+  <p>
+    <b>"Look twice. "</b>
+    "From space a sack simply falls, and a dotted outline shows where the rock will be when it "
+    "lands. The miner turns with the ground, and sees that same flight curl and loop."
+  </p>
+}
