@@ -17,6 +17,7 @@
   --popover: #191e3a;
   --muted: #232949;
   --secondary: #232949;
+  --input: #6c75a8;
   --accent: #2b3258;
 }
 

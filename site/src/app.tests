@@ -26,3 +26,19 @@ test "the help lists the keys, which do nothing while it's open" {
   tab.click("Back to work")
   expect not tab.is_visible("Dig or throw") and tab.texts(css("#rock-left")) == ["100%"]
 }
+
+test "on a phone, the picture and the Throw button fit on the screen together" {
+  tab = open_tab("/")
+  tab.resize(360, 720)
+  tab.click(css("nav button:nth-child(6)"))
+  expect not tab.overflows_horizontally(css("html"))
+  button = tab.bounding_box(css("#go"))
+  expect button.y + button.height <= 720.0 and tab.bounding_box(css("#large")).height >= 360.0
+}
+
+test "random presses don't break the page" {
+  set_time_limit(180s)
+  tab = open_tab("/")
+  tab.set_frame_rate(1)
+  tab.run_random_steps(60)
+}

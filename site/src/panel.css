@@ -53,7 +53,7 @@ fieldset {
   border: 0;
 }
 
-input { width: 100%; }
+[type="range"] { width: 100%; }
 .reading { font-size: 0.9rem; text-align: right; font-variant-numeric: tabular-nums; }
 #go { width: 100%; min-height: 2.8rem; font-size: 1.05rem; font-weight: 700; }
 

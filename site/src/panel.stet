@@ -6,6 +6,7 @@ import ./crew { Miner }
 import ./lens
 import ./outcome { time_text }
 import ./play
+import ./roster { Result }
 import ./shifts { Ore }
 
 pub view Panel() {
@@ -20,7 +21,7 @@ pub view Panel() {
       <Sacks/>
       <GravitySwitch/>
     </div>
-    <Controls/>
+    if play.game.is_finished() { <Result/> } else { <Controls/> }
   </aside>
 }
 
@@ -190,7 +191,7 @@ view Controls() {
     <button
       id="go"
       class="primary"
-      aria-disabled={play.flight_time is not none or play.next_sack is none}
+      aria-disabled={play.flight_time is not none}
       on.click={play.go_on()}
     >
       {next_step()}

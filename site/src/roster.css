@@ -20,18 +20,19 @@ nav [aria-current="step"] { background: var(--muted); box-shadow: inset 0 0 0 1p
 .earned { color: var(--gold); }
 
 .result {
-  display: flex;
-  gap: 1.2rem;
-  align-items: center;
-  padding: 0.9rem 1.2rem;
-  border: 1px solid var(--gold);
-  border-radius: 1rem;
+  position: sticky;
+  bottom: 0;
+  display: grid;
+  gap: 0.7rem;
+  justify-items: center;
+  padding: 1.4rem 1rem 1rem;
+  border-top: 1px solid var(--gold);
   background: var(--raised);
-  text-align: left;
-  pointer-events: auto;
+  text-align: center;
 }
 
-.result .stars { font-size: 2rem; }
+.result .stars { font-size: 2.8rem; }
+.result button { width: 100%; min-height: 2.8rem; font-size: 1.05rem; font-weight: 700; }
 h2 { margin: 0; font-size: 1.2em; }
 p { margin: 0; color: var(--soft); }
 
@@ -46,6 +47,5 @@ p { margin: 0; color: var(--soft); }
 @media (max-width: 760px) {
   nav { order: 1; justify-content: space-between; gap: 0; width: 100%; }
   nav button { min-width: 0; }
-  .result { gap: 0.6rem; padding: 0.5rem 0.6rem; font-size: 0.75rem; }
-  .result .stars { font-size: 1.1rem; }
+  .result { position: static; order: -1; padding-top: 0.8rem; }
 }

@@ -1,6 +1,7 @@
 // Paints the state of play, from back to front. Both views are painted by this one function.
 import browser
 import ./camera { Camera }
+import ./crew { Miner, Stance }
 import ./effects
 import ./flight { Flight, fly }
 import ./lens { Picture }
@@ -47,13 +48,21 @@ fn paint_crew(pen: Pen, camera: Camera, picture: Picture) {
     wanted = orders.filter(order => order.miner == miner).map(order => order.ore)
     is_idle = wanted.is_empty() and not play.game.sacks.has(:held(miner))
     figures.paint_miner(pen, camera, miner, if is_idle { :idle } else { :ready })
+    paint_sacks_of(pen, camera, miner)
     if picture == :large { figures.paint_name(pen, camera, miner, wanted) }
   }
+}
 
+// The chosen sack is in its miner's right hand, and any others are stacked on the left.
+fn paint_sacks_of(pen: Pen, camera: Camera, miner: Miner) {
+  Stance { feet, up, .. } = miner.stance()
+  var stacked = 0.0
   for sack, pocket in play.game.shift.pockets {
-    stance = play.game.holder_of(sack)?.stance() else continue
-    in_hand = stance.hands + stance.up * 0.7 - stance.up.perpendicular() * 0.8
-    figures.paint_sack(pen, camera, in_hand, pocket.ore, angle_of(stance.up))
+    if play.game.holder_of(sack) != miner { continue }
+    if play.chosen_sack != sack { stacked += 0.5 }
+    (left, height) = if play.chosen_sack == sack { (-0.8, 1.7) } else { (0.95, stacked) }
+    position = feet + up * height + up.perpendicular() * left
+    figures.paint_sack(pen, camera, position, pocket.ore, angle_of(up))
   }
 }
 

@@ -8,7 +8,7 @@ canvas { position: absolute; inset: 0; width: 100%; height: 100%; }
   position: absolute;
   top: 1rem;
   right: 1rem;
-  width: clamp(6rem, 22%, 15rem);
+  width: clamp(5.6rem, 19%, 16rem);
   height: auto;
   aspect-ratio: 1;
   overflow: hidden;

@@ -6,7 +6,6 @@ import ./lens { Picture }
 import ./plane { vector }
 import ./play
 import ./pointer
-import ./roster { Result }
 import ./scene
 
 fn keep_painting(canvas: HTMLCanvasElement, picture: Picture) {
@@ -71,7 +70,6 @@ pub view Stage() {
       <span>{title_of(lens.viewpoint.other())}</span>
     </button>
     <footer>
-      if play.game.is_finished() { <Result/> }
       <Commentary/>
     </footer>
   </div>

@@ -13,8 +13,8 @@ pub fn paint(pen: Pen, camera: Camera, burst: Burst) {
   pen.global_alpha = left
   ring(pen, burst.center, radius, burst.color, 0.12 * left)
   for i in 0..burst.effect.chips {
-    spot =
-      burst.center + direction(F64(i) * 2.4) * (radius * (0.35 + (F64(i) * 0.37).floor_mod(0.8)))
+    spot = burst.center
+      + direction(F64(i) * 2.4) * (radius * (0.35 + (F64(i * i) * 0.137).floor_mod(0.8)))
     paint_nugget(pen, spot, direction(F64(i) + burst.progress * 6.0) * 0.22, burst.color)
   }
 

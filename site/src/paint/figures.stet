@@ -48,7 +48,11 @@ pub fn paint_miner(pen: Pen, camera: Camera, miner: Miner, pose: Pose) {
 // A miner's name, above a nugget for each sack that they're waiting for.
 pub fn paint_name(pen: Pen, camera: Camera, miner: Miner, wanted: [Ore]) {
   stance = miner.stance()
-  spot = camera.place(stance.hands + stance.up * reach) + camera.to_screen(stance.up) * 22.0
+  overhead = camera.place(stance.hands + stance.up * reach) + camera.to_screen(stance.up) * 22.0
+
+  // On a narrow screen, a name that would be cut off goes above the miner's ring instead.
+  x = max(20.0, min(overhead.x, 2.0 * camera.center.x - 20.0))
+  spot = vector(x, overhead.y - 2.0 * (x - overhead.x).abs())
   label(
     pen,
     miner.title,
