@@ -12,16 +12,18 @@
   --faint: #9aa2c6;
   --raised: #191e3a;
   --line: 1px solid #ffffff1c;
+}
+
+/* The game is always dark, and tints the look's grays to match its sky. */
+.game {
   --background: #11152a;
   --card: #191e3a;
   --popover: #191e3a;
   --muted: #232949;
   --secondary: #232949;
-  --input: #6c75a8;
+  --input: #7780b3;
   --accent: #2b3258;
-}
-
-.game {
+  background: var(--background);
   display: grid;
   grid-template: auto minmax(0, 1fr) / minmax(0, 1fr) 21rem;
   height: 100dvh;
@@ -42,7 +44,7 @@ h1 span { font-size: 1rem; font-weight: 400; color: var(--soft); }
 .tools { display: flex; }
 
 @media (max-width: 760px) {
-  .game { grid-template: auto min(112vw, 58dvh) auto / minmax(0, 1fr); height: auto; }
+  .game { grid-template: auto min(112vw, 58dvh) auto / minmax(0, 1fr); height: auto; min-height: 100dvh; }
   .game > header { gap: 0; padding: 0.2rem 0.6rem 0.4rem; }
   h1 span { font-size: 0.8rem; }
 }
