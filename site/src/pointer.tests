@@ -64,3 +64,20 @@ test "a throw in the middle of a drag flies, and ends the drag" {
   expect text_of(tab, "#news") == "It hit the ground. A drone fetched it back."
   expect text_of(tab, ".reading") == "straight up | 1.00 m/s"
 }
+
+fn colors_across(tab: BrowserTab) -> List<test_tabs.TestColor> {
+  List.filled_by(5, i => tab.color_at(css("#large"), 300.0 + 80.0 * F64(i), 450.0))
+}
+
+test "the rock waits during a drag, and turns again afterward" {
+  tab = open_game()
+  tab.click("Dig Bo's ice")
+  drag_by(tab, vector(200.0, 600.0), vector(1.0, 0.0))
+  wait(2s)
+  held = colors_across(tab)
+  wait(1s)
+  expect colors_across(tab) == held
+  tab.pointer_up()
+  wait(1s)
+  expect colors_across(tab) != held
+}

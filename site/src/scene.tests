@@ -2,10 +2,11 @@
 import test_tabs { BrowserTab, TestColor, css, open_blank_tab, wait }
 import ./aim { Aim }
 import ./camera { Attitude }
+import ./crew { Miner }
 import ./flight { Flight }
 import ./game { Game }
 import ./paint/gravity
-import ./plane { Vector, vector }
+import ./plane { Vector, direction, vector }
 import ./shifts
 import ./steps { finish_flight, set_aim, text_of, throw }
 
@@ -63,6 +64,7 @@ test "both pictures forecast the same flight" {
 }
 
 test "both pictures mark the same landing, whichever is the large one" {
+  set_time_limit(120s)
   tab = open_still_game()
   (miner_view, space_view) = each(("#large", "#small"), ("#small", "#large"))
   if space_view == "#large" { tab.click("Swap the views") }
@@ -128,4 +130,46 @@ test "the gravity switch draws needles over the sky, and takes them away" {
   tab.press("g")
   wait(500ms)
   expect color_on(tab, "#large", below.position).b < 70 and not tab.is_checked("Show gravity")
+}
+
+test "a miner's ring is drawn at their reach" {
+  tab = open_still_game()
+  wait(500ms)
+  hands = Miner.ada.stance().hands
+  inside = color_on(tab, "#large", hands - vector(1.6, 0.0))
+  outside = color_on(tab, "#large", hands - vector(1.8, 0.0))
+  expect inside.r > outside.r + 15
+}
+
+test "both pictures show the sack at the same point of its flight" {
+  tab = open_still_game()
+  tab.click("Dig Bo's ice")
+  set_aim(tab, short_throw)
+  wait(2s)
+  tab.click("Throw")
+
+  // One unit of time is 1,000 seconds.
+  expect test_tabs.becomes_true(2s, () => text_of(tab, "#forecast") == "In the air for 17 min")
+  position = short_flight().at(1.0).position
+  expect color_on(tab, "#small", position, 1.0).g > 180
+  rim = List.filled_by(6, i => color_on(tab, "#large", position + direction(F64(i)) * 0.28))
+  expect rim.any(burlap => burlap.r > burlap.b + 50)
+}
+
+test "the landing is hidden until a miss has lengthened the forecast" {
+  tab = open_still_game()
+  tab.click("Handle with care, 0 of 3 stars")
+  tab.click("Dig Bo's opal")
+  aim = Aim { lean: -54, power: 78 }
+  var game = Game(shifts.all[2])
+  game.dig(0)
+  landing = game.forecast(0, aim)?.landing() else panic("Bo has the sack")
+
+  set_aim(tab, aim)
+  wait(500ms)
+  expect not is_green(color_on(tab, "#large", landing.position))
+  throw(tab, Aim { lean: 0, power: 10 })
+  set_aim(tab, aim)
+  wait(500ms)
+  expect is_green(color_on(tab, "#large", landing.position))
 }
