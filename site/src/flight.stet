@@ -29,6 +29,7 @@ pub type Flight {
     miner.distance_to(@samples[@samples.size - 1].position) <= reach
       and @samples[@samples.size - 1].velocity.length() < @throw.safe_speed
   }
+  claim if @ending is :caught(miner) { @throw.crew.has(miner) }
 
 pub fn fly(rock: Rock, throw: Throw) -> Flight {
   claim identical(result.throw, throw)
@@ -37,10 +38,28 @@ pub fn fly(rock: Rock, throw: Throw) -> Flight {
   // A sack never flies on from inside the rock, or past a neighbor who could have caught it.
   claim every sample in result.samples[..result.samples.size - 1] { is_free(sample, rock, throw) }
 
+  // Its thrower catches it only after it has left their reach, and from then on never lets it by.
+  claim if result.ending == :caught(throw.thrower) {
+    any sample in result.samples { is_away(sample, throw) }
+  }
+
+  claim every later in 0..result.samples.size - 1 {
+    every earlier in 0..later {
+      not (is_away(result.samples[earlier], throw) and is_back(result.samples[later], throw))
+    }
+  }
+
   hands = throw.thrower.stance().hands
   var sample = Sample { position: hands, velocity: throw.aim.velocity(throw.thrower) }
   var samples = List<Sample>(), has_left = false
   loop {
+    invariant has_left == any earlier in samples { is_away(earlier, throw) }
+    invariant every later in 0..samples.size {
+      every earlier in 0..later {
+        not (is_away(samples[earlier], throw) and is_back(samples[later], throw))
+      }
+    }
+
     has_left = has_left or throw.thrower.distance_to(sample.position) > reach
     samples.push(sample)
     if rock.is_solid_at(sample.position) { return Flight { throw, samples, ending: :crashed } }
@@ -62,6 +81,16 @@ spec fn is_free(sample: Sample, rock: Rock, throw: Throw) -> Bool {
   }
 
   not rock.is_solid_at(sample.position) and not is_catchable
+}
+
+spec fn is_away(sample: Sample, throw: Throw) -> Bool {
+  throw.thrower.distance_to(sample.position) > reach
+}
+
+spec fn is_back(sample: Sample, throw: Throw) -> Bool {
+  throw.crew.has(throw.thrower)
+    and throw.thrower.distance_to(sample.position) <= reach
+    and sample.velocity.length() < throw.safe_speed
 }
 
 // Throwers can catch their own sacks, but only once those have left their reach.

@@ -56,6 +56,16 @@ test "a sack that's tossed straight up is caught again, but not as it leaves" {
   expect flight.duration() > 1.0 and flight.laps() < 0.05
 }
 
+test "a sack that never leaves its thrower's reach falls through their hands" {
+  flight = fly(Rock([]), throw_by(each(Miner.all), Aim { lean: 0, power: 10 }, 6.0))
+  for sample in flight.samples {
+    expect flight.throw.thrower.distance_to(sample.position) < 1.7
+    expect sample.velocity.length() < 6.0
+  }
+
+  expect flight.ending == :crashed
+}
+
 test "a sack at exactly the safe speed, or just out of reach, isn't caught" {
   throw = throw_by(:ada, Aim {}, 4.0)
   near = Miner.bo.stance().hands + vector(0.0, 1.69)
