@@ -32,6 +32,7 @@ pub type Flight {
   claim if @ending is :caught(miner) { @throw.crew.has(miner) }
 
 pub fn fly(rock: Rock, throw: Throw) -> Flight {
+  claim terminates
   claim identical(result.throw, throw)
   claim (result.ending == :crashed) == rock.is_solid_at(result.landing().position)
 
@@ -48,6 +49,10 @@ pub fn fly(rock: Rock, throw: Throw) -> Flight {
       not (is_away(result.samples[earlier], throw) and is_back(result.samples[later], throw))
     }
   }
+
+  // It's given up as soon as it's beyond 42 km or has flown for ten hours, and never before.
+  claim if result.ending == :adrift { is_lost(result.landing(), result.samples.size - 1) }
+  claim every step in 0..result.samples.size - 1 { not is_lost(result.samples[step], step) }
 
   hands = throw.thrower.stance().hands
   var sample = Sample { position: hands, velocity: throw.aim.velocity(throw.thrower) }
@@ -92,6 +97,13 @@ spec fn is_back(sample: Sample, throw: Throw) -> Bool {
     and throw.thrower.distance_to(sample.position) <= reach
     and sample.velocity.length() < throw.safe_speed
 }
+
+// README.md's limits are written out, so that they check the constants above. A step is 40 seconds.
+spec fn is_lost(sample: Sample, step: Int) -> Bool {
+  sample.position.length() > 42.0 or step * 40 >= 10 * 60 * 60
+}
+
+claim time_step * 1000.0 == 40.0
 
 // Throwers can catch their own sacks, but only once those have left their reach.
 fn catcher_of(sample: Sample, throw: Throw, has_left: Bool) -> Miner? {

@@ -91,3 +91,18 @@ test "every flight starts in the thrower's hands and stays where it ends" (
   expect flight.at(flight.duration()) == flight.landing() and flight.at(99.0) == flight.landing()
   expect 0.0 < flight.duration() <= 36.0
 }
+
+test "a sack that escapes is given up on the step that takes it beyond 42 km" {
+  flight = fly(Rock([]), throw_by(:cruz, Aim { lean: 0, power: 180 }))
+  before = flight.samples[flight.samples.size - 2]
+  expect flight.ending == :adrift
+  expect before.position.length() <= 42.0 < flight.landing().position.length()
+}
+
+test "a sack that stays near is given up after ten hours" {
+  // Nothing pulls or turns, so in 36,000 seconds at half a meter a second it goes 18 km.
+  nothing = Rock([Hollow { center: origin, radius: 20.0 }])
+  flight = fly(nothing, Throw { ..throw_by(:eli, Aim { lean: 0, power: 10 }), spin: 0.0 })
+  expect flight.ending == :adrift and flight.duration() == 36.0
+  expect Miner.eli.distance_to(flight.landing().position).is_near(18.0, 1e-6)
+}
