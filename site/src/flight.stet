@@ -36,8 +36,15 @@ pub fn fly(rock: Rock, throw: Throw) -> Flight {
   claim identical(result.throw, throw)
   claim (result.ending == :crashed) == rock.is_solid_at(result.landing().position)
 
+  // It leaves the thrower's hands as aimed, and each step is taken over this rock, at this spin.
+  claim identical(result.samples[0], first_sample(throw))
+  claim every step in 1..result.samples.size {
+    identical(result.samples[step], next_sample(result.samples[step - 1], rock, throw.spin))
+  }
+
   // A sack never flies on from inside the rock, or past a neighbor who could have caught it.
   claim every sample in result.samples[..result.samples.size - 1] { is_free(sample, rock, throw) }
+  claim if result.ending == :adrift { is_free(result.landing(), rock, throw) }
 
   // Its thrower catches it only after it has left their reach, and from then on never lets it by.
   claim if result.ending == :caught(throw.thrower) {
@@ -50,14 +57,18 @@ pub fn fly(rock: Rock, throw: Throw) -> Flight {
     }
   }
 
+  claim every sample in result.samples {
+    not (result.ending == :adrift and is_away(sample, throw) and is_back(result.landing(), throw))
+  }
+
   // It's given up as soon as it's beyond 42 km or has flown for ten hours, and never before.
   claim if result.ending == :adrift { is_lost(result.landing(), result.samples.size - 1) }
   claim every step in 0..result.samples.size - 1 { not is_lost(result.samples[step], step) }
 
-  hands = throw.thrower.stance().hands
-  var sample = Sample { position: hands, velocity: throw.aim.velocity(throw.thrower) }
+  var sample = first_sample(throw)
   var samples = List<Sample>(), has_left = false
   loop {
+    invariant identical(samples.first() else sample, first_sample(throw))
     invariant has_left == any earlier in samples { is_away(earlier, throw) }
     invariant every later in 0..samples.size {
       every earlier in 0..later {
@@ -72,6 +83,7 @@ pub fn fly(rock: Rock, throw: Throw) -> Flight {
       return Flight { throw, samples, ending: :caught(miner) }
     }
 
+    prove not (has_left and is_back(sample, throw))
     if samples.size > max_steps or sample.position.length() > max_distance {
       return Flight { throw, samples, ending: :adrift }
     }
@@ -112,6 +124,12 @@ fn catcher_of(sample: Sample, throw: Throw, has_left: Bool) -> Miner? {
   throw.crew.first_where(miner => {
     miner.distance_to(sample.position) <= reach and (has_left or miner != throw.thrower)
   })
+}
+
+fn first_sample(throw: Throw) -> Sample {
+  claim identical(result.position, throw.thrower.stance().hands)
+
+  Sample { position: throw.thrower.stance().hands, velocity: throw.aim.velocity(throw.thrower) }
 }
 
 // This is a leapfrog step, which keeps an orbit from gaining or losing energy.
