@@ -47,6 +47,19 @@ pub type Game {
       and airborne.flight.throw.safe_speed == @shift.pockets[airborne.sack].ore.safe_speed
       and identical(airborne.flight, fly(@rock, airborne.flight.throw))
   }
+  // It was thrown by one of this shift's crew, among that crew and at this shift's spin.
+  claim if @airborne is some(airborne) {
+    @shift.crew.has(airborne.flight.throw.thrower)
+      and airborne.flight.throw.crew == @shift.crew
+      and identical(airborne.flight.throw.spin, @shift.spin)
+  }
+  // Nobody who is off the shift ever has a sack, or is about to catch one.
+  claim every sack in @sacks {
+    if sack is :held(miner) { @shift.crew.has(miner) }
+  }
+  claim if @airborne is some(airborne) and airborne.flight.ending is :caught(miner) {
+    @shift.crew.has(miner)
+  }
 
 pub fn Game.new(take shift: Shift) -> Game {
   sacks = List.filled(shift.pockets.size, Sack.buried)
@@ -92,6 +105,16 @@ pub fn Game.dig(edit self, sack: Int) {
 
 // How a sack would fly. It's none unless someone is holding that sack and the sky is clear.
 pub fn Game.forecast(self, sack: Int, aim: Aim) -> Flight? {
+  claim (result is none) == (@airborne is not none or @sacks.get(sack) is not some(:held(_)))
+  claim if result is some(flight) {
+    @sacks[sack] == :held(flight.throw.thrower)
+      and flight.throw.aim == aim
+      and flight.throw.safe_speed == @shift.pockets[sack].ore.safe_speed
+      and flight.throw.crew == @shift.crew
+      and identical(flight.throw.spin, @shift.spin)
+      and identical(flight, fly(@rock, flight.throw))
+  }
+
   if @airborne is not none { return none }
   thrower = try @holder_of(sack)
   safe_speed = @ore_of(sack).safe_speed

@@ -42,3 +42,11 @@ test "each miss lengthens the forecast, until an order is filled" {
   play(edit game, 0, Aim { lean: 20, power: 102 })
   expect game.forecast_time() == 3.0
 }
+
+test "a miner who is off the shift lets by a sack that they could have caught" {
+  var game = Game(shifts.all[0])
+  game.dig(1)
+  flight = game.forecast(1, Aim { lean: -90, power: 50 }) else panic("Ada has the sack")
+  expect fly(game.rock, Throw { ..flight.throw, crew: Miner.all }).ending == :caught(:fen)
+  expect flight.ending == :crashed
+}

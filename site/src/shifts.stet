@@ -30,6 +30,7 @@ pub fn Site.hollow(self) -> Hollow { Hollow { center: vector(@x, @y), radius: @r
 pub data Pocket { site: Site, ore: Ore }
 pub data Order { miner: Miner, ore: Ore }
 
+// Only the crew dig, and only they place orders.
 pub data Shift {
   title: Text,
   briefing: Text,
@@ -40,6 +41,8 @@ pub data Shift {
   forecast: F64,  // How much of a flight is shown in advance, until someone misses.
   par: Int,       // The most throws that still earn three stars.
 }
+  where pockets.all(pocket => crew.has(pocket.site.miner))
+    and orders.all(order => crew.has(order.miner))
 
 pub fn Shift.is_free_play(self) -> Bool { @orders.is_empty() }
 
