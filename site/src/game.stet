@@ -47,6 +47,8 @@ pub type Game {
       and airborne.flight.throw.safe_speed == @shift.pockets[airborne.sack].ore.safe_speed
       and identical(airborne.flight, fly(@rock, airborne.flight.throw))
   }
+  // No other sack is flying, so none is left in the air for good.
+  claim every i, sack in @sacks { sack != :flying or @airborne?.sack == i }
   // It was thrown by one of this shift's crew, among that crew and at this shift's spin.
   claim if @airborne is some(airborne) {
     @shift.crew.has(airborne.flight.throw.thrower)
@@ -62,6 +64,8 @@ pub type Game {
   }
 
 pub fn Game.new(take shift: Shift) -> Game {
+  claim identical(result.shift, shift) and every sack in result.sacks { sack == :buried }
+
   sacks = List.filled(shift.pockets.size, Sack.buried)
   Game { shift, rock: Rock([]), sacks }
 }
@@ -83,11 +87,20 @@ pub fn Game.open_orders(self) -> List<Order> {
   open
 }
 
-pub fn Game.is_finished(self) -> Bool { not @shift.is_free_play() and @open_orders().is_empty() }
+pub fn Game.is_finished(self) -> Bool {
+  spec count = @shift.orders.size
+  claim result == (count > 0 and every order in 0..count { @sacks.has(:delivered(order)) })
+
+  not @shift.is_free_play() and @open_orders().is_empty()
+}
 
 pub fn Game.forecast_time(self) -> F64 { @shift.forecast + F64(@misses) * forecast_per_miss }
 
 pub fn Game.set_spin(edit self, spin: F64) {
+  // Only the spin changes, and never on a shift that has orders.
+  claim identical(self, Game { ..old self, shift: Shift { ..old @shift, spin: @shift.spin } })
+  claim @shift.orders.is_empty() or identical(self, old self)
+
   if @shift.is_free_play() and @airborne is none { @shift.spin = spin }
 }
 
@@ -96,6 +109,13 @@ pub fn Game.can_dig(self, sack: Int) -> Bool { @airborne is none and @sacks.get(
 
 pub fn Game.dig(edit self, sack: Int) {
   claim every order: Int { @is_filled(order) == (old self).is_filled(order) }
+
+  // The sack goes to whoever works its pocket, and no other sack moves.
+  claim if old @airborne is none and old @sacks.get(sack) == :buried {
+    @sacks[sack] == :held(@shift.pockets[sack].site.miner) and moves_only(old self, self, sack)
+  } else {
+    identical(self, old self)
+  }
 
   if not @can_dig(sack) { return }
   site = @shift.pockets[sack].site
@@ -129,6 +149,7 @@ pub fn Game.throw(edit self, sack: Int, aim: Aim) {
   }
 
   claim every order: Int { @is_filled(order) == (old self).is_filled(order) }
+  claim moves_only(old self, self, sack) and identical(@rock, old @rock)
 
   flight = @forecast(sack, aim) else return
   @airborne = Airborne { sack, flight }
@@ -162,6 +183,16 @@ pub fn Game.land(edit self) {
     }
   }
 
+  // The sack ends up with its catcher, or else with its thrower, and nothing else moves.
+  claim @airborne is none and identical(@rock, before.rock)
+  claim match before.airborne {
+    some(Airborne { sack, flight }) => moves_only(before, self, sack) and match flight.ending {
+      :caught(miner) => has_sack(self, miner, sack)
+      :crashed | :adrift => @sacks[sack] == :held(flight.throw.thrower)
+    }
+    none => identical(self, before)
+  }
+
   Airborne { sack, flight } = @airborne else return
   ore = @ore_of(sack)
   place: Sack = match flight.ending {
@@ -177,6 +208,33 @@ pub fn Game.land(edit self) {
   if place is :delivered(_) { @misses = 0 }
   @sacks[sack] = place
   @airborne = none
+}
+
+// A miss never costs the player their progress: every sack is where it was before the throw.
+pub proof fn a_miss_loses_nothing(game: Game, sack: Int, aim: Aim) {
+  claim if game.forecast(sack, aim) is some(flight) and flight.ending is not :caught(_) {
+    after_throw(game, sack, aim).sacks == game.sacks
+  }
+}
+
+fn after_throw(take game: Game, sack: Int, aim: Aim) -> Game {
+  game.throw(sack, aim)
+  game.land()
+  game
+}
+
+spec fn moves_only(before: Game, after: Game, sack: Int) -> Bool {
+  identical(after.shift, before.shift)
+    and every i, earlier in before.sacks { i == sack or after.sacks.get(i) == earlier }
+}
+
+// The miner is holding the sack, or it has filled an order of theirs.
+spec fn has_sack(game: Game, miner: Miner, sack: Int) -> Bool {
+  match game.sacks.get(sack) {
+    some(:held(holder)) => holder == miner
+    some(:delivered(order)) => game.shift.orders.get(order)?.miner == miner
+    else => false
+  }
 }
 
 spec fn fills(before: Game, after: Game, order: Int) -> Bool {

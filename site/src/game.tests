@@ -1,3 +1,4 @@
+import ./flight { Ending }
 import ./shifts
 
 const feeble = Aim { lean: 0, power: 10 }
@@ -49,4 +50,13 @@ test "a miner who is off the shift lets by a sack that they could have caught" {
   flight = game.forecast(1, Aim { lean: -90, power: 50 }) else panic("Ada has the sack")
   expect fly(game.rock, Throw { ..flight.throw, crew: Miner.all }).ending == :caught(:fen)
   expect flight.ending == :crashed
+}
+
+test "a sack that's passed on and then missed goes back to its thrower, and not its digger" {
+  (aim, ending) = each((feeble, Ending.crashed), (Aim { lean: -60, power: 180 }, Ending.adrift))
+  var game = Game(shifts.all[2])
+  play(edit game, 0, Aim { lean: -54, power: 78 })
+  expect game.shift.pockets[0].site.miner == :bo and game.forecast(0, aim)?.ending == ending
+  play(edit game, 0, aim)
+  expect game.sacks == [:held(:ada), :buried]
 }
