@@ -1,50 +1,15 @@
 // These read pixels back from both pictures.
-import test_tabs { BrowserTab, TestColor, css, open_blank_tab, wait }
+import test_tabs { css, wait }
 import ./aim { Aim }
-import ./camera { Attitude }
 import ./crew { Miner }
-import ./flight { Flight }
 import ./game { Game }
 import ./paint/gravity
-import ./plane { Vector, direction, vector }
+import ./pictures { color_on, is_green, is_white, open_still_game, short_flight, short_throw }
+import ./plane { direction, vector }
 import ./shifts
 import ./steps { finish_flight, set_aim, text_of, throw }
 
 with test_tabs
-
-// This one falls into the waist, and stays low enough that the cameras don't pull back.
-const short_throw = Aim { lean: -80, power: 60 }
-
-// With reduced motion the rock only turns during a flight, so a test knows just how far it has.
-fn open_still_game() -> BrowserTab {
-  tab = open_blank_tab()
-  tab.set_reduced_motion(true)
-  tab.visit("/")
-  tab.set_frame_rate(4)
-  tab
-}
-
-fn short_flight() -> Flight {
-  var game = Game(shifts.all[0])
-  game.dig(0)
-  game.forecast(0, short_throw) else panic("Bo has the sack")
-}
-
-// The color at a point of the rock's map, once the rock has turned for `time`. The sums are done
-// here, so that they check the camera's.
-fn color_on(tab: BrowserTab, canvas: Str, point: Vector, time: F64 = 0.0) -> TestColor {
-  box = tab.bounding_box(css(canvas))
-  angle = point.y.atan2(point.x) + Attitude(:miner, :bo).rock_angle + 0.38 * time
-  distance = point.length() * min(box.width, box.height) / 30.0
-  x = box.width / 2.0 + distance * angle.cos()
-  tab.color_at(css(canvas), x, box.height / 2.0 - distance * angle.sin())
-}
-
-fn is_green(color: TestColor) -> Bool {
-  color.g > 150 and color.g > color.r + 30 and color.g > color.b + 20
-}
-
-fn is_white(color: TestColor) -> Bool { min(color.r, min(color.g, color.b)) > 245 }
 
 test "both pictures forecast the same flight" {
   tab = open_still_game()

@@ -1,0 +1,102 @@
+// These read each path and mark back from the pixels of both pictures, in both views.
+import test_tabs { TestColor, becomes_true, wait }
+import ../aim { Aim }
+import ../camera { Viewpoint }
+import ../pictures { Sight, both_sights, first_flight, is_green, open_aimed_game, short_throw }
+import ../crew { Miner }
+import ../plane { direction, turned }
+import ../steps { text_of }
+
+with test_tabs
+
+const throw_to_ada = Aim { lean: -62, power: 76 }
+
+fn is_red(color: TestColor) -> Bool { color.r > 220 and color.g < 130 and color.b < 130 }
+
+fn is_icy(color: TestColor) -> Bool { color.g > 120 and color.b > color.r + 50 }
+
+test "the trail of a sack in flight follows its path, and ends at the sack" {
+  set_time_limit(120s)
+  large = each(Viewpoint.all)
+  tab = open_aimed_game(throw_to_ada, large)
+  flight = first_flight(throw_to_ada)
+  tab.click("Throw")
+
+  // That's two units of time.
+  expect becomes_true(3s, () => text_of(tab, "#forecast") == "In the air for 33 min")
+  for sight in both_sights(tab, large) {
+    for time in [0.6, 0.9, 1.2, 1.5, 1.7] {
+      expect is_icy(sight.color_of(flight.at(time).position, time))
+    }
+
+    expect sight.color_of(flight.at(2.0).position, 2.0).g > 200
+    expect not is_icy(sight.color_of(flight.at(2.4).position, 2.4))
+  }
+}
+
+test "a forecast crash is marked by a cross, where the sack will hit" {
+  set_time_limit(120s)
+  large = each(Viewpoint.all)
+  flight = first_flight(short_throw)
+  expect flight.ending == :crashed
+  for sight in both_sights(open_aimed_game(short_throw, large), large) {
+    spot = sight.pixel_of(flight.landing().position, flight.duration())
+    for arm in [vector(2.5, 2.5), vector(2.5, -2.5)] {
+      for along in [-1.0, 0.0, 1.0] { expect is_red(sight.color_at(spot + arm * along)) }
+    }
+  }
+}
+
+test "a forecast catch is marked by a dot in a ring, where the sack will be caught" {
+  set_time_limit(120s)
+  large = each(Viewpoint.all)
+  flight = first_flight(throw_to_ada)
+  expect flight.ending == :caught(:ada)
+  for sight in both_sights(open_aimed_game(throw_to_ada, large), large) {
+    spot = sight.pixel_of(flight.landing().position, flight.duration())
+    radius = if sight.canvas == "#large" { 9.6 } else { 4.8 }
+    expect is_green(sight.color_at(spot))
+    for i in 0..6 {
+      expect is_green(sight.color_at(spot + direction(F64(i)) * radius))
+    }
+  }
+}
+
+// Of the points that will have turned out over the sky by `time`, the share that are painted.
+fn share_lit(sight: Sight, points: [Vector], time: F64) -> F64 {
+  over_sky = points.filter(point => not peanut.contains(turned(point, sight.spin * time) * 0.97))
+  expect over_sky.size >= 20
+  F64(over_sky.count(point => brightness(sight.color_of(point, time)) > 100)) / F64(over_sky.size)
+}
+
+fn brightness(color: TestColor) -> Int { max(color.r, max(color.g, color.b)) }
+
+test "only from space, dots show where the rock and the rings will be at the landing" {
+  set_time_limit(120s)
+  large = each(Viewpoint.all)
+  sight = Sight(open_aimed_game(throw_to_ada, large), "#large", pictures.first_spin)
+  landing = first_flight(throw_to_ada).duration()
+  bos_ring = List.filled_by(60, i => Miner.bo.stance().hands + direction(F64(i)) * 1.7)
+  for shape in [peanut.outline, bos_ring] {
+    // Three pixels in every eight are drawn. Elsewhere, only a few lines and stars cross the shape.
+    share = share_lit(sight, shape, landing)
+    expect if large == :space { share > 0.35 } else { share < 0.2 }
+  }
+
+  expect share_lit(sight, peanut.outline, -landing) < 0.2
+}
+
+test "after the landing, a faint line shows the way that the sack went" {
+  set_time_limit(120s)
+  large = each(Viewpoint.all)
+  tab = open_aimed_game(throw_to_ada, large)
+  flight = first_flight(throw_to_ada)
+  steps.throw(tab, throw_to_ada)
+  wait(1250ms)  // The chips have to clear.
+  for sight in both_sights(tab, large) {
+    for time in [0.6, 0.9, 1.2] {
+      spot = sight.pixel_of(flight.at(time).position, time)
+      expect sight.color_at(spot).g > sight.color_at(spot + vector(0.0, 3.0)).g + 20
+    }
+  }
+}
