@@ -12,6 +12,8 @@ pub data Needle { position: Vector, pull: Vector, change: F64 }
 const spots = List.filled_by(480, i => direction(F64(i) * 2.39996) * (F64(i).sqrt() * 1.05))
 
 pub fn needles_around(rock: Rock) -> List<Needle> {
+  claim every needle in result { identical(needle.pull, rock.pull_at(needle.position)) }
+
   untouched = Rock([])
   spots.filter(spot => not rock.is_solid_at(spot)).map(position => {
     (pull, before) = (rock.pull_at(position), untouched.pull_at(position))
