@@ -17,6 +17,20 @@ test "every shift that has orders can be finished within its par" {
   expect game.is_finished() and game.shift.stars_for(game.throws) == 3
 }
 
+test "a player who digs every pocket first can still finish within par" {
+  number = each(0..all.size)
+  if all[number].is_free_play() { return }
+  var game = Game(all[number])
+  for sack in reverse 0..game.sacks.size { game.dig(sack) }
+  expect game.rock.hollows.size == game.shift.pockets.size
+  for move in solutions.after_digging_all[number] {
+    game.throw(move.sack, move.aim)
+    game.land()
+  }
+
+  expect game.is_finished() and game.shift.stars_for(game.throws) == 3
+}
+
 test "on the long way round, the throws that reach Bo go around the rock" {
   var game = Game(all[4]), catches = 0
   game.dig(0)
