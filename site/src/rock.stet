@@ -47,6 +47,24 @@ pub proof fn hollows_are_empty(rock: Rock) {
   }
 }
 
+// It matters which hollows have been dug, but not in what order.
+pub proof fn order_of_digging_is_ignored(a: Rock, b: Rock, point: Vector) {
+  require is_permutation(a.hollows, b.hollows)
+
+  claim identical(a.pull_at(point), b.pull_at(point))
+  claim a.is_solid_at(point) == b.is_solid_at(point)
+
+  same_columns_remain(peanut.columns, a.hollows, b.hollows)
+}
+
+proof fn same_columns_remain(whole: [Column], a: [Hollow], b: [Hollow]) {
+  require is_permutation(a, b)
+
+  claim identical(remaining(whole, a), remaining(whole, b))
+
+  if whole.size > 0 { same_columns_remain(whole[..whole.size - 1], a, b) }
+}
+
 // How much of the asteroid's mass is left, from 0 to 1.
 pub fn Rock.share_left(self) -> F64 { strength_of(@columns) / strength_of(peanut.columns) }
 

@@ -1,4 +1,5 @@
 import ./aim { Aim }
+import ./flight { Throw, fly }
 import ./game { Game }
 import ./rock { Rock }
 import ./solutions
@@ -29,6 +30,57 @@ test "a player who digs every pocket first can still finish within par" {
   }
 
   expect game.is_finished() and game.shift.stars_for(game.throws) == 3
+}
+
+// Who throws to whom, when each of a shift's known passes is tried with this ore over this rock.
+fn catches_over(rock: Rock, number: Int, ore: Ore) -> List<(Miner, Miner)> {
+  Shift { spin, crew, .. } = all[number]
+  solutions.passes[number].filter_map(pass => {
+    throw = Throw { thrower: pass.thrower, aim: pass.aim, safe_speed: ore.safe_speed, spin, crew }
+    if fly(rock, throw).ending is :caught(catcher) { (pass.thrower, catcher) } else { none }
+  })
+}
+
+// The miners who can get a sack to `goal`, directly or through others.
+fn senders_to(goal: Miner, catches: [(Miner, Miner)]) -> Set<Miner> {
+  var senders = Set.of([goal])
+  for _ in Miner.all {
+    for (thrower, catcher) in catches {
+      if senders.has(catcher) { senders.add(thrower) }
+    }
+  }
+
+  senders
+}
+
+// The order of digging makes no difference to the rock, so this covers every order.
+test "whatever has been dug and whoever holds a sack, it can reach each miner who ordered it" {
+  set_time_limit(120s)
+  number = each(0..all.size)
+  shift = all[number]
+  if shift.is_free_play() { return }
+  var dug = List<Pocket>()
+  for pocket in shift.pockets {
+    if each(false, true) { dug.push(pocket) }
+  }
+
+  rock = Rock(dug.map(pocket => pocket.site.hollow()))
+  for ore in Set.of(dug.map(pocket => pocket.ore)) {
+    catches = catches_over(rock, number, ore)
+    for order in shift.orders.filter(it => it.ore == ore) {
+      expect senders_to(order.miner, catches) == Set.of(shift.crew)
+    }
+  }
+}
+
+test "there's a sack for every order, and nobody digs the ore that they ordered" {
+  for shift in all {
+    for order in shift.orders {
+      pockets = shift.pockets.filter(it => it.ore == order.ore)
+      expect pockets.size == shift.orders.count(it => it.ore == order.ore)
+      expect pockets.all(it => it.site.miner != order.miner)
+    }
+  }
 }
 
 test "on the long way round, the throws that reach Bo go around the rock" {

@@ -1,5 +1,6 @@
 // A way to finish each shift, found by searching over all aims.
 import ./aim { Aim }
+import ./crew { Miner }
 
 pub data Move { sack: Int, aim: Aim }
 
@@ -24,5 +25,44 @@ pub const after_digging_all: List<List<Move>> = [
   [move(0, -56, 76), move(0, -80, 56), move(1, -36, 104), move(1, -88, 58)],
   [move(0, 12, 82), move(1, -4, 84), move(2, -40, 116)],
   [move(0, 4, 80)],
-  [move(0, -76, 20), move(1, -36, 74), move(2, 8, 94), move(3, -8, 62), move(4, 20, 88), move(5, -16, 122)],
+  [
+    move(0, -76, 20), move(1, -36, 74), move(2, 8, 94), move(3, -8, 62), move(4, 20, 88),
+    move(5, -16, 122),
+  ],
+]
+
+pub data Pass { thrower: Miner, aim: Aim }
+
+fn pass(thrower: Miner, lean: Int, power: Int) -> Pass {
+  Pass { thrower, aim: Aim { lean, power } }
+}
+
+// For each shift, enough throws to get any sack where it's wanted, whatever has been dug. They were
+// picked from every fourth angle and every second speed. If a change leaves a sack with no route,
+// search those for its holder again.
+pub const passes: List<List<Pass>> = [
+  [pass(:ada, -28, 96), pass(:bo, -80, 92)],
+  [pass(:fen, -24, 80), pass(:fen, -16, 92), pass(:fen, 4, 88)],
+  [
+    pass(:ada, -100, 56), pass(:ada, -80, 80), pass(:bo, -76, 90), pass(:cruz, -100, 52),
+    pass(:dara, -100, 60), pass(:eli, -52, 108), pass(:fen, -68, 84),
+  ],
+  [
+    pass(:ada, 84, 64), pass(:bo, 68, 48), pass(:bo, 80, 70), pass(:cruz, -32, 102),
+    pass(:cruz, -24, 96), pass(:dara, 16, 80), pass(:dara, 84, 80), pass(:fen, -32, 128),
+    pass(:fen, 96, 36),
+  ],
+  [pass(:ada, -28, 114)],
+  [
+    pass(:ada, -48, 62), pass(:ada, -44, 66), pass(:ada, -40, 62), pass(:ada, -32, 64),
+    pass(:ada, -32, 74), pass(:ada, -28, 94), pass(:ada, -24, 64), pass(:ada, -24, 78),
+    pass(:ada, -20, 100), pass(:ada, 0, 94), pass(:bo, -96, 98), pass(:bo, -80, 94),
+    pass(:bo, -72, 68), pass(:bo, -72, 76), pass(:bo, -68, 66), pass(:bo, -68, 80),
+    pass(:bo, -68, 86), pass(:bo, -56, 84), pass(:cruz, -4, 76), pass(:cruz, 8, 88),
+    pass(:cruz, 12, 86), pass(:cruz, 12, 92), pass(:cruz, 28, 90), pass(:cruz, 56, 98),
+    pass(:dara, -100, 30), pass(:dara, -92, 38), pass(:dara, -72, 58), pass(:dara, -64, 62),
+    pass(:dara, -64, 74), pass(:dara, -56, 62), pass(:dara, -56, 74), pass(:dara, -56, 78),
+    pass(:dara, -28, 100), pass(:eli, -56, 90), pass(:eli, -44, 120), pass(:fen, 8, 96),
+    pass(:fen, 12, 90), pass(:fen, 16, 82),
+  ],
 ]
