@@ -1,10 +1,12 @@
 // These read pixels back from both pictures.
 import test_tabs { css, wait }
 import ./aim { Aim }
-import ./crew { Miner }
+import ./crew { Miner, Stance }
 import ./game { Game }
 import ./paint/gravity
-import ./pictures { color_on, is_green, is_white, open_still_game, short_flight, short_throw }
+import ./pictures {
+  Sight, color_on, is_green, is_white, open_still_game, short_flight, short_throw,
+}
 import ./plane { direction, vector }
 import ./shifts
 import ./steps { finish_flight, set_aim, text_of, throw }
@@ -137,4 +139,62 @@ test "the landing is hidden until a miss has lengthened the forecast" {
   set_aim(tab, aim)
   wait(500ms)
   expect is_green(color_on(tab, "#large", landing.position))
+}
+
+test "a ring is drawn for each miner on the shift, and for nobody else" {
+  tab = open_still_game()
+  wait(500ms)
+  sight = Sight(tab, "#large", 0.0)
+  ringed = Miner.all.filter(miner => {
+    Stance { hands, up, .. } = miner.stance()
+    sight.color_of(hands + up * 1.6).g > sight.color_of(hands + up * 1.8).g + 8
+  })
+
+  expect ringed == [:ada, :bo]
+}
+
+test "both pictures pull back for a high throw on a backspin, and agree on its landing" {
+  set_time_limit(120s)
+  tab = open_still_game()
+  tab.click("The long way round, 0 of 3 stars")
+  tab.click("Dig Ada's gold")
+  aim = Aim { lean: 0, power: 82 }
+  var game = Game(shifts.all[4])
+  game.dig(0)
+  flight = game.forecast(0, aim) else panic("Ada has the sack")
+  highest = flight.samples.map(it => it.position.length()).max() else panic("there are samples")
+  expect highest > 15.0
+
+  // The view from space hasn't turned since the page opened, with Bo upright.
+  radius = highest * 1.2
+  sights = [
+    Sight(tab, "#large", 0.0, upright: :ada, radius: radius),
+    Sight(tab, "#small", -0.62, radius: radius),
+  ]
+
+  (landing, time) = (flight.landing().position, flight.duration())
+  set_aim(tab, aim)
+  wait(3s)
+
+  // The flight outlasts this shift's forecast, so the dots show its start but not its end.
+  for sight in sights {
+    expect is_green(sight.color_of(flight.at(0.6).position, 0.6))
+    expect not is_green(sight.color_of(landing, time))
+  }
+
+  throw(tab, aim)
+  wait(1500ms)
+
+  // The spot is too far from Bo for his white suit to be taken for the mark.
+  expect Miner.bo.distance_to(landing) > 1.5
+  for sight in sights { expect is_white(sight.color_of(landing, time)) }
+}
+
+test "a replay isn't offered once the spin has changed, since the views would then disagree" {
+  tab = steps.open_shift("Off duty")
+  tab.click("Dig Ada's gold")
+  throw(tab, Aim { lean: 0, power: 10 })
+  expect tab.is_visible("Replay")
+  tab.type(test_tabs.role(:field, "Spin"), "0.2")
+  expect not tab.is_visible("Replay")
 }
