@@ -5,11 +5,28 @@ import ./flight { Flight }
 pub type Outcome = caught(Miner, F64) | too_fast(Miner, F64) | crashed | adrift
 
 pub fn Outcome.of(flight: Flight) -> Outcome {
+  // The player is only told what happened, and never about a miner who wasn't there.
+  claim match result {
+    :caught(miner, speed) =>
+      flight.ending == :caught(miner) and identical(speed, flight.landing().velocity.length())
+    :too_fast(miner, speed) => flight.ending is not :caught(_) and sped_past(flight, miner, speed)
+    :crashed => flight.ending == :crashed
+    :adrift => flight.ending == :adrift
+  }
+
   match flight.ending {
     :caught(miner) => :caught(miner, flight.landing().velocity.length())
     :crashed => gentlest_pass(flight) else :crashed
     :adrift => gentlest_pass(flight) else :adrift
   }
+}
+
+spec fn sped_past(flight: Flight, miner: Miner, speed: F64) -> Bool {
+  flight.throw.crew.has(miner)
+    and speed >= flight.throw.safe_speed
+    and any sample in flight.samples {
+      miner.distance_to(sample.position) <= reach and identical(sample.velocity.length(), speed)
+    }
 }
 
 // The nearest that a sack came to being safe while it was within a neighbor's reach.

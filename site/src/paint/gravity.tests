@@ -1,7 +1,6 @@
 import test_tabs { TestColor, wait }
 import ../aim { Aim }
 import ../camera { Viewpoint }
-import ../crew { Miner }
 import ../flight { fly }
 import ../pictures { Sight, first_flight, first_spin, open_aimed_game }
 import ../plane { vector }
