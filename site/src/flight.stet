@@ -68,13 +68,7 @@ pub fn fly(rock: Rock, throw: Throw) -> Flight {
   var sample = first_sample(throw)
   var samples = List<Sample>(), has_left = false
   loop {
-    invariant identical(samples.first() else sample, first_sample(throw))
     invariant has_left == any earlier in samples { is_away(earlier, throw) }
-    invariant every later in 0..samples.size {
-      every earlier in 0..later {
-        not (is_away(samples[earlier], throw) and is_back(samples[later], throw))
-      }
-    }
 
     has_left = has_left or throw.thrower.distance_to(sample.position) > reach
     samples.push(sample)

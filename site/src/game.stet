@@ -204,6 +204,10 @@ pub fn Game.land(edit self) {
     :crashed | :adrift => :held(flight.throw.thrower)
   }
 
+  // These shorten the proof that only a safe catch fills an order.
+  prove if flight.ending is :caught(miner) { is_safe_delivery(before, Order { miner, ore }) }
+  prove if place is :delivered(order) { is_safe_delivery(before, @shift.orders[order]) }
+
   if flight.ending is not :caught(_) { @misses += 1 }
   if place is :delivered(_) { @misses = 0 }
   @sacks[sack] = place
