@@ -60,3 +60,15 @@ test "a sack that's passed on and then missed goes back to its thrower, and not 
   play(edit game, 0, aim)
   expect game.sacks == [:held(:ada), :buried]
 }
+
+test "a sack that enters a ring just under its safe speed is caught before it speeds up" {
+  var game = Game(shifts.all[0])
+  play(edit game, 0, Aim { lean: -75, power: 82 })
+  expect game.sacks == [:delivered(0), :buried]
+}
+
+test "a sack that hits the thin lip of a hollow crashes, and isn't caught beyond it" {
+  var game = Game(shifts.all[3])
+  for sack in 0..2 { game.dig(sack) }
+  expect game.forecast(1, Aim { lean: -19, power: 84 })?.ending == :crashed
+}
