@@ -1,7 +1,11 @@
-import ./flight { Ending }
+import ./flight { Ending, Sample }
+import ./plane { Vector }
 import ./shifts
 
 const feeble = Aim { lean: 0, power: 10 }
+
+// The kilometers in a pixel of the large picture, at its closest on a laptop.
+const pixel = 0.04
 
 fn play(edit game: Game, sack: Int, aim: Aim) {
   game.dig(sack)
@@ -71,4 +75,38 @@ test "a sack that hits the thin lip of a hollow crashes, and isn't caught beyond
   var game = Game(shifts.all[3])
   for sack in 0..2 { game.dig(sack) }
   expect game.forecast(1, Aim { lean: -19, power: 84 })?.ending == :crashed
+}
+
+// The longest stretch of the path on the screen, in kilometers, for which the sack was inside the
+// rock or could have been caught. It looks once a second, wherever the flight's own samples are.
+fn longest_overrun(flight: Flight, rock: Rock) -> F64 {
+  Throw { thrower, crew, safe_speed, .. } = flight.throw
+  var longest = 0.0, stretch_start: Vector? = none, has_left = false
+  for second in 0..=(flight.duration() * 1000.0).to_int_clamped(0) {
+    Sample { position, velocity } = flight.at(F64(second) / 1000.0)
+    has_left = has_left or thrower.distance_to(position) > 1.7 + pixel
+    is_catchable = velocity.length() < safe_speed
+      and crew.any(miner => miner.distance_to(position) <= 1.7 and (has_left or miner != thrower))
+    if is_catchable or rock.is_solid_at(position) {
+      start = stretch_start else position
+      stretch_start = start
+      longest = max(longest, (position - start).length())
+    } else {
+      stretch_start = none
+    }
+  }
+
+  longest
+}
+
+test "no sack is seen to go on once it has met the rock or could be caught" (
+  number: u8,
+  digs: List<u8>,
+  chosen: u8,
+  aim: Aim,
+) {
+  var game = Game(shifts.all[Int(number) % shifts.all.size])
+  for dug in digs + [chosen] { game.dig(Int(dug) % game.sacks.size) }
+  flight = game.forecast(Int(chosen) % game.sacks.size, aim) else panic("it has been dug")
+  expect longest_overrun(flight, game.rock) < pixel
 }
