@@ -1,5 +1,5 @@
 import ./aim { Aim }
-import ./flight { Throw, fly }
+import ./flight { Throw, fly, sample_time, samples_per_step }
 import ./plane { origin }
 import ./rock { Hollow, Rock }
 
@@ -36,8 +36,12 @@ test "as the rock turns, the sack follows the line that was drawn before the thr
   var camera = camera_from(viewpoint, thrower)
   forecast = camera.path_of(flight, 99.0, 0.0)
   for i, sample in flight.samples {
-    expect is_close(camera.place(sample.position), forecast[i])
-    camera.attitude.follow(viewpoint, thrower, 0.5 * time_step, 0.1)
+    // The line has a point for each step, and one for the landing.
+    if i % samples_per_step == 0 or i == flight.samples.size - 1 {
+      expect is_close(camera.place(sample.position), forecast[i.ceil_div(samples_per_step)])
+    }
+
+    camera.attitude.follow(viewpoint, thrower, 0.5 * sample_time, 0.1)
   }
 }
 

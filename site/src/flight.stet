@@ -4,21 +4,32 @@ import ./crew { Miner, reach }
 import ./plane { Vector, direction }
 import ./rock { Rock }
 
+// Gravity is costly to sum, so that's done once a step. But a sack can cross the lip of a hollow in
+// less than a step, so catches and crashes are looked for at several samples along each one.
 pub const time_step = 0.04
+pub const samples_per_step = 16
+pub const sample_time = time_step / F64(samples_per_step)
 
-// The crew gives up on a sack that gets this far away, or that flies for this many steps.
+// The crew gives up on a sack that gets this far away, or that flies for this many samples.
 pub const max_distance = 42.0
-const max_steps = 900
+const max_samples = 900 * samples_per_step
 
 // Where a sack is on the map of the rock, and its velocity over the turning ground.
 pub data Sample { position: Vector, velocity: Vector }
+
+fn Sample.mix(self, later: Sample, share: F64) -> Sample {
+  Sample {
+    position: @position.mix(later.position, share),
+    velocity: @velocity.mix(later.velocity, share),
+  }
+}
 
 // `spin` is the rock's, in radians counterclockwise for each unit of time.
 pub data Throw { thrower: Miner, aim: Aim, safe_speed: F64, spin: F64, crew: List<Miner> }
 
 pub type Ending = caught(Miner) | crashed | adrift
 
-// There's a sample for each time step. Only `fly` can make a Flight.
+// The samples are `sample_time` apart. Only `fly` can make a Flight.
 pub type Flight {
   pub readonly throw: Throw,
   pub readonly samples: List<Sample>,
@@ -38,8 +49,8 @@ pub fn fly(rock: Rock, throw: Throw) -> Flight {
 
   // It leaves the thrower's hands as aimed, and each step is taken over this rock, at this spin.
   claim identical(result.samples[0], first_sample(throw))
-  claim every step in 1..result.samples.size {
-    identical(result.samples[step], next_sample(result.samples[step - 1], rock, throw.spin))
+  claim every i in 1..result.samples.size {
+    follows(result.samples[i], i, result.samples[start_of_step(i)], rock, throw.spin)
   }
 
   // A sack never flies on from inside the rock, or past a neighbor who could have caught it.
@@ -63,12 +74,22 @@ pub fn fly(rock: Rock, throw: Throw) -> Flight {
 
   // It's given up as soon as it's beyond 42 km or has flown for ten hours, and never before.
   claim if result.ending == :adrift { is_lost(result.landing(), result.samples.size - 1) }
-  claim every step in 0..result.samples.size - 1 { not is_lost(result.samples[step], step) }
+  claim every i in 0..result.samples.size - 1 { not is_lost(result.samples[i], i) }
 
   var sample = first_sample(throw)
+  var step_start = sample, step_end = sample
   var samples = List<Sample>(), has_left = false
   loop {
     invariant has_left == any earlier in samples { is_away(earlier, throw) }
+    invariant if samples.size > 0 {
+      identical(step_start, samples[start_of_step(samples.size)])
+        and identical(step_end, after_step(step_start, rock, throw.spin))
+        and follows(sample, samples.size, step_start, rock, throw.spin)
+    }
+
+    invariant every i in 1..samples.size {
+      follows(samples[i], i, samples[start_of_step(i)], rock, throw.spin)
+    }
 
     has_left = has_left or throw.thrower.distance_to(sample.position) > reach
     samples.push(sample)
@@ -78,12 +99,25 @@ pub fn fly(rock: Rock, throw: Throw) -> Flight {
     }
 
     prove not (has_left and is_back(sample, throw))
-    if samples.size > max_steps or sample.position.length() > max_distance {
+    if samples.size > max_samples or sample.position.length() > max_distance {
       return Flight { throw, samples, ending: :adrift }
     }
 
-    sample = next_sample(sample, rock, throw.spin)
+    parts_done = (samples.size - 1) % samples_per_step
+    if parts_done == 0 {
+      step_start = sample
+      step_end = after_step(sample, rock, throw.spin)
+    }
+
+    sample = along_step(step_start, step_end, parts_done + 1)
   }
+}
+
+// The index of the sample that began the step which leads to this one.
+spec fn start_of_step(index: Int) -> Int { index - 1 - (index - 1) % samples_per_step }
+
+spec fn follows(sample: Sample, index: Int, start: Sample, rock: Rock, spin: F64) -> Bool {
+  identical(sample, along_step(start, after_step(start, rock, spin), index - start_of_step(index)))
 }
 
 spec fn is_free(sample: Sample, rock: Rock, throw: Throw) -> Bool {
@@ -104,12 +138,13 @@ spec fn is_back(sample: Sample, throw: Throw) -> Bool {
     and sample.velocity.length() < throw.safe_speed
 }
 
-// README.md's limits are written out, so that they check the constants above. A step is 40 seconds.
-spec fn is_lost(sample: Sample, step: Int) -> Bool {
-  sample.position.length() > 42.0 or step * 40 >= 10 * 60 * 60
+// README.md's limits are written out, so that they check the constants above. There are 24
+// samples in a minute.
+spec fn is_lost(sample: Sample, index: Int) -> Bool {
+  sample.position.length() > 42.0 or index >= 10 * 60 * 24
 }
 
-claim time_step * 1000.0 == 40.0
+claim time_step * 1000.0 == 40.0 and sample_time * 1000.0 == 2.5
 
 // Throwers can catch their own sacks, but only once those have left their reach.
 fn catcher_of(sample: Sample, throw: Throw, has_left: Bool) -> Miner? {
@@ -127,10 +162,14 @@ fn first_sample(throw: Throw) -> Sample {
 }
 
 // This is a leapfrog step, which keeps an orbit from gaining or losing energy.
-fn next_sample(sample: Sample, rock: Rock, spin: F64) -> Sample {
+fn after_step(sample: Sample, rock: Rock, spin: F64) -> Sample {
   var halfway = coasted(sample, spin, time_step / 2.0)
   halfway.velocity += rock.pull_at(halfway.position) * time_step
   coasted(halfway, spin, time_step / 2.0)
+}
+
+fn along_step(start: Sample, end: Sample, parts: Int) -> Sample {
+  start.mix(end, F64(parts) / F64(samples_per_step))
 }
 
 // The sack goes straight on through space, while the ground turns underneath it.
@@ -143,18 +182,14 @@ fn coasted(sample: Sample, spin: F64, time: F64) -> Sample {
 
 pub fn Flight.landing(self) -> Sample { @samples[@samples.size - 1] }
 
-pub fn Flight.duration(self) -> F64 { F64(@samples.size - 1) * time_step }
+pub fn Flight.duration(self) -> F64 { F64(@samples.size - 1) * sample_time }
 
 // The sack at any time since the throw. After the flight's end, it stays where it landed.
 pub fn Flight.at(self, time: F64) -> Sample {
   if time >= @duration() { return @landing() }
-  steps = max(time, 0.0) / time_step
-  index = steps.floor().to_int_clamped(0, @samples.size - 1)
-  (earlier, later) = (@samples[index], @samples.get(index + 1) else @landing())
-  Sample {
-    position: earlier.position.mix(later.position, steps - F64(index)),
-    velocity: earlier.velocity.mix(later.velocity, steps - F64(index)),
-  }
+  place = max(time, 0.0) / sample_time
+  index = place.floor().to_int_clamped(0, @samples.size - 1)
+  @samples[index].mix(@samples.get(index + 1) else @landing(), place - F64(index))
 }
 
 // How many times the sack went around the rock, as the miners saw it.

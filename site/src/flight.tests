@@ -12,21 +12,17 @@ fn felt_pull(rock: Rock, sample: Sample, spin: F64) -> Vector {
     - sample.velocity.perpendicular() * (2.0 * spin)
 }
 
-// One time step by the midpoint rule, taken in four parts.
-fn modeled_step(rock: Rock, start: Sample, spin: F64) -> Sample {
-  time = time_step / 4.0
-  var sample = start
-  for _ in 0..4 {
-    middle = Sample {
-      position: sample.position + sample.velocity * (time / 2.0),
-      velocity: sample.velocity + felt_pull(rock, sample, spin) * (time / 2.0),
-    }
-
-    sample.position += middle.velocity * time
-    sample.velocity += felt_pull(rock, middle, spin) * time
+// The next sample, by the midpoint rule.
+fn modeled_step(rock: Rock, sample: Sample, spin: F64) -> Sample {
+  middle = Sample {
+    position: sample.position + sample.velocity * (sample_time / 2.0),
+    velocity: sample.velocity + felt_pull(rock, sample, spin) * (sample_time / 2.0),
   }
 
-  sample
+  Sample {
+    position: sample.position + middle.velocity * sample_time,
+    velocity: sample.velocity + felt_pull(rock, middle, spin) * sample_time,
+  }
 }
 
 test "the flight through space is the one that a miner's own physics predicts" {
@@ -92,7 +88,7 @@ test "every flight starts in the thrower's hands and stays where it ends" (
   expect 0.0 < flight.duration() <= 36.0
 }
 
-test "a sack that escapes is given up on the step that takes it beyond 42 km" {
+test "a sack that escapes is given up as soon as it's beyond 42 km" {
   flight = fly(Rock([]), throw_by(:cruz, Aim { lean: 0, power: 180 }))
   before = flight.samples[flight.samples.size - 2]
   expect flight.ending == :adrift

@@ -1,6 +1,6 @@
 // How the game is being looked at. Nothing in play.stet depends on this.
 import ./camera { Attitude, Camera, Viewpoint }
-import ./flight { Flight, time_step }
+import ./flight { Flight, sample_time }
 import ./plane { Vector }
 import ./play
 
@@ -40,8 +40,8 @@ fn wanted_radius() -> F64 {
 
 fn radius_to_fit(flight: Flight, until: F64) -> F64 {
   var widest = closest_radius
-  for step, sample in flight.samples {
-    if F64(step) * time_step <= until { widest = max(widest, sample.position.length() * 1.2) }
+  for i, sample in flight.samples {
+    if F64(i) * sample_time <= until { widest = max(widest, sample.position.length() * 1.2) }
   }
 
   widest
