@@ -1,5 +1,5 @@
-import test_tabs { wait }
-import ./steps { open_game, text_of }
+import test_tabs { role, wait }
+import ./steps { open_game, open_shift, text_of }
 
 with test_tabs
 
@@ -27,4 +27,14 @@ test "a slider keeps its own arrow keys" {
   tab.press("t")
   tab.press_in("Speed", "right")
   expect text_of(tab, ".reading") == "straight up | 3.05 m/s"
+}
+
+test "an arrow key on the Spin slider changes the spin, and not the aim" {
+  tab = open_shift("Off duty")
+  tab.press("t")
+  tab.press_in(role(:field, "Spin"), "left")
+
+  // At 0.48 radians in 1,000 seconds, a turn takes 13,090 seconds.
+  expect text_of(tab, "#spin") == "One turn in 3 h 38 min, counterclockwise."
+  expect text_of(tab, ".reading") == "straight up | 3.00 m/s"
 }
