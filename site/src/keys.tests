@@ -1,4 +1,4 @@
-import test_tabs { role, wait }
+import test_tabs { BrowserTab, css, role, wait }
 import ./steps { open_game, open_shift, text_of }
 
 with test_tabs
@@ -37,4 +37,25 @@ test "an arrow key on the Spin slider changes the spin, and not the aim" {
   // At 0.48 radians in 1,000 seconds, a turn takes 13,090 seconds.
   expect text_of(tab, "#spin") == "One turn in 3 h 38 min, counterclockwise."
   expect text_of(tab, ".reading") == "straight up | 3.00 m/s"
+}
+
+// The name and the step of every slider on the page.
+const sliders: List<(Text, F64)> = [("Angle", 1.0), ("Speed", 1.0), ("Spin", 0.02)]
+
+fn slider_values(tab: BrowserTab) -> List<F64> {
+  sliders.map(((name, _)) => tab.value(role(:field, name)).to_float() else panic("it's a number"))
+}
+
+test "each arrow key moves the slider that has the focus by one step, and no other" {
+  tab = open_shift("Off duty")
+  tab.press("t")
+  expect tab.count(css("[type=range]")) == sliders.size
+  for moved, (name, step) in sliders {
+    for (key, sign) in [("left", -1.0), ("down", -1.0), ("right", 1.0), ("up", 1.0)] {
+      var expected = slider_values(tab)
+      expected[moved] += sign * step
+      tab.press_in(role(:field, name), key)
+      for i, value in slider_values(tab) { expect value.is_near(expected[i], 1e-9) }
+    }
+  }
 }
