@@ -34,3 +34,8 @@ pub fn press(event: KeyEvent) {
     :swap_views => lens.look_from(lens.viewpoint.other())
   }
 }
+
+// A slider that has the focus keeps the arrow keys for itself, which would otherwise aim.
+pub fn keep_arrows(event: KeyEvent) {
+  if event.key.starts_with("Arrow") { event.stop_propagation() }
+}

@@ -3,6 +3,7 @@ import icons { Icon }
 import math { tau }
 import ./aim { Aim, max_lean, max_power, min_power }
 import ./crew { Miner }
+import ./keys { keep_arrows }
 import ./lens
 import ./outcome { time_text }
 import ./play
@@ -85,6 +86,7 @@ view SpinSlider() {
       disabled={play.flight_time is not none}
       value={play.game.shift.spin}
       on.input={play.set_spin(value)}
+      on.keydown={keep_arrows(event)}
     />
     <p id="spin">{spin_text(play.game.shift.spin)}</p>
   </section>
@@ -159,11 +161,7 @@ fn forecast_text() -> Text {
 
 view Controls() {
   <section class="controls">
-    // A slider that has the focus keeps the arrow keys for itself.
-    <fieldset
-      disabled={not play.is_aiming}
-      on.keydown={if event.key.starts_with("Arrow") { event.stop_propagation() }}
-    >
+    <fieldset disabled={not play.is_aiming} on.keydown={keep_arrows(event)}>
       <label for="angle">"Angle"</label>
       <input
         id="angle"
