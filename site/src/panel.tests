@@ -56,6 +56,12 @@ test "a double click throws once" {
   expect text_of(tab, "#throws") == "1"
 }
 
+test "a double click on Dig out digs, and doesn't go on to throw" {
+  tab = open_game()
+  tab.double_click("Dig out the ice")
+  expect text_of(tab, "#throws") == "0" and text_of(tab, "#go") == "Throw"
+}
+
 test "off duty, the spin can be changed, and the forecast follows it" {
   tab = steps.open_shift("Off duty")
   tab.click("Dig Ada's gold")
