@@ -1,4 +1,4 @@
-import test_tabs { wait }
+import test_tabs { BrowserTab, css, wait }
 import ./steps { open_game, set_aim, text_of, throw }
 
 with test_tabs
@@ -60,6 +60,34 @@ test "a double click on Dig out digs, and doesn't go on to throw" {
   tab = open_game()
   tab.double_click("Dig out the ice")
   expect text_of(tab, "#throws") == "0" and text_of(tab, "#go") == "Throw"
+}
+
+type Situation = about_to_dig | about_to_throw | about_to_pick_up
+
+fn open_game_at(situation: Situation) -> BrowserTab {
+  tab = open_game()
+  if situation == :about_to_dig { return tab }
+  tab.click("Dig Ada's gold")
+  tab.click("Dig Bo's ice")
+  if situation == :about_to_throw { return tab }
+  throw(tab, Aim { lean: -60, power: 78 })
+  expect text_of(tab, "#go") == "Pick up the gold"
+  tab
+}
+
+test "a double click on a button of the panel does just what one click does" {
+  set_time_limit(120s)
+  situation = each(Situation.all)
+  button = css(each("#go", "#sacks button:last-child"))
+  panels = [false, true].map(is_double => {
+    tab = open_game_at(situation)
+    if is_double { tab.double_click(button) } else { tab.click(button) }
+    panel = text_of(tab, "dd, #sacks button, #go")
+    tab.close()
+    panel
+  })
+
+  expect panels[1] == panels[0]
 }
 
 test "off duty, the spin can be changed, and the forecast follows it" {
