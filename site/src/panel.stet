@@ -186,11 +186,12 @@ view Controls() {
       <span class="reading">"{play.aim.speed().to_fixed(2)} m/s"</span>
     </fieldset>
     <p id="forecast" class.good={play.foreseen_outcome is some(:caught(_, _))}>{forecast_text()}</p>
+    // A click changes what this does, so the rest of a double click would throw a sack unaimed.
     <button
       id="go"
       class="primary"
       aria-disabled={play.flight_time is not none}
-      on.click={play.go_on()}
+      on.click={if event.click_count <= 1 { play.go_on() }}
     >
       {next_step()}
     </button>
