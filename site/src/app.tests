@@ -36,6 +36,15 @@ test "on a phone, the picture and the Throw button fit on the screen together" {
   expect button.y + button.height <= 720.0 and tab.bounding_box(css("#large")).height >= 360.0
 }
 
+test "in a short window, a sack that's tabbed to isn't hidden behind the controls" {
+  tab = open_tab("/")
+  tab.resize(1280, 600)
+  tab.click(css("nav button:nth-child(6)"))
+  tab.press_in("Dig Bo's ice", "tab")
+  expect tab.is_focused("Dig Ada's opal")
+  expect not tab.bounding_box("Dig Ada's opal").overlaps(tab.bounding_box(css(".controls")))
+}
+
 test "random presses don't break the page" {
   set_time_limit(180s)
   tab = open_tab("/")
