@@ -45,6 +45,26 @@ test "in a short window, a sack that's tabbed to isn't hidden behind the control
   expect not tab.bounding_box("Dig Ada's opal").overlaps(tab.bounding_box(css(".controls")))
 }
 
+test "in any window, whatever Tab reaches in the panel can be seen" {
+  set_time_limit(120s)
+  (width, height) = each((1280, 800), (1280, 600), (844, 390), (800, 240), (360, 720))
+  tab = open_tab("/")
+  tab.resize(width, height)
+  tab.click(css("nav button:nth-child({each(6, 7)})"))
+  tab.press("t")
+  tab.focus("Swap the views")
+  for _ in 0..tab.count(css("aside button, aside input")) {
+    tab.press("tab")
+    focused = tab.bounding_box(css(":focus"))
+    expect 0.0 < focused.y + focused.height / 2.0 < F64(height)
+    for cover in tab.bounding_boxes(css("header, .controls:not(:focus-within)")) {
+      expect not focused.overlaps(cover)
+    }
+  }
+
+  expect tab.is_focused("Throw")
+}
+
 test "random presses don't break the page" {
   set_time_limit(180s)
   tab = open_tab("/")
