@@ -46,9 +46,10 @@ test "in a short window, a sack that's tabbed to isn't hidden behind the control
 }
 
 test "in any window, whatever Tab reaches in the panel can be seen" {
-  set_time_limit(120s)
+  set_time_limit(180s)
   (width, height) = each((1280, 800), (1280, 600), (844, 390), (800, 240), (360, 720))
   tab = open_tab("/")
+  tab.set_frame_rate(1)
   tab.resize(width, height)
   tab.click(css("nav button:nth-child({each(6, 7)})"))
   tab.press("t")

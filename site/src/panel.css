@@ -15,7 +15,9 @@ h3, dt {
 dl { display: flex; gap: 2.2rem; margin: 0.8rem 0 0; }
 dd { margin: 0; font-size: 1.3rem; font-weight: 600; font-variant-numeric: tabular-nums; }
 
-.lists { flex: 1; padding-bottom: 0.8rem; }
+/* This scrolls by itself, so that the controls stay in view without covering any of it. */
+.shift { flex: 1; min-height: 6rem; padding-bottom: 0.8rem; overflow-y: auto; scroll-padding: 0.5rem; }
+
 ul { margin: 0.2rem 0 0; padding: 0; list-style: none; }
 li { display: flex; gap: 0.55rem; align-items: center; margin: 0; padding: 0.12rem 0; }
 li small { display: flex; gap: 0.25rem; align-items: center; margin-left: auto; color: var(--faint); }
@@ -34,8 +36,6 @@ li.done small, p.good { color: var(--safe); }
 #sacks [aria-pressed="true"] { box-shadow: inset 0 0 0 1px var(--gold); }
 
 .controls {
-  position: sticky;
-  bottom: 0;
   display: grid;
   gap: 0.5rem;
   padding-bottom: 1rem;
@@ -59,5 +59,6 @@ fieldset {
 
 @media (max-width: 760px) {
   aside { border-left: 0; }
-  .controls { position: static; order: -1; }
+  .shift { overflow-y: visible; }
+  .controls { order: -1; }
 }

@@ -12,12 +12,12 @@ import ./shifts { Ore }
 
 pub view Panel() {
   <aside>
-    <section class="briefing">
-      <h2>{play.game.shift.title}</h2>
-      <p>{play.game.shift.briefing}</p>
-      <Figures/>
-    </section>
-    <div class="lists">
+    <div class="shift">
+      <section class="briefing">
+        <h2>{play.game.shift.title}</h2>
+        <p>{play.game.shift.briefing}</p>
+        <Figures/>
+      </section>
       if play.game.shift.is_free_play() { <SpinSlider/> } else { <Orders/> }
       <Sacks/>
       <GravitySwitch/>

@@ -20,8 +20,6 @@ nav [aria-current="step"] { background: var(--muted); box-shadow: inset 0 0 0 1p
 .earned { color: var(--gold); }
 
 .result {
-  position: sticky;
-  bottom: 0;
   display: grid;
   gap: 0.7rem;
   justify-items: center;
@@ -47,5 +45,5 @@ p { margin: 0; color: var(--soft); }
 @media (max-width: 760px) {
   nav { order: 1; justify-content: space-between; gap: 0; width: 100%; }
   nav button { min-width: 0; }
-  .result { position: static; order: -1; padding-top: 0.8rem; }
+  .result { order: -1; padding-top: 0.8rem; }
 }
