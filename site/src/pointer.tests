@@ -1,5 +1,6 @@
 import test_tabs { BrowserTab, css, wait }
 import ./crew { Miner }
+import ./pictures { Sight, open_still_game }
 import ./steps { first_camera, open_game, point_at, text_of }
 
 with test_tabs
@@ -24,6 +25,21 @@ test "a click on ore digs it out, but a click on plain rock or a drag from the o
   expect text_of(tab, "#rock-left") == "100%"
   click_on(tab, vector(4.0, 2.3))
   expect text_of(tab, "#sacks button") == "Bo has ice | Dig Ada's gold"
+}
+
+test "clicks on a miner who has three sacks take up each in turn" {
+  tab = open_still_game()
+  tab.click("Off duty")
+  ores = ["ice", "opal", "gold"]
+  for ore in ores { tab.click("Dig Fen's {ore}") }
+  steps.set_aim(tab, Aim { lean: 0, power: 10 })
+  wait(3s)  // The camera has to settle.
+  for ore in ores {
+    point_at(tab, Sight(tab, "#large", 0.0, upright: :fen).pixel_of(Miner.fen.stance().hands, 0.0))
+    tab.pointer_down()
+    tab.pointer_up()
+    expect text_of(tab, "#sacks [aria-pressed=true]") == "Fen has {ore}"
+  }
 }
 
 test "a drag moves the arrow's tip, and letting go doesn't throw" {
