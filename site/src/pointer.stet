@@ -3,6 +3,7 @@ import extra/gestures
 import ./aim { Aim }
 import ./camera { Camera }
 import ./crew { reach }
+import ./game { Game }
 import ./lens
 import ./plane { Vector, vector }
 import ./play
@@ -58,7 +59,7 @@ pub fn lift(event: PointerEvent) {
   is_tap = @pointers.lift(event)
   if @pointers.count() == 0 { @drag = none }
   point = camera_under(event).point_under(vector(event.x, event.y))
-  if is_tap and sack_at(point) is some(sack) { play.choose(sack) }
+  if is_tap and sack_at(play.game, play.chosen_sack, point) is some(sack) { play.choose(sack) }
 }
 
 pub fn cancel(event: PointerEvent) {
@@ -67,11 +68,11 @@ pub fn cancel(event: PointerEvent) {
   @drag = none
 }
 
-fn sack_at(point: Vector) -> Int? {
-  for sack, pocket in play.game.shift.pockets {
-    if play.game.can_dig(sack) and pocket.site.hollow().contains(point) { return sack }
-    holder = play.game.holder_of(sack) else continue
-    if holder.distance_to(point) <= reach and play.chosen_sack != sack { return sack }
+fn sack_at(game: Game, chosen: Int?, point: Vector) -> Int? {
+  for sack, pocket in game.shift.pockets {
+    if game.can_dig(sack) and pocket.site.hollow().contains(point) { return sack }
+    holder = game.holder_of(sack) else continue
+    if holder.distance_to(point) <= reach and chosen != sack { return sack }
   }
 
   none

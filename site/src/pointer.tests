@@ -1,6 +1,7 @@
 import test_tabs { BrowserTab, css, wait }
 import ./crew { Miner }
 import ./pictures { Sight, open_still_game }
+import ./shifts
 import ./steps { first_camera, open_game, point_at, text_of }
 
 with test_tabs
@@ -39,6 +40,30 @@ test "clicks on a miner who has three sacks take up each in turn" {
     tab.pointer_down()
     tab.pointer_up()
     expect text_of(tab, "#sacks [aria-pressed=true]") == "Fen has {ore}"
+  }
+}
+
+test "taps on a miner reach every sack that they hold, and nothing else" (
+  number: u8,
+  digs: List<u8>,
+) {
+  var game = Game(shifts.all[Int(number) % shifts.all.size]), last_dug: Int? = none
+  for dug in digs {
+    last_dug = Int(dug) % game.sacks.size
+    game.dig(Int(dug) % game.sacks.size)
+  }
+
+  for miner in game.shift.crew {
+    held = List.filled_by(game.sacks.size, i => i).filter(sack => game.holder_of(sack) == miner)
+    var chosen = last_dug, reached = Set<Int>()
+    for _ in held {
+      sack = sack_at(game, chosen, miner.stance().hands) else chosen else panic("one was dug")
+      reached.add(sack)
+      chosen = sack
+    }
+
+    expect reached == Set.of(held)
+    expect not held.is_empty() or sack_at(game, chosen, miner.stance().hands) is none
   }
 }
 
