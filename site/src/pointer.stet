@@ -68,9 +68,12 @@ pub fn cancel(event: PointerEvent) {
   @drag = none
 }
 
+// The search starts after the chosen sack, so that taps on a miner go round all that they hold.
 fn sack_at(game: Game, chosen: Int?, point: Vector) -> Int? {
-  for sack, pocket in game.shift.pockets {
-    if game.can_dig(sack) and pocket.site.hollow().contains(point) { return sack }
+  first = chosen.map(sack => sack + 1) else 0
+  for turn in 0..game.sacks.size {
+    sack = (first + turn) % game.sacks.size
+    if game.can_dig(sack) and game.shift.pockets[sack].site.hollow().contains(point) { return sack }
     holder = game.holder_of(sack) else continue
     if holder.distance_to(point) <= reach and chosen != sack { return sack }
   }
