@@ -65,6 +65,7 @@ pub type Game {
 
 pub fn Game.new(take shift: Shift) -> Game {
   claim identical(result.shift, shift) and every sack in result.sacks { sack == :buried }
+  claim result.throws == 0
 
   sacks = List.filled(shift.pockets.size, Sack.buried)
   Game { shift, rock: Rock([]), sacks }
@@ -97,9 +98,13 @@ pub fn Game.is_finished(self) -> Bool {
 pub fn Game.forecast_time(self) -> F64 { @shift.forecast + F64(@misses) * forecast_per_miss }
 
 pub fn Game.set_spin(edit self, spin: F64) {
-  // Only the spin changes, and never on a shift that has orders.
+  // Only the spin changes, and just when it's free play and the sky is clear.
   claim identical(self, Game { ..old self, shift: Shift { ..old @shift, spin: @shift.spin } })
-  claim @shift.orders.is_empty() or identical(self, old self)
+  claim if @shift.orders.is_empty() and @airborne is none {
+    identical(@shift.spin, spin)
+  } else {
+    identical(self, old self)
+  }
 
   if @shift.is_free_play() and @airborne is none { @shift.spin = spin }
 }
@@ -108,6 +113,7 @@ pub fn Game.set_spin(edit self, spin: F64) {
 pub fn Game.can_dig(self, sack: Int) -> Bool { @airborne is none and @sacks.get(sack) == :buried }
 
 pub fn Game.dig(edit self, sack: Int) {
+  claim @throws == old @throws
   claim every order: Int { @is_filled(order) == (old self).is_filled(order) }
 
   // The sack goes to whoever works its pocket, and no other sack moves.
@@ -142,9 +148,10 @@ pub fn Game.forecast(self, sack: Int, aim: Aim) -> Flight? {
 }
 
 pub fn Game.throw(edit self, sack: Int, aim: Aim) {
-  // The sack flies exactly as it was forecast to.
+  // The sack flies exactly as it was forecast to, and counts as one throw.
   claim match (old self).forecast(sack, aim) {
-    some(flight) => identical(@airborne, some(Airborne { sack, flight }))
+    some(flight) =>
+      identical(@airborne, some(Airborne { sack, flight })) and @throws == old @throws + 1
     none => identical(self, old self)
   }
 
@@ -184,7 +191,7 @@ pub fn Game.land(edit self) {
   }
 
   // The sack ends up with its catcher, or else with its thrower, and nothing else moves.
-  claim @airborne is none and identical(@rock, before.rock)
+  claim @airborne is none and identical(@rock, before.rock) and @throws == before.throws
   claim match before.airborne {
     some(Airborne { sack, flight }) => moves_only(before, self, sack) and match flight.ending {
       :caught(miner) => has_sack(self, miner, sack)

@@ -13,6 +13,9 @@ const spots = List.filled_by(480, i => direction(F64(i) * 2.39996) * (F64(i).sqr
 
 pub fn needles_around(rock: Rock) -> List<Needle> {
   claim every needle in result { identical(needle.pull, rock.pull_at(needle.position)) }
+  claim every spot in spots {
+    rock.is_solid_at(spot) or any needle in result { identical(needle.position, spot) }
+  }
 
   untouched = Rock([])
   spots.filter(spot => not rock.is_solid_at(spot)).map(position => {
