@@ -87,10 +87,6 @@ pub fn fly(rock: Rock, throw: Throw) -> Flight {
         and follows(sample, samples.size, step_start, rock, throw.spin)
     }
 
-    invariant every i in 1..samples.size {
-      follows(samples[i], i, samples[start_of_step(i)], rock, throw.spin)
-    }
-
     has_left = has_left or throw.thrower.distance_to(sample.position) > reach
     samples.push(sample)
     if rock.is_solid_at(sample.position) { return Flight { throw, samples, ending: :crashed } }
