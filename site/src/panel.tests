@@ -103,3 +103,14 @@ test "off duty, the spin can be changed, and the forecast follows it" {
   expect text_of(tab, "#forecast").starts_with("Ada will catch it")
   expect not tab.is_visible("Every order filled")
 }
+
+test "the first aim is said not to get clear of Bo's ring, and still costs a throw" {
+  tab = open_game()
+  tab.click("Dig Bo's ice")
+  expect text_of(tab, "#forecast") == "It won't get clear of Bo's ring."
+  set_aim(tab, Aim { lean: 0, power: 70 })
+  expect text_of(tab, "#forecast") == "Bo will catch it at 1.5 m/s."
+  throw(tab, Aim { lean: 0, power: 60 })
+  expect text_of(tab, "#news") == "It never got clear of Bo's ring. A drone fetched it back."
+  expect text_of(tab, "#throws") == "1"
+}

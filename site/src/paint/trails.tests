@@ -100,3 +100,21 @@ test "after the landing, a faint line shows the way that the sack went" {
     }
   }
 }
+
+test "no dot of the first aim is green" {
+  set_time_limit(120s)
+  tab = open_aimed_game(Aim {}, :miner)
+  tab.resize(844, 390)
+  wait(500ms)
+  flight = first_flight(Aim {})
+  for sight in both_sights(tab, :miner) {
+    for time in dot_times(flight) {
+      expect not is_green(sight.color_of(flight.at(time).position, time))
+    }
+  }
+}
+
+// There's a dot for every two minutes.
+fn dot_times(flight: Flight) -> List<F64> {
+  List.filled_by((flight.duration() / 0.12).ceil().to_int_clamped(0), i => F64(i) * 0.12)
+}
