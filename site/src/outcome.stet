@@ -10,7 +10,7 @@ pub fn Outcome.of(flight: Flight) -> Outcome {
     :caught(miner, speed) =>
       flight.ending == :caught(miner) and identical(speed, flight.landing().velocity.length())
     :too_fast(miner, speed) => flight.ending is not :caught(_) and sped_past(flight, miner, speed)
-    :crashed => flight.ending == :crashed
+    :crashed => flight.ending == :crashed and not stays_in_ring(flight)
     :adrift => flight.ending == :adrift
   }
 
@@ -19,6 +19,10 @@ pub fn Outcome.of(flight: Flight) -> Outcome {
     :crashed => gentlest_pass(flight) else :crashed
     :adrift => gentlest_pass(flight) else :adrift
   }
+}
+
+spec fn stays_in_ring(flight: Flight) -> Bool {
+  not any sample in flight.samples { flight.throw.thrower.distance_to(sample.position) > reach }
 }
 
 spec fn sped_past(flight: Flight, miner: Miner, speed: F64) -> Bool {

@@ -118,3 +118,44 @@ test "no dot of the first aim is green" {
 fn dot_times(flight: Flight) -> List<F64> {
   List.filled_by((flight.duration() / 0.12).ceil().to_int_clamped(0), i => F64(i) * 0.12)
 }
+
+fn is_gray(color: TestColor) -> Bool {
+  min(color.r, min(color.g, color.b)) > max(brightness(color) - 30, 150)
+}
+
+test "dots are gray until the sack first leaves the ring, and then green just where it's slow" {
+  set_time_limit(120s)
+  large = each(Viewpoint.all)
+  tab = open_aimed_game(Aim {}, large)
+  sights = both_sights(tab, large)
+
+  // These stay in the ring, come back to it, leave it slowly and leave it too fast.
+  for aim in [Aim {}, Aim { lean: 0, power: 70 }, throw_to_ada, Aim { lean: -95, power: 110 }] {
+    steps.set_aim(tab, aim)
+    wait(250ms)
+    flight = first_flight(aim)
+    times = dot_times(flight)
+    gray_dots =
+      times.find_where(time => Miner.bo.distance_to(flight.at(time).position) > 1.7) else times.size
+    for sight in sights {
+      dots = times.map(time => sight.pixel_of(flight.at(time).position, time))
+      landing = sight.pixel_of(flight.landing().position, flight.duration())
+      var dots_seen = 0
+      for i, time in times {
+        has_left = i >= gray_dots
+
+        // The landing's mark and the colored dots are painted over the earlier ones.
+        is_covered = (dots[i] - landing).length()
+            < (if sight.canvas == "#large" { 12.0 } else { 6.0 })
+          or (not has_left and dots[gray_dots..].any(later => (later - dots[i]).length() < 3.5))
+        if is_covered { continue }
+        color = sight.color_at(dots[i])
+        expect has_left or is_gray(color)
+        expect is_green(color) == (has_left and flight.at(time).velocity.length() < 5.0)
+        dots_seen += 1
+      }
+
+      expect dots_seen >= 5
+    }
+  }
+}
