@@ -180,6 +180,12 @@ pub fn Flight.landing(self) -> Sample { @samples[@samples.size - 1] }
 
 pub fn Flight.duration(self) -> F64 { F64(@samples.size - 1) * sample_time }
 
+// When the sack first leaves its thrower's ring, if it ever does.
+pub fn Flight.time_to_clear(self) -> F64? {
+  index = try @samples.find_where(sample => @throw.thrower.distance_to(sample.position) > reach)
+  F64(index) * sample_time
+}
+
 // The sack at any time since the throw. After the flight's end, it stays where it landed.
 pub fn Flight.at(self, time: F64) -> Sample {
   if time >= @duration() { return @landing() }

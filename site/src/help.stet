@@ -35,6 +35,11 @@ view Rules() {
     "and red circles are too fast. Fill every order within par for three stars."
   </p>
   <p>
+    <b>"Get clear. "</b>
+    "Nobody can catch a sack until it has left its thrower's ring, so its dots are gray until then. "
+    "A toss that never gets clear hits the ground, and still counts as a throw and a miss."
+  </p>
+  <p>
     <b>"Look twice. "</b>
     "From space a sack simply falls, and a dotted outline shows where the rock will be when it "
     "lands. The miner turns with the ground, and sees that same flight curl and loop."

@@ -2,7 +2,7 @@
 import ./crew { Miner, reach }
 import ./flight { Flight }
 
-pub type Outcome = caught(Miner, F64) | too_fast(Miner, F64) | crashed | adrift
+pub type Outcome = caught(Miner, F64) | too_fast(Miner, F64) | never_clear(Miner) | crashed | adrift
 
 pub fn Outcome.of(flight: Flight) -> Outcome {
   // The player is only told what happened, and never about a miner who wasn't there.
@@ -10,12 +10,15 @@ pub fn Outcome.of(flight: Flight) -> Outcome {
     :caught(miner, speed) =>
       flight.ending == :caught(miner) and identical(speed, flight.landing().velocity.length())
     :too_fast(miner, speed) => flight.ending is not :caught(_) and sped_past(flight, miner, speed)
+    :never_clear(miner) =>
+      flight.ending == :crashed and stays_in_ring(flight) and miner == flight.throw.thrower
     :crashed => flight.ending == :crashed and not stays_in_ring(flight)
     :adrift => flight.ending == :adrift
   }
 
   match flight.ending {
     :caught(miner) => :caught(miner, flight.landing().velocity.length())
+    :crashed if flight.time_to_clear() is none => :never_clear(flight.throw.thrower)
     :crashed => gentlest_pass(flight) else :crashed
     :adrift => gentlest_pass(flight) else :adrift
   }
@@ -53,6 +56,7 @@ pub fn Outcome.prediction(self) -> Text {
   match self {
     :caught(miner, speed) => "{miner.title} will catch it at {speed_text(speed)}."
     :too_fast(miner, speed) => "Too fast for {miner.title}, at {speed_text(speed)}."
+    :never_clear(miner) => "It won't get clear of {miner.title}'s ring."
     :crashed => "It will hit the ground."
     :adrift => "It will be left adrift."
   }
@@ -62,6 +66,7 @@ pub fn Outcome.report(self) -> Text {
   match self {
     :caught(miner, speed) => "{miner.title} caught it at {speed_text(speed)}."
     :too_fast(miner, speed) => "It was too fast for {miner.title}, at {speed_text(speed)}."
+    :never_clear(miner) => "It never got clear of {miner.title}'s ring."
     :crashed => "It hit the ground."
     :adrift => "It was left adrift."
   }

@@ -28,13 +28,15 @@ test "a sack that misses or comes too fast fills nothing, and can be thrown agai
   tab = open_game()
   tab.click("Dig Bo's ice")
   throw(tab, Aim { lean: 0, power: 10 })
+  expect text_of(tab, "#news") == "It never got clear of Bo's ring. A drone fetched it back."
+  throw(tab, Aim { lean: 0, power: 100 })
   expect text_of(tab, "#news") == "It hit the ground. A drone fetched it back."
   throw(tab, Aim { lean: -85, power: 140 })
   expect text_of(tab, "#news") == "It was too fast for Ada, at 6.3 m/s. A drone fetched it back."
   throw(tab, Aim { lean: -20, power: 180 })
   expect text_of(tab, "#news") == "It was left adrift. A drone fetched it back."
   expect text_of(tab, "#orders small") == "under 5 m/s | under 6 m/s"
-  expect text_of(tab, "dd") == "3 | 2 | 95%"
+  expect text_of(tab, "dd") == "4 | 2 | 95%"
 }
 
 test "each miner keeps their own aim, and choosing a sack again digs nothing more" {

@@ -102,7 +102,7 @@ test "a throw in the middle of a drag flies, and ends the drag" {
   tab.press("t")
   wait(2s)
   point_at(tab, vector(400.0, 400.0))
-  expect text_of(tab, "#news") == "It hit the ground. A drone fetched it back."
+  expect text_of(tab, "#news") == "It never got clear of Bo's ring. A drone fetched it back."
   expect text_of(tab, ".reading") == "straight up | 1.00 m/s"
 }
 

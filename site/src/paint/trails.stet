@@ -12,21 +12,27 @@ import ./shapes { Pen, add_line, disc, label, line, ring, stroke }
 
 const safe = "#6ff0a8"
 const too_fast = "#ff6b6b"
+const neutral = "#c4c6d0"
 
 fn is_safe_at(flight: Flight, time: F64) -> Bool {
   flight.at(time).velocity.length() < flight.throw.safe_speed
 }
 
-// The dots are evenly spaced in time, so they spread out where the sack is quick.
+// The dots are evenly spaced in time, so they spread out where the sack is quick. They're neutral
+// until it has left its thrower's ring, since no speed would get it caught before then.
 pub fn paint_forecast(pen: Pen, camera: Camera, flight: Flight, horizon: F64) {
   is_whole = flight.duration() <= horizon
   if is_whole and flight.ending != :adrift { paint_rock_at_landing(pen, camera, flight) }
 
   path = camera.path_of(flight, horizon, 0.0)
   size = (camera.scale * 0.16).clamp(1.3, 2.8)
+  time_to_clear = flight.time_to_clear() else F64.infinity()
   for step in 0..path.size by 3 {
+    time = F64(step) * time_step
     pen.global_alpha = if is_whole { 1.0 } else { min(F64(path.size - step) / 18.0, 1.0) }
-    if is_safe_at(flight, F64(step) * time_step) {
+    if time < time_to_clear {
+      disc(pen, path[step], size, neutral)
+    } else if is_safe_at(flight, time) {
       disc(pen, path[step], size, safe)
     } else {
       ring(pen, path[step], size, too_fast, 1.3)

@@ -155,7 +155,8 @@ test "dots are gray until the sack first leaves the ring, and then green just wh
         dots_seen += 1
       }
 
-      expect dots_seen >= 5
+      // In the small picture, the cross is close to all but three dots of the feeblest toss.
+      expect dots_seen >= 3
     }
   }
 }
