@@ -1,0 +1,60 @@
+// These read the sacks back from the pixels of both pictures.
+import test_tabs { BrowserTab, TestColor, wait }
+import ../aim { Aim }
+import ../crew { Stance }
+import ../game { Game }
+import ../pictures { Sight, first_flight, first_spin, open_aimed_game, open_still_game, sharpen }
+import ../shifts
+import ../steps { finish_flight, text_of, throw }
+
+with test_tabs
+
+fn is_burlap(color: TestColor) -> Bool {
+  (color.r - 148).abs() < 20 and (color.g - 104).abs() < 20 and color.b < 80
+}
+
+// A sack is a nugget with a rim of burlap.
+fn shows_sack(sight: Sight, point: Vector, time: F64) -> Bool {
+  rim = 0.8 * max(sight.scale * 0.36, 3.5)
+  around = List.filled_by(12, i => sight.pixel_of(point, time) + direction(F64(i) * pi / 6.0) * rim)
+  around.count(pixel => is_burlap(sight.color_at(pixel))) >= 3
+}
+
+// How many of a miner's sides have a sack, once the rock has turned for `time`.
+fn sacks_beside(sight: Sight, miner: Miner, time: F64) -> Int {
+  Stance { feet, up, .. } = miner.stance()
+  left = up.perpendicular()
+  [feet + up * 1.7 - left * 0.8, feet + up * 0.5 + left * 0.95].count(
+    it => shows_sack(sight, it, time)
+  )
+}
+
+test "a crash is replayed with Bo's hands empty, and then he has the sack again" {
+  set_time_limit(120s)
+  aim = Aim { lean: 0, power: 100 }
+  flight = first_flight(aim)
+  tab = open_aimed_game(aim, :miner)
+  throw(tab, aim)
+  expect text_of(tab, "#news") == "It hit the ground. A drone fetched it back."
+
+  // The cameras pull back to fit the top of the flight, which comes after three units of time.
+  radius = flight.at(3.0).position.length() * 1.2
+  sights = [
+    Sight(tab, "#large", 0.0, radius: radius),
+    Sight(tab, "#small", first_spin, radius: radius),
+  ]
+  tab.click("Replay")
+  expect test_tabs.becomes_true(4s, () => text_of(tab, "#forecast") == "In the air for 50 min")
+  for sight in sights {
+    expect shows_sack(sight, flight.at(3.0).position, flight.duration() + 3.0)
+    expect sacks_beside(sight, :bo, flight.duration() + 3.0) == 0
+  }
+
+  finish_flight(tab)
+  wait(250ms)
+  for sight in sights {
+    expect sacks_beside(sight, :bo, 2.0 * flight.duration()) == 1
+  }
+
+  expect text_of(tab, "#throws") == "1"
+}
