@@ -1,5 +1,5 @@
 // These read the sacks back from the pixels of both pictures.
-import test_tabs { BrowserTab, TestColor, wait }
+import test_tabs { BrowserTab, TestColor, css, wait }
 import ../aim { Aim }
 import ../crew { Stance }
 import ../game { Game }
@@ -57,4 +57,51 @@ test "a crash is replayed with Bo's hands empty, and then he has the sack again"
   }
 
   expect text_of(tab, "#throws") == "1"
+}
+
+const feeble = Aim { lean: 0, power: 10 }
+
+test "wherever a sack has ended up, its replay takes it out of view there, and no other" {
+  set_time_limit(180s)
+
+  // It's fetched back to a miner who has another, passed on, or delivered.
+  (number, aim) =
+    each((1, feeble), (2, Aim { lean: -56, power: 76 }), (0, Aim { lean: -60, power: 78 }))
+  var game = Game(shifts.all[number])
+  tab = open_still_game()
+  tab.click(css("nav button:nth-child({number + 1})"))
+  for sack in [1, 0] {
+    game.dig(sack)
+    tab.click(css("#sacks button:nth-child({sack + 1})"))
+  }
+
+  game.throw(0, aim)
+  in_flight = copy game
+  duration = game.airborne?.flight.duration() else panic("it was thrown")
+  game.land()
+  throw(tab, aim)
+
+  // The player may take up the other sack before they watch.
+  takes_other = each(false, true)
+  if takes_other {
+    tab.click(css("#sacks [aria-pressed=false]", showing: " has "))
+  }
+
+  upright = game.holder_of(if takes_other { 1 } else { 0 }) else Miner.bo
+  if tab.is_enabled("Speed") { steps.set_aim(tab, feeble) }
+  wait(2s)  // The camera has to settle.
+  sharpen(tab)
+
+  sights = [Sight(tab, "#large", 0.0, upright: upright), Sight(tab, "#small", game.shift.spin)]
+  tab.click("Replay")
+  wait(250ms)
+  for sight in sights { expect_sacks_of(in_flight, sight, duration + 0.25) }
+  finish_flight(tab)
+  wait(250ms)
+  for sight in sights { expect_sacks_of(game, sight, 2.0 * duration) }
+}
+
+fn expect_sacks_of(game: Game, sight: Sight, time: F64) {
+  expect game.shift.crew.map(miner => sacks_beside(sight, miner, time))
+    == game.shift.crew.map(miner => game.sacks.count(sack => sack == :held(miner)))
 }
