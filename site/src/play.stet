@@ -45,6 +45,14 @@ pub live foreseen_outcome: Outcome? = match @forecast {
 }
 
 pub live can_replay = @latest is not none and @flight_time is none and not @has_dug_since_throw
+
+// Where the pictures show each sack. One that's being replayed is in the air, whoever has it now.
+pub live shown_sacks = {
+  var sacks = @game.sacks
+  if @flight_time is not none and @latest is some(latest) { sacks[latest.sack] = :flying }
+  sacks
+}
+
 pub live next_sack = @game.sacks.find_where(sack => sack is :buried | :held(_))
 
 pub fn start(number: Int) {

@@ -46,7 +46,7 @@ fn paint_crew(pen: Pen, camera: Camera, picture: Picture) {
   orders = play.game.open_orders()
   for miner in play.game.shift.crew {
     wanted = orders.filter(order => order.miner == miner).map(order => order.ore)
-    is_idle = wanted.is_empty() and not play.game.sacks.has(:held(miner))
+    is_idle = wanted.is_empty() and not play.shown_sacks.has(:held(miner))
     figures.paint_miner(pen, camera, miner, if is_idle { :idle } else { :ready })
     paint_sacks_of(pen, camera, miner)
     if picture == :large { figures.paint_name(pen, camera, miner, wanted) }
@@ -58,7 +58,7 @@ fn paint_sacks_of(pen: Pen, camera: Camera, miner: Miner) {
   Stance { feet, up, .. } = miner.stance()
   var stacked = 0.0
   for sack, pocket in play.game.shift.pockets {
-    if play.game.holder_of(sack) != miner { continue }
+    if play.shown_sacks[sack] != :held(miner) { continue }
     if play.chosen_sack != sack { stacked += 0.5 }
     (left, height) = if play.chosen_sack == sack { (-0.8, 1.7) } else { (0.95, stacked) }
     position = feet + up * height + up.perpendicular() * left
