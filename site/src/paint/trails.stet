@@ -87,6 +87,8 @@ pub fn paint_in_flight(pen: Pen, camera: Camera, flight: Flight, ore: Ore, time:
 }
 
 pub fn paint_speed(pen: Pen, camera: Camera, flight: Flight, time: F64) {
+  claim before label(_, text, _, _) { text == speed_text(flight.at(time).velocity.length()) }
+
   sample = flight.at(time)
   color = if is_safe_at(flight, time) { safe } else { too_fast }
   spot = camera.place(sample.position) - vector(0.0, 26.0)

@@ -1,5 +1,5 @@
 // These read each path and mark back from the pixels of both pictures, in both views.
-import test_tabs { TestColor, becomes_true, wait }
+import test_tabs { BrowserTab, TestColor, becomes_true, wait }
 import ../aim { Aim }
 import ../camera { Viewpoint }
 import ../pictures { Sight, both_sights, first_flight, is_green, open_aimed_game, short_throw }
@@ -158,5 +158,107 @@ test "dots are gray until the sack first leaves the ring, and then green just wh
       // In the small picture, the cross is close to all but three dots of the feeblest toss.
       expect dots_seen >= 3
     }
+  }
+}
+
+// The green or red pixels of the speed above a sack, up to its unit. The sack may be `doubt` pixels
+// from where it's said to be.
+fn speed_ink(sight: Sight, sack: Vector, doubt: Int = 0) -> List<(Int, Int)> {
+  var ink = List<(Int, Int)>()
+  for x in -26 - doubt..doubt {
+    for y in -33 - doubt..-20 + doubt {
+      color = sight.color_at(sack + vector(F64(x), F64(y)))
+      if is_green(color) or is_red(color) { ink.push((x, y)) }
+    }
+  }
+
+  (left, _) = ink.first() else panic("no speed is shown")
+  ink.filter(((x, _)) => x < left + 22)
+}
+
+// From 0 to 1, how much two patches of ink overlap when they're best lined up.
+fn likeness(a: [(Int, Int)], b: [(Int, Int)]) -> F64 {
+  inked = Set.of(b)
+  var most = 0
+  for right in -8..=8 {
+    for down in -8..=8 {
+      most = max(most, a.count(((x, y)) => inked.has((x + right, y + down))))
+    }
+  }
+
+  F64(most) / F64(a.size + b.size - most)
+}
+
+// How the speed looks as a sack leaves Bo's hands, when it's still the speed that was aimed.
+fn ink_at_release(tab: BrowserTab, power: Int) -> List<(Int, Int)> {
+  steps.set_aim(tab, Aim { lean: 90, power })
+  tab.set_frame_rate(200)
+  wait(250ms)
+  tab.click("Throw")
+  wait(10ms)
+  ink = speed_ink(
+    Sight(tab, "#large", 0.0),
+    Sight(tab, "#large", 0.0).pixel_of(Miner.bo.stance().hands, 0.0),
+  )
+  tab.set_frame_rate(4)
+  steps.finish_flight(tab)
+  ink
+}
+
+// Fonts vary, so a speed is read by finding which of some known ones it looks most like.
+test "the speed beside a sack is its speed over the ground at that moment, in both views" {
+  set_time_limit(240s)
+  sampler = open_aimed_game(short_throw, :miner)
+  known = [("2.6", 53), ("2.7", 55), ("2.8", 57), ("3.7", 75), ("4.9", 99), ("5.0", 101)].map(
+    ((text, power)) => (text, ink_at_release(sampler, power))
+  )
+  sampler.close()
+
+  aim = Aim { lean: 0, power: 100 }
+  for large in Viewpoint.all {
+    tab = open_aimed_game(aim, large)
+    tab.set_frame_rate(5)
+    wait(250ms)
+    tab.click("Throw")
+    wait(1800ms)
+    expect text_of(tab, "#forecast") == "In the air for 30 min"
+
+    // The camera is still pulling back, so this is only within a few pixels.
+    sight =
+      Sight(tab, "#large", if large == :space { pictures.first_spin } else { 0.0 }, radius: 16.4)
+    ink = speed_ink(sight, sight.pixel_of(first_flight(aim).at(1.8).position, 1.8), doubt: 4)
+    (text, likest) = known.max_by(((_, other)) => likeness(ink, other)) else panic("some are known")
+    expect text == "2.7" and likeness(ink, likest) > 0.5
+    tab.close()
+  }
+}
+
+// The arrow is nearly opaque, so it's paler than the gray dots.
+fn is_pale(color: TestColor) -> Bool { min(color.r, min(color.g, color.b)) > 210 }
+
+test "the arrow runs from the thrower's hands, the way that they throw" {
+  set_time_limit(120s)
+  large = each(Viewpoint.all)
+  tab = open_aimed_game(Aim {}, large)
+  sight = both_sights(tab, large)[0]
+
+  // After a throw, Bo is no longer upright from space.
+  steps.throw(tab, Aim {})
+  wait(1250ms)
+  time = first_flight(Aim {}).duration()
+  hands = sight.pixel_of(Miner.bo.stance().hands, time)
+  for aim in [throw_to_ada, Aim { lean: 35, power: 60 }, Aim { lean: -95, power: 110 }] {
+    steps.set_aim(tab, aim)
+    wait(250ms)
+    clockwise = F64(aim.lean).to_radians() - sight.spin * time
+    way = vector(clockwise.sin(), -clockwise.cos())
+
+    // At 14 m/s, it would be half as long as the picture is high.
+    length = aim.speed() * sight.center.y / 14.0
+    for tenths in 0..=10 {
+      expect is_pale(sight.color_at(hands + way * (length * F64(tenths) / 10.0)))
+    }
+
+    expect not is_pale(sight.color_at(hands + way * (length + 6.0)))
   }
 }
