@@ -1,5 +1,5 @@
 // These read the miners' names and nuggets back from the large picture.
-import test_tabs { TestColor, css, wait }
+import test_tabs { BoundingBox, TestColor, css, wait }
 import ./aim { Aim }
 import ./crew { Miner, Stance }
 import ./pictures { Sight, open_aimed_game, open_still_game }
@@ -57,4 +57,39 @@ test "a miner has a nugget for each of their like orders that's still open" {
   steps.set_aim(tab, Aim { lean: 0, power: 10 })
   wait(4s)  // The camera has to settle.
   expect nuggets_of(Sight(tab, "#large", 0.0, upright: :fen), [:ada, :fen]) == [[:ice, :ice], []]
+}
+
+// Points `stride` pixels apart, in a square around `center`, with the nearest first.
+fn pixels_around(center: Vector, half: Int, stride: Int) -> List<Vector> {
+  offsets = List.filled_by(2 * half / stride + 1, i => F64(i * stride - half))
+  offsets
+    .flat_map(x => offsets.map(y => vector(x, y)))
+    .sorted_by(it => it.length())
+    .map(it => center + it)
+}
+
+test "on a phone that's on its side, both names and their nuggets can be seen" {
+  set_time_limit(120s)
+  tab = open_aimed_game(Aim {}, :miner)
+  tab.resize(844, 390, pixel_ratio: 2.0)
+  wait(500ms)
+  sight = Sight(tab, "#large", 0.0)
+  picture = tab.bounding_box(css("#large"))
+  for (miner, ore) in [(Miner.ada, Ore.ice), (Miner.bo, Ore.gold)] {
+    nugget = pixels_around(usual_spot(sight, miner), 60, 3)
+        .first_where(pixel => is_color(sight.color_at(pixel), ore.color))
+      else panic("{miner.title} has no nugget")
+    expect pixels_around(nugget - vector(0.0, 17.0), 4, 1)
+      .any(pixel => is_color(sight.color_at(pixel), miner.color))
+    tag = BoundingBox {
+      x: picture.x + nugget.x - 14.0,
+      y: picture.y + nugget.y - 22.0,
+      width: 28.0,
+      height: 26.0,
+    }
+
+    for control in tab.bounding_boxes(css(".viewpoints, .inset")) {
+      expect not tag.overlaps(control)
+    }
+  }
 }
