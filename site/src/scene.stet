@@ -15,6 +15,7 @@ import ./paint/trails
 import ./plane { angle_of }
 import ./play
 import ./rock { Rock }
+import ./tags { Tag, arrange }
 
 live needles = gravity.needles_around(play.game.rock)
 
@@ -36,21 +37,30 @@ pub fn paint(pen: Pen, camera: Camera, picture: Picture) {
     if play.game.sacks[sack] == :buried { ground.paint_pocket(pen, camera, pocket) }
   }
 
-  paint_crew(pen, camera, picture)
+  crew_tags = paint_crew(pen, camera)
+  if picture == :large { paint_tags(pen, camera, crew_tags) }
   paint_latest_throw(pen, camera, picture)
   paint_next_throw(pen, camera, picture)
   for burst in effects.bursts { bursts.paint(pen, camera, burst) }
 }
 
-fn paint_crew(pen: Pen, camera: Camera, picture: Picture) {
+// Returns the miners' tags, which are placed together and painted later.
+fn paint_crew(pen: Pen, camera: Camera) -> List<Tag> {
   orders = play.game.open_orders()
+  var crew_tags = List<Tag>()
   for miner in play.game.shift.crew {
     wanted = orders.filter(order => order.miner == miner).map(order => order.ore)
     is_idle = wanted.is_empty() and not play.shown_sacks.has(:held(miner))
     figures.paint_miner(pen, camera, miner, if is_idle { :idle } else { :ready })
     paint_sacks_of(pen, camera, miner)
-    if picture == :large { figures.paint_name(pen, camera, miner, wanted) }
+    crew_tags.push(Tag { miner, wanted })
   }
+
+  crew_tags
+}
+
+fn paint_tags(pen: Pen, camera: Camera, crew_tags: [Tag]) {
+  for i, area in arrange(crew_tags, camera, []) { figures.paint_tag(pen, crew_tags[i], area.center) }
 }
 
 // The chosen sack is in its miner's right hand, and any others are stacked on the left.

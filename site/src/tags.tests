@@ -1,10 +1,8 @@
-// These read the miners' names and nuggets back from the large picture.
-import test_tabs { BoundingBox, TestColor, css, wait }
+import test_tabs { BoundingBox, BrowserTab, TestColor, css, wait }
 import ./aim { Aim }
-import ./crew { Miner, Stance }
+import ./camera { Attitude }
+import ./crew { Stance }
 import ./pictures { Sight, open_aimed_game, open_still_game }
-import ./plane { Vector, vector }
-import ./shifts { Ore }
 import ./steps { throw }
 
 with test_tabs
@@ -91,5 +89,68 @@ test "on a phone that's on its side, both names and their nuggets can be seen" {
     for control in tab.bounding_boxes(css(".viewpoints, .inset")) {
       expect not tag.overlaps(control)
     }
+  }
+}
+
+// The last shift has the most names and nuggets.
+const busiest = shifts.all[5]
+
+fn busiest_tags() -> List<Tag> {
+  busiest.crew.map(miner => Tag {
+    miner,
+    wanted: busiest.orders.filter(it => it.miner == miner).map(it => it.ore),
+  })
+}
+
+fn open_busiest_shift() -> BrowserTab {
+  tab = open_still_game()
+  tab.click("Last freighter out, 0 of 3 stars")
+  tab.click("Dig Dara's gold")
+  tab
+}
+
+fn controls_of(tab: BrowserTab) -> List<Area> {
+  picture = tab.bounding_box(css("#large"))
+  tab.bounding_boxes(css(".viewpoints, .inset, .commentary")).map(box => {
+    half = vector(box.width, box.height) / 2.0
+    Area { center: vector(box.x - picture.x, box.y - picture.y) + half, half }
+  })
+}
+
+fn box_of(area: Area) -> BoundingBox {
+  corner = area.center - area.half
+  BoundingBox { x: corner.x, y: corner.y, width: 2.0 * area.half.x, height: 2.0 * area.half.y }
+}
+
+const windows = [
+  (1280, 800), (1280, 600), (1024, 768), (844, 390), (800, 240), (667, 375), (360, 720), (320, 568),
+]
+
+test "in any window, however the rock is turned, every tag is in the picture and uncovered" {
+  set_time_limit(120s)
+  tab = open_busiest_shift()
+  for (width, height) in windows {
+    tab.resize(width, height)
+    (size, controls) = (Sight(tab, "#large", 0.0).center * 2.0, controls_of(tab))
+    for degrees in 0..360 by 3 {
+      attitude = Attitude { rock_angle: F64(degrees).to_radians(), sky_angle: 0.0, spaceness: 1.0 }
+      for radius in [15.0, 22.0, 50.0] {
+        expect_clear(
+          arrange(busiest_tags(), Camera(attitude, size, radius), controls),
+          size,
+          controls,
+        )
+      }
+    }
+  }
+}
+
+fn expect_clear(areas: [Area], size: Vector, controls: [Area]) {
+  expect areas.size == busiest.crew.size
+  for i, area in areas {
+    box = box_of(area)
+    expect 0.0 <= box.x <= size.x - box.width and 0.0 <= box.y <= size.y - box.height
+    for control in controls { expect not box.overlaps(box_of(control)) }
+    for earlier in areas[..i] { expect not box.overlaps(box_of(earlier)) }
   }
 }

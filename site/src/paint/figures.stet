@@ -5,6 +5,7 @@ import ../camera { Camera }
 import ../crew { Miner, reach }
 import ../plane { Vector, angle_of, direction, vector }
 import ../shifts { Ore }
+import ../tags { Tag, nugget_spacing }
 import ./ground { paint_nugget }
 import ./shapes { Pen, disc, glow, label, line, polygon, ring }
 
@@ -45,22 +46,12 @@ pub fn paint_miner(pen: Pen, camera: Camera, miner: Miner, pose: Pose) {
   pen.restore()
 }
 
-// A miner's name, above a nugget for each sack that they're waiting for.
-pub fn paint_name(pen: Pen, camera: Camera, miner: Miner, wanted: [Ore]) {
-  stance = miner.stance()
-  overhead = camera.place(stance.hands + stance.up * reach) + camera.to_screen(stance.up) * 22.0
-
-  // On a narrow screen, a name that would be cut off goes above the miner's ring instead.
-  x = max(20.0, min(overhead.x, 2.0 * camera.center.x - 20.0))
-  spot = vector(x, overhead.y - 2.0 * (x - overhead.x).abs())
-  label(
-    pen,
-    miner.title,
-    spot - vector(0.0, if wanted.is_empty() { 0.0 } else { 8.0 }),
-    miner.color,
-  )
+pub fn paint_tag(pen: Pen, tag: Tag, spot: Vector) {
+  Tag { miner, wanted } = tag
+  rise = if wanted.is_empty() { 0.0 } else { 8.0 }
+  label(pen, miner.title, spot - vector(0.0, rise), miner.color)
   for i, ore in wanted {
-    across = (F64(i) - F64(wanted.size - 1) / 2.0) * 13.0
+    across = (F64(i) - F64(wanted.size - 1) / 2.0) * nugget_spacing
     paint_nugget(pen, spot + vector(across, 9.0), vector(0.0, 7.0), ore.color)
   }
 }
