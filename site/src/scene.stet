@@ -15,7 +15,7 @@ import ./paint/trails
 import ./plane { angle_of }
 import ./play
 import ./rock { Rock }
-import ./tags { Tag, arrange }
+import ./tags { Area, Tag, arrange }
 
 live needles = gravity.needles_around(play.game.rock)
 
@@ -26,7 +26,8 @@ live undug_flight: Flight? = if lens.shows_gravity {
   none
 }
 
-pub fn paint(pen: Pen, camera: Camera, picture: Picture) {
+// `controls` are the parts of the picture that the page covers.
+pub fn paint(pen: Pen, camera: Camera, picture: Picture, controls: [Area]) {
   pen.line_cap = :round
   pen.line_join = :round
   sky.paint(pen, camera, play.game.shift.spin)
@@ -38,9 +39,10 @@ pub fn paint(pen: Pen, camera: Camera, picture: Picture) {
   }
 
   crew_tags = paint_crew(pen, camera)
-  if picture == :large { paint_tags(pen, camera, crew_tags) }
-  paint_latest_throw(pen, camera, picture)
+  paint_last_trail(pen, camera)
   paint_next_throw(pen, camera, picture)
+  if picture == :large { paint_tags(pen, camera, crew_tags, controls) }
+  paint_flying_sack(pen, camera, picture)
   for burst in effects.bursts { bursts.paint(pen, camera, burst) }
 }
 
@@ -59,8 +61,10 @@ fn paint_crew(pen: Pen, camera: Camera) -> List<Tag> {
   crew_tags
 }
 
-fn paint_tags(pen: Pen, camera: Camera, crew_tags: [Tag]) {
-  for i, area in arrange(crew_tags, camera, []) { figures.paint_tag(pen, crew_tags[i], area.center) }
+fn paint_tags(pen: Pen, camera: Camera, crew_tags: [Tag], controls: [Area]) {
+  for i, area in arrange(crew_tags, camera, controls) {
+    figures.paint_tag(pen, crew_tags[i], area.center)
+  }
 }
 
 // The chosen sack is in its miner's right hand, and any others are stacked on the left.
@@ -76,14 +80,16 @@ fn paint_sacks_of(pen: Pen, camera: Camera, miner: Miner) {
   }
 }
 
-fn paint_latest_throw(pen: Pen, camera: Camera, picture: Picture) {
+fn paint_last_trail(pen: Pen, camera: Camera) {
   latest = play.latest else return
-  if play.flight_time is some(time) {
-    trails.paint_in_flight(pen, camera, latest.flight, play.game.ore_of(latest.sack), time)
-    if picture == :large { trails.paint_speed(pen, camera, latest.flight, time) }
-  } else {
-    trails.paint_finished(pen, camera, latest.flight)
-  }
+  if play.flight_time is none { trails.paint_finished(pen, camera, latest.flight) }
+}
+
+fn paint_flying_sack(pen: Pen, camera: Camera, picture: Picture) {
+  latest = play.latest else return
+  time = play.flight_time else return
+  trails.paint_in_flight(pen, camera, latest.flight, play.game.ore_of(latest.sack), time)
+  if picture == :large { trails.paint_speed(pen, camera, latest.flight, time) }
 }
 
 fn paint_next_throw(pen: Pen, camera: Camera, picture: Picture) {

@@ -1,12 +1,14 @@
 // The two pictures, and the switch between their points of view.
 import browser
 import icons { Icon }
+import page
 import ./camera { Viewpoint }
 import ./lens { Picture }
 import ./plane { vector }
 import ./play
 import ./pointer
 import ./scene
+import ./tags { Area }
 
 fn keep_painting(canvas: HTMLCanvasElement, picture: Picture) {
   pen = canvas.get_context("2d") else return
@@ -18,9 +20,19 @@ fn keep_painting(canvas: HTMLCanvasElement, picture: Picture) {
     if canvas.width != width { canvas.width = width }
     if canvas.height != height { canvas.height = height }
     pen.set_transform(sharpness, 0, 0, sharpness, 0, 0)
-    scene.paint(pen, lens.camera_for(picture, size), picture)
+    controls = if picture == :large { controls_over(canvas) } else { [] }
+    scene.paint(pen, lens.camera_for(picture, size), picture, controls)
     _ = await Window.next_frame()
   }
+}
+
+fn controls_over(canvas: HTMLCanvasElement) -> List<Area> {
+  corner = canvas.get_bounding_client_rect()
+  [".viewpoints", ".inset", ".commentary"].filter_map(selector => {
+    box = try page.rect(selector)
+    half = vector(box.width, box.height) / 2.0
+    Area { center: vector(box.x - corner.x, box.y - corner.y) + half, half }
+  })
 }
 
 fn title_of(viewpoint: Viewpoint) -> Text {

@@ -20,7 +20,7 @@ fn usual_spot(sight: Sight, miner: Miner) -> Vector {
 // The nuggets of the tag at `spot`, from left to right. Half of each is just its ore's color.
 fn nuggets_at(sight: Sight, spot: Vector) -> List<Ore> {
   var nuggets = List<Ore>(), previous: Ore? = none
-  for x in -26..=26 {
+  for x in -19..=19 {
     color = sight.color_at(spot + vector(F64(x), 9.0))
     found = Ore.all.first_where(ore => is_color(color, ore.color))
     if found is some(ore) and found != previous { nuggets.push(ore) }
@@ -153,4 +153,29 @@ fn expect_clear(areas: [Area], size: Vector, controls: [Area]) {
     for control in controls { expect not box.overlaps(box_of(control)) }
     for earlier in areas[..i] { expect not box.overlaps(box_of(earlier)) }
   }
+}
+
+test "in a small window, the page paints each tag where it's clear of the controls" {
+  set_time_limit(180s)
+  tab = open_busiest_shift()
+  wait(3s)  // The camera has to settle.
+  var moved = 0
+  for (width, height) in [(844, 390), (800, 240), (320, 568)] {
+    tab.resize(width, height, pixel_ratio: 2.0)
+    wait(250ms)
+    sight = Sight(tab, "#large", 0.0, upright: :dara)
+    camera = Camera(Attitude(:miner, :dara), sight.center * 2.0, 15.0)
+    for i, area in arrange(busiest_tags(), camera, controls_of(tab)) {
+      Tag { miner, wanted } = busiest_tags()[i]
+      expect nuggets_at(sight, area.center) == wanted
+      if (area.center - usual_spot(sight, miner)).length() > 5.0 { moved += 1 }
+
+      // The shortest window has too little room for each tag to stay by its miner.
+      nearest =
+        busiest.crew.min_by(it => (sight.pixel_of(it.stance().hands, 0.0) - area.center).length())
+      expect height == 240 or nearest == miner
+    }
+  }
+
+  expect moved >= 6
 }

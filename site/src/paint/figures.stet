@@ -7,7 +7,7 @@ import ../plane { Vector, angle_of, direction, vector }
 import ../shifts { Ore }
 import ../tags { Tag, nugget_spacing }
 import ./ground { paint_nugget }
-import ./shapes { Pen, disc, glow, label, line, polygon, ring }
+import ./shapes { Pen, disc, glow, label, line, night, polygon, ring }
 
 const suit = "#f1eee8"
 
@@ -52,7 +52,12 @@ pub fn paint_tag(pen: Pen, tag: Tag, spot: Vector) {
   label(pen, miner.title, spot - vector(0.0, rise), miner.color)
   for i, ore in wanted {
     across = (F64(i) - F64(wanted.size - 1) / 2.0) * nugget_spacing
-    paint_nugget(pen, spot + vector(across, 9.0), vector(0.0, 7.0), ore.color)
+    center = spot + vector(across, 9.0)
+
+    // A dark edge sets it off from the arrow, or from ore in the ground.
+    (down, right) = (vector(0.0, 9.5), vector(6.6, 0.0))
+    polygon(pen, [center + down, center + right, center - down, center - right], night)
+    paint_nugget(pen, center, vector(0.0, 7.0), ore.color)
   }
 }
 
