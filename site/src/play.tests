@@ -1,5 +1,7 @@
 // What the browser keeps of a shift in progress.
+import random
 import test_tabs { BrowserTab, css, role, wait }
+import ./solutions
 import ./steps { finish_flight, open_game, open_shift, text_of }
 
 with test_tabs
@@ -44,4 +46,60 @@ test "starting over asks first after a throw that missed" {
   steps.throw(tab, Aim {})
   tab.click("Start over")
   expect tab.is_visible("Give up this shift?")
+}
+
+type Step = take_up(Int) | aim(Aim) | spin(Text) | throw
+
+// A shift's first known throws, among misses, stray aims and other sacks that the seed chooses.
+fn steps_for(number: Int, seed: u64) -> List<Step> {
+  var rng = random.new(seed), chosen = List<Step>()
+  is_free_play = shifts.all[number].is_free_play()
+  for move in solutions.all[if is_free_play { 2 } else { number }][..2] {
+    chosen.push(:take_up(0))
+    if is_free_play { chosen.push(:spin("-0.{rng.below(6)}2")) }
+    if rng.below(2) == 0 { chosen += [:aim(Aim { lean: 5, power: 12 }), :throw] }
+    chosen += [:aim(move.aim), :throw]
+  }
+
+  for _ in 0..2 {
+    chosen += [
+      :take_up(rng.below(10)),
+      :aim(Aim { lean: rng.below(90), power: 30 + rng.below(50) }),
+      :throw,
+    ]
+  }
+
+  chosen
+}
+
+fn take_step(tab: BrowserTab, step: Step) {
+  match step {
+    :take_up(place) =>
+      tab.click(css("#sacks button:nth-child({place % tab.count(css("#sacks button")) + 1})"))
+    :aim(chosen) => steps.set_aim(tab, chosen)
+    :spin(spin) => tab.type(role(:field, "Spin"), spin)
+    :throw => tab.click("Throw")
+  }
+}
+
+test "a player who reloads after every step sees the same game as one who never does" {
+  set_time_limit(240s)
+  number = each(1, 2, 6)
+  (steady, reloaded) = (open_game(), open_game(browser: "other"))
+  for tab in [steady, reloaded] { tab.click(css("nav button:nth-child({number + 1})")) }
+  for step in steps_for(number, u64(number)) {
+    reloaded.reload()
+    expect text_of(reloaded, "aside, .viewpoints") == text_of(steady, "aside, .viewpoints")
+    for tab in [steady, reloaded] { take_step(tab, step) }
+    if step == :throw {
+      reloaded.reload()
+      for tab in [steady, reloaded] { tab.press("f") }
+      expect test_tabs.becomes_true(
+        10s,
+        () => [steady, reloaded].all(tab => tab.is_visible("Replay")),
+      )
+    }
+
+    expect text_of(reloaded, "aside, .viewpoints") == text_of(steady, "aside, .viewpoints")
+  }
 }

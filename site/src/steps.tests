@@ -4,8 +4,8 @@ import ./aim { Aim }
 import ./camera { Attitude, Camera }
 import ./plane { Vector, vector }
 
-pub fn open_game() -> BrowserTab {
-  tab = open_tab("/")
+pub fn open_game(browser: Str = "tab") -> BrowserTab {
+  tab = open_tab("/", browser: browser)
   tab.set_frame_rate(4)
   tab
 }
