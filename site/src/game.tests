@@ -1,6 +1,7 @@
 import ./flight { Ending, Sample }
 import ./plane { Vector }
 import ./shifts
+import ./solutions
 
 const feeble = Aim { lean: 0, power: 10 }
 
@@ -109,4 +110,92 @@ test "no sack is seen to go on once it has met the rock or could be caught" (
   for dug in digs + [chosen] { game.dig(Int(dug) % game.sacks.size) }
   flight = game.forecast(Int(chosen) % game.sacks.size, aim) else panic("it has been dug")
   expect longest_overrun(flight, game.rock) < pixel
+}
+
+fn restored(game: Game, number: Int) -> Game {
+  Game.restore(shifts.all[number], game.snapshot()) else panic("a real game was refused")
+}
+
+// Known passes are often caught, which other aims seldom are.
+type Move = dig(u8) | toss(u8, Aim) | pass(u8, u8)
+
+test "a game that's restored at every turn goes on just as one that isn't" (
+  choice: u8,
+  moves: List<Move>,
+) {
+  set_time_limit(120s)
+  number = Int(choice) % shifts.all.size
+  var game = Game(shifts.all[number])
+  game.set_spin(if choice % 2 == 0 { -0.66 } else { 0.66 })
+  for move in moves {
+    sack = Int(match move {
+      :dig(n) | :toss(n, _) | :pass(n, _) => n
+    }) % game.sacks.size
+
+    game.dig(sack)
+    known = solutions.passes[min(number, 5)].filter(it => it.thrower == game.holder_of(sack))
+    aim = match move {
+      :toss(_, chosen) => chosen
+      :pass(_, n) if not known.is_empty() => known[Int(n) % known.size].aim
+      else => continue
+    }
+
+    game.throw(sack, aim)
+    var other = restored(game, number)
+    other.throw(sack, aim)
+    expect other.airborne == game.airborne
+    game.land()
+    other.land()
+    for it in [other, restored(game, number)] {
+      expect (it.shift, it.sacks, it.throws, it.misses)
+        == (game.shift, game.sacks, game.throws, game.misses)
+    }
+  }
+}
+
+test "every moment of every known solution can be restored" {
+  for number, moves in solutions.all {
+    var game = Game(shifts.all[number])
+    for move in moves {
+      play(edit game, move.sack, move.aim)
+      expect restored(game, number).sacks == game.sacks
+    }
+  }
+}
+
+test "a snapshot that breaks a rule is refused" {
+  sound = Snapshot {
+    spin: 0.42,
+    sacks: [:delivered(0), :held(:fen), :buried],
+    throws: 3,
+    misses: 1,
+  }
+
+  expect Game.restore(shifts.all[1], sound)?.rock.hollows.size == 2
+  broken = each(
+    Snapshot { ..sound, spin: 0.44 },
+    Snapshot { ..sound, throws: 1 },
+    Snapshot { ..sound, misses: 3 },
+    Snapshot { ..sound, sacks: [:delivered(0), :held(:fen)] },
+    Snapshot { ..sound, sacks: [:delivered(0), :delivered(0), :buried] },
+    Snapshot { ..sound, sacks: [:delivered(3), :buried, :buried] },
+    Snapshot { ..sound, sacks: [:delivered(-1), :buried, :buried] },
+    Snapshot { ..sound, sacks: [:flying, :buried, :buried] },
+    Snapshot { ..sound, sacks: [:held(:bo), :buried, :buried] },
+    Snapshot { ..sound, sacks: [:held(:ada), :buried, :buried] },
+  )
+  expect Game.restore(shifts.all[1], broken) is none
+}
+
+test "ice can't have filled an order for gold, and free play can't spin past its slider" {
+  first = Game(shifts.all[0]).snapshot()
+  for order in 0..2 {
+    snapshot = Snapshot { ..first, sacks: [:delivered(order), :buried], throws: 1 }
+    expect (Game.restore(shifts.all[0], snapshot) is none) == (order == 1)
+  }
+
+  free = Game(shifts.all[6]).snapshot()
+  for spin in [-0.68, 0.68, F64.nan()] {
+    expect Game.restore(shifts.all[6], Snapshot { ..free, spin }) is none
+  }
 }

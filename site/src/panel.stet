@@ -8,7 +8,7 @@ import ./lens
 import ./outcome { time_text }
 import ./play
 import ./roster { Result }
-import ./shifts { Ore }
+import ./shifts { Ore, max_spin }
 
 pub view Panel() {
   <aside>
@@ -80,8 +80,8 @@ view SpinSlider() {
     <input
       type="range"
       aria-label="Spin"
-      min="-0.66"
-      max="0.66"
+      min={-max_spin}
+      max={max_spin}
       step="0.02"
       disabled={play.flight_time is not none}
       value={play.game.shift.spin}

@@ -54,11 +54,26 @@ pub proof fn order_of_digging_is_ignored(a: Rock, b: Rock, point: Vector) {
   claim identical(a.pull_at(point), b.pull_at(point))
   claim a.is_solid_at(point) == b.is_solid_at(point)
 
+  same_hollows_pull_alike(a, b, point)
+}
+
+pub spec fn are_among(these: [Hollow], those: [Hollow]) -> Bool {
+  every hollow in these {
+    any other in those { identical(other, hollow) }
+  }
+}
+
+pub proof fn same_hollows_pull_alike(a: Rock, b: Rock, point: Vector) {
+  require are_among(a.hollows, b.hollows) and are_among(b.hollows, a.hollows)
+
+  claim identical(a.pull_at(point), b.pull_at(point))
+  claim a.is_solid_at(point) == b.is_solid_at(point)
+
   same_columns_remain(peanut.columns, a.hollows, b.hollows)
 }
 
 proof fn same_columns_remain(whole: [Column], a: [Hollow], b: [Hollow]) {
-  require is_permutation(a, b)
+  require are_among(a, b) and are_among(b, a)
 
   claim identical(remaining(whole, a), remaining(whole, b))
 

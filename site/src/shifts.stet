@@ -26,6 +26,9 @@ pub table Site | miner: Miner | x: F64 | y: F64 | radius: F64 {
 
 pub fn Site.hollow(self) -> Hollow { Hollow { center: vector(@x, @y), radius: @radius } }
 
+// In free play, the player can spin the rock this fast in either direction.
+pub const max_spin = 0.66
+
 // Digging out a pocket gives one sack.
 pub data Pocket { site: Site, ore: Ore }
 pub data Order { miner: Miner, ore: Ore }
