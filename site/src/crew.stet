@@ -1,4 +1,5 @@
 // The miners, where they stand, and what they can catch.
+import json { Json }
 import ./peanut
 import ./plane { Vector }
 
@@ -11,6 +12,8 @@ pub table Miner | title: Str | longitude: F64 | color: Literal {
   eli           | "Eli"      | 270.0          | "#c3a6ff"
   fen           | "Fen"      | 196.0          | "#5fd9cb"
 }
+
+pub Miner is Json
 
 // How far a miner's net reaches from their hands.
 pub const reach = 1.7

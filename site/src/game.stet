@@ -1,4 +1,5 @@
 // One shift in progress: digging, throwing, and filling orders.
+import json { Json }
 import ./aim { Aim }
 import ./crew { Miner, reach }
 import ./flight { Flight, Throw, fly }
@@ -11,6 +12,7 @@ const forecast_per_miss = 3.0
 
 // A sack has the number of the pocket that it comes from. It's only ever in one place.
 pub type Sack = buried | held(Miner) | flying | delivered(order: Int)
+pub Sack is Json
 
 pub data Airborne { sack: Int, flight: Flight }
 
@@ -271,6 +273,7 @@ fn Game.find_open(self, wanted: Order) -> Int? {
 
 // All that a game has to be restored from. The rock isn't here, since it follows from the sacks.
 pub data Snapshot { spin: F64, sacks: List<Sack>, throws: Size, misses: Size }
+pub Snapshot is Json
 
 // While a sack is in the air, this is the game just before that throw, which can be made again.
 pub fn Game.snapshot(self) -> Snapshot {

@@ -1,26 +1,30 @@
 // The state of play, and everything that the player can do to it.
+import storage
 import ./aim { Aim }
-import ./crew { Miner }
 import ./effects { Effect }
 import ./flight { Flight }
 import ./game { Airborne, Game }
 import ./outcome { Outcome }
 import ./progress
-import ./shifts
+import ./session { Kept, Session }
 
 const hurried_pace = 5.0
 
-pub var shift_number = progress.first_unfinished()
-pub var game = Game(shifts.all[@shift_number])
-pub var chosen_sack: Int? = none
+// This is only read as the page opens, so each tab goes on with its own shift.
+live saved = storage.slot<Kept?>("shift", none)
+var opening = @saved.value?.resume() else Session(progress.first_unfinished())
+
+pub var shift_number = @opening.shift_number
+pub var game = @opening.game
+pub var chosen_sack = @opening.chosen_sack
 
 // The miner who is throwing, and whose point of view is shown.
-pub var miner = @game.shift.pockets[0].site.miner
-var aims = Miner.all.map(_ => Aim {})
+pub var miner = @opening.miner
+var aims = @opening.aims
 
 // The latest throw, and how far through it we are while it's being watched.
-pub var latest: Airborne? = none
-pub var flight_time: F64? = none
+pub var latest = @game.airborne
+pub var flight_time = @latest.map(_ => 0.0)
 pub var is_hurried = false
 
 // A replay would be false if the rock that the sack flew over has changed since.
@@ -55,16 +59,30 @@ pub live shown_sacks = {
 
 pub live next_sack = @game.sacks.find_where(sack => sack is :buried | :held(_))
 
+live kept = Session {
+  shift_number: @shift_number,
+  game: @game,
+  chosen_sack: @chosen_sack,
+  miner: @miner,
+  aims: @aims,
+}.kept()
+
+// Each of the player's moves ends with this, so the tab that was last played is the one that's
+// kept.
+fn keep() { @saved.set(@kept) }
+
 pub fn start(number: Int) {
+  fresh = Session(number)
   @shift_number = number
-  @game = Game(shifts.all[number])
-  @chosen_sack = none
-  @miner = @game.shift.pockets[0].site.miner
-  @aims.fill(Aim {})
+  @game = fresh.game
+  @chosen_sack = fresh.chosen_sack
+  @miner = fresh.miner
+  @aims = fresh.aims
   @latest = none
   @flight_time = none
   @is_hurried = false
   @news = ""
+  keep()
 }
 
 // Takes up a sack, and digs it out first if it's still buried.
@@ -74,6 +92,7 @@ pub fn choose(sack: Int) {
   @miner = @game.holder_of(sack) else return
   @chosen_sack = sack
   @news = ""
+  keep()
 }
 
 fn dig(sack: Int) {
@@ -83,13 +102,16 @@ fn dig(sack: Int) {
 }
 
 pub fn set_aim(chosen: Aim) {
-  if @is_aiming { @aims[Int(@miner)] = chosen }
+  if not @is_aiming { return }
+  @aims[Int(@miner)] = chosen
+  keep()
 }
 
 pub fn set_spin(spin: F64) {
   if @flight_time is not none { return }
   @game.set_spin(spin)
   @latest = none
+  keep()
 }
 
 pub fn toggle_hurry() { @is_hurried = @flight_time is not none and not @is_hurried }
@@ -107,6 +129,7 @@ fn throw(sack: Int) {
   @flight_time = 0.0
   @news = ""
   effects.show(:throw, @miner.stance().hands, @miner.color)
+  keep()
 }
 
 pub fn replay() {
@@ -129,11 +152,16 @@ fn land() {
 
   // At the end of a replay, nothing is really in the air.
   Airborne { sack, flight } = @game.airborne else return
+  in_flight = @kept
   @game.land()
 
   if @game.holder_of(sack) is some(holder) { @miner = holder } else { @chosen_sack = none }
   if @game.is_finished() { progress.record(@game.shift.title, @game.throws) }
   announce(sack, flight)
+
+  // A landing is no move of the player's, so it doesn't replace what another tab has kept since.
+  landed = @kept
+  @saved.change(it => if it == in_flight { it = copy landed })
 }
 
 fn announce(sack: Int, flight: Flight) {

@@ -1,6 +1,7 @@
 // What the browser keeps of a shift in progress.
 import random
 import test_tabs { BrowserTab, css, role, wait }
+import ./shifts
 import ./solutions
 import ./steps { finish_flight, open_game, open_shift, text_of }
 

@@ -8,10 +8,9 @@ import ./shifts { Shift }
 action ask_to_start(number: Int) {
   skip if running
 
-  has_work_to_lose =
-    play.game.sacks.any(sack => sack is :delivered(_)) and not play.game.is_finished()
+  has_work_to_lose = play.game.throws > 0 and not play.game.open_orders().is_empty()
   if has_work_to_lose {
-    detail = "The orders that you've filled in it will be lost."
+    detail = "Your throws so far will be lost, with any orders that they filled."
     if not await dialog.confirm("Give up this shift?", detail: detail, accept: "Give up") { return }
   }
 

@@ -76,6 +76,7 @@ test "a sack that's in the air when the shift changes never lands" {
   steps.set_aim(tab, solutions.all[0][0].aim)
   tab.click("Throw")
   tab.click("Hollow ground, 0 of 3 stars")
+  tab.click(role(:button, "Give up"))
   test_tabs.wait(4s)
   expect text_of(tab, "aside dd") == "0 | 4 | 100%" and tab.count(css("#orders .done")) == 0
   expect text_of(tab, "#go") == "Dig out the ice"

@@ -13,6 +13,9 @@ pub fn toggle() { @muted.set(not @is_muted) }
 // Plays notes one after another. Each is in semitones from middle C.
 pub fn play(notes: [Int]) {
   if @is_muted { return }
+
+  // After a reload, a sack can land before any press. Its notes would be held back until the next.
+  if window.supports("UserActivation") and not navigator.user_activation.has_been_active { return }
   if @audio is none and window.supports("AudioContext") { @audio = AudioContext() }
   context = @audio else return
   for i, note in notes {

@@ -44,8 +44,12 @@ fn title_of(viewpoint: Viewpoint) -> Text {
 
 fn hint() -> Text {
   if play.flight_time is not none { return "" }
-  if not play.is_aiming { return "Tap a glowing pocket of ore to dig it out." }
-  "Drag anywhere to aim. A sack can be caught in a ring, where its dots are green."
+  if play.is_aiming {
+    return "Drag anywhere to aim. A sack can be caught in a ring, where its dots are green."
+  }
+
+  if play.game.sacks.has(:buried) { return "Tap a glowing pocket of ore to dig it out." }
+  "Tap a miner to take up their sack."
 }
 
 pub view Stage() {

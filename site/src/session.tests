@@ -1,0 +1,55 @@
+import ./game { Sack }
+
+// Fen has filled one order, missed once, and has the second sack in hand.
+const half_played = `{"title":"Hollow ground",`
+  + `"game":{"spin":0.42,"sacks":[{"delivered":0},{"held":"fen"},"buried"],"throws":2,"misses":1},`
+  + `"miner":"fen","hand":{"holding":1},"aims":[[5,70],[0,60],[0,60],[0,60],[0,60],[-40,90]]}`
+
+fn resumed(text: Str) -> Session? { json.try_decode<Kept>(text)?.resume() }
+
+test "a kept shift is resumed, and then kept just as it was" {
+  text = each(
+    half_played,
+    half_played.replace("holding", "thrown"),
+    half_played.replace(`{"holding":1}`, `"empty"`),
+  )
+  session = resumed(text) else panic("it's sound")
+  expect json.encode(session.kept()) == text
+}
+
+test "a kept shift is dropped if any one part of it is wrong" {
+  (sound, broken) = each(
+    ("Hollow ground", "Solid ground"),
+    ("Hollow ground", "Backspin"),
+    (`,"misses":1`, ""),
+    (`"misses":1`, `"misses":-1`),
+    (`"buried"`, `{"delivered":0}`),
+    (`"miner":"fen"`, `"miner":"ada"`),
+    (`"fen","hand":{"holding":1}`, `"bo","hand":"empty"`),
+    (`"holding":1`, `"holding":2`),
+    (`"holding":1`, `"holding":3`),
+    (`"holding":1`, `"thrown":0`),
+    ("[5,70],", ""),
+    ("[5,70]", "[5,181]"),
+  )
+  expect resumed(half_played.replace(sound, broken)) is none
+}
+
+test "a finished shift isn't resumed, so it can't be passed off as a result" {
+  kept = Session(4).kept() else panic("it has just begun")
+  finished = Snapshot { ..kept.game, sacks: [:delivered(0)], throws: 1 }
+  expect Game.restore(shifts.all[4], finished) is not none
+  expect Kept { ..kept, game: finished }.resume() is none
+}
+
+test "whatever was kept is either dropped or resumed unchanged" (
+  sacks: (Sack, Sack, Sack),
+  miner: Miner,
+  hand: Hand,
+) {
+  sound = json.decode<Kept>(half_played)
+  game = Snapshot { ..sound.game, sacks: [sacks.0, sacks.1, sacks.2] }
+  for kept in [Kept { ..sound, game, hand: :empty }, Kept { ..sound, miner, hand }] {
+    if kept.resume() is some(session) { expect session.kept() == kept }
+  }
+}
