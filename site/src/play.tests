@@ -104,3 +104,100 @@ test "a player who reloads after every step sees the same game as one who never 
     expect text_of(reloaded, "aside, .viewpoints") == text_of(steady, "aside, .viewpoints")
   }
 }
+
+fn throw_last_sack_of_first_shift(tab: BrowserTab) {
+  tab.click("Dig Bo's ice")
+  steps.throw(tab, solutions.all[0][0].aim)
+  tab.click("Dig Ada's gold")
+  steps.set_aim(tab, solutions.all[0][1].aim)
+  tab.click("Throw")
+}
+
+test "a throw that finishes the shift after a reload is recorded" {
+  set_time_limit(120s)
+  tab = open_game()
+  throw_last_sack_of_first_shift(tab)
+  tab.reload()
+  finish_flight(tab)
+  expect text_of(tab, ".result p") == "2 throws. Your best is 2."
+  tab.reload()
+  expect text_of(tab, "h2") == "Hollow ground" and tab.is_visible("First toss, 3 of 3 stars")
+}
+
+test "a damaged shift is dropped whole, and the stars stay" {
+  set_time_limit(120s)
+  tab = open_game()
+  throw_last_sack_of_first_shift(tab)
+  finish_flight(tab)
+  tab.click("Next shift")
+  for (sound, damaged) in [("}", ""), (`"buried"`, `{"delivered":0}`), ("0.42", "0.1")] {
+    tab.click("Dig out the ice")
+    text = tab.stored(:local, "shift") else panic("the shift is kept")
+    tab.store(:local, "shift", text.replace(sound, damaged))
+    tab.reload()
+    expect text_of(tab, "h2, dd") == "Hollow ground | 0 | 4 | 100%"
+    expect tab.is_visible("First toss, 3 of 3 stars")
+  }
+}
+
+test "best results from before shifts were kept still load" {
+  tab = open_game()
+  tab.store(:local, "progress", `{"fewest_throws":{"First toss":3}}`)
+  tab.reload()
+  expect text_of(tab, "h2") == "Hollow ground" and tab.is_visible("First toss, 2 of 3 stars")
+}
+
+test "starting over discards what was kept, and doesn't ask before a throw or in free play" {
+  set_time_limit(120s)
+  (title, has_thrown) = each(("Backspin", false), ("Backspin", true), ("Off duty", true))
+  tab = open_shift(title)
+  fresh = text_of(tab, "aside")
+  tab.click(css("#go"))
+  if has_thrown { tab.click("Throw") }
+  tab.click("Start over")
+  if title == "Backspin" and has_thrown { tab.click(role(:button, "Give up")) }
+  tab.reload()
+  expect text_of(tab, "aside") == fresh
+}
+
+test "of two tabs, the one last played is kept, even if the other's sack lands later" {
+  set_time_limit(120s)
+  (first, second) = (open_game(), open_shift("Backspin"))
+  throw_last_sack_of_first_shift(first)
+  second.click("Dig Dara's ice")
+  expect test_tabs.becomes_true(20s, () => first.is_visible("Every order filled"))
+  expect text_of(open_game(), "h2, #sacks [aria-pressed=true]") == "Backspin | Dara has ice"
+
+  first.click("Next shift")
+  expect text_of(second, "h2") == "Backspin"
+  second.reload()
+  expect text_of(second, "h2") == "Hollow ground"
+}
+
+test "with nothing left to dig, the hint after a reload is to take up a sack" {
+  tab = open_game()
+  for sack in ["Dig Ada's gold", "Dig Bo's ice"] { tab.click(sack) }
+  steps.throw(tab, solutions.after_digging_all[0][0].aim)
+  tab.reload()
+  expect text_of(tab, "#news") == "Tap a miner to take up their sack."
+}
+
+test "play goes on if the browser can keep nothing" {
+  tab = open_game()
+  tab.set_storage_full(true)
+  tab.click("Dig Bo's ice")
+  steps.throw(tab, throw_to_ada)
+  expect text_of(tab, "#news") == "Ada caught it at 3.7 m/s. Order filled!"
+}
+
+test "free play is kept with every pocket dug, at either end of the Spin slider" {
+  set_time_limit(120s)
+  tab = open_shift("Off duty")
+  for number in 1..=10 { tab.click(css("#sacks button:nth-child({number})")) }
+  for key in ["home", "end"] {
+    tab.press_in(role(:field, "Spin"), key)
+    before = text_of(tab, "aside")
+    tab.reload()
+    expect text_of(tab, "aside") == before and before.contains("One turn in 2 h 39 min")
+  }
+}
