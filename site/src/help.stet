@@ -36,8 +36,8 @@ view Rules() {
   </p>
   <p>
     <b>"Get clear. "</b>
-    "Nobody can catch a sack until it has left its thrower's ring, so its dots are gray until then. "
-    "A toss that never gets clear hits the ground, and still counts as a throw and a miss."
+    "Nobody can catch a sack until it has left its thrower's ring, so its dots are gray until "
+    "then. A toss that never gets clear hits the ground, and still counts as a throw and a miss."
   </p>
   <p>
     <b>"Look twice. "</b>
