@@ -85,7 +85,7 @@ test "a double click on a button of the panel does just what one click does" {
     tab = open_game_at(situation)
     if is_double { tab.double_click(button) } else { tab.click(button) }
     panel = text_of(tab, "dd, #sacks button, #go")
-    tab.close()
+    steps.close_and_forget(tab)
     panel
   })
 

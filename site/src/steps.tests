@@ -16,6 +16,12 @@ pub fn open_shift(title: Str) -> BrowserTab {
   tab
 }
 
+// The next tab would otherwise go on with this one's shift.
+pub fn close_and_forget(tab: BrowserTab) {
+  tab.store(:local, "shift", none)
+  tab.close()
+}
+
 pub fn text_of(tab: BrowserTab, selector: Str) -> Text { tab.texts(css(selector)).join(" | ") }
 
 pub fn set_aim(tab: BrowserTab, aim: Aim) {

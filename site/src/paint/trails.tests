@@ -212,7 +212,7 @@ test "the speed beside a sack is its speed over the ground at that moment, in bo
   known = [("2.6", 53), ("2.7", 55), ("2.8", 57), ("3.7", 75), ("4.9", 99), ("5.0", 101)].map(
     ((text, power)) => (text, ink_at_release(sampler, power))
   )
-  sampler.close()
+  steps.close_and_forget(sampler)
 
   aim = Aim { lean: 0, power: 100 }
   for large in Viewpoint.all {
@@ -229,7 +229,7 @@ test "the speed beside a sack is its speed over the ground at that moment, in bo
     ink = speed_ink(sight, sight.pixel_of(first_flight(aim).at(1.8).position, 1.8), doubt: 4)
     (text, likest) = known.max_by(((_, other)) => likeness(ink, other)) else panic("some are known")
     expect text == "2.7" and likeness(ink, likest) > 0.5
-    tab.close()
+    steps.close_and_forget(tab)
   }
 }
 
