@@ -1,8 +1,10 @@
-// One shift in progress: digging, throwing, and filling orders.
+// One shift in progress: digging, drilling, throwing, and filling orders.
 import json { Json }
 import ./aim { Aim }
+import ./bore { Refusal, Spot, is_under, overlaps }
 import ./crew { Miner, reach }
 import ./flight { Flight, Throw, fly }
+import ./peanut
 import ./plane { Vector }
 import ./rock { Hollow, Rock, same_hollows_pull_alike }
 import ./shifts { Order, Ore, Shift, max_spin }
@@ -20,6 +22,7 @@ pub type Game {
   pub readonly shift: Shift,
   pub readonly rock: Rock,
   pub readonly sacks: List<Sack>,
+  pub readonly bores: List<Spot> = [],
   pub readonly airborne: Airborne? = none,
   pub readonly throws: Int = 0,
   misses: Int = 0,  // These are counted since the last order was filled.
@@ -33,16 +36,22 @@ pub type Game {
         and every j, other in @sacks { j == i or other != sack }
     }
   }
-  // Every sack has left its hollow in the rock, and there are no other hollows.
+  // Every sack and every bore has left its hollow in the rock, and there are no other hollows.
   claim every i, sack in @sacks {
     sack == :buried
       or any hollow in @rock.hollows { identical(hollow, @shift.pockets[i].site.hollow()) }
   }
+  claim every bore in @bores {
+    any hollow in @rock.hollows { identical(hollow, bore.hollow()) }
+  }
   claim every hollow in @rock.hollows {
-    any i, sack in @sacks {
+    (any bore in @bores { identical(hollow, bore.hollow()) }) or any i, sack in @sacks {
       sack != :buried and identical(hollow, @shift.pockets[i].site.hollow())
     }
   }
+  // There are never too many bores, and none is off the rock, in buried ore or under the crew.
+  claim @bores.size <= @shift.max_bores
+  claim every bore in @bores { is_harmless(bore, @shift, @sacks) }
   // The sack in the air is flying over the rock as it is now, with its own ore's safe speed.
   claim if @airborne is some(airborne) {
     0 <= airborne.sack < @sacks.size
@@ -66,9 +75,17 @@ pub type Game {
     @shift.crew.has(miner)
   }
 
+spec fn is_harmless(bore: Spot, shift: Shift, sacks: [Sack]) -> Bool {
+  peanut.contains(bore.center())
+    and (every miner in shift.crew { not is_under(bore, miner) })
+    and every i, pocket in shift.pockets {
+      sacks.get(i) != :buried or not overlaps(bore, pocket.site.hollow())
+    }
+}
+
 pub fn Game.new(take shift: Shift) -> Game {
   claim identical(result.shift, shift) and every sack in result.sacks { sack == :buried }
-  claim result.throws == 0
+  claim result.throws == 0 and result.bores.is_empty()
 
   sacks = List.filled(shift.pockets.size, Sack.buried)
   Game { shift, rock: Rock([]), sacks }
@@ -116,7 +133,7 @@ pub fn Game.set_spin(edit self, spin: F64) {
 pub fn Game.can_dig(self, sack: Int) -> Bool { @airborne is none and @sacks.get(sack) == :buried }
 
 pub fn Game.dig(edit self, sack: Int) {
-  claim @throws == old @throws
+  claim @throws == old @throws and @bores == old @bores
   claim every order: Int { @is_filled(order) == (old self).is_filled(order) }
 
   // The sack goes to whoever works its pocket, and no other sack moves.
@@ -130,6 +147,74 @@ pub fn Game.dig(edit self, sack: Int) {
   site = @shift.pockets[sack].site
   @rock = Rock(@rock.hollows + [site.hollow()])
   @sacks[sack] = :held(site.miner)
+}
+
+pub fn Game.bores_left(self) -> Int { @shift.max_bores - @bores.size }
+
+pub fn Game.refusal_at(self, spot: Spot) -> Refusal? {
+  spot.refusal(buried_pockets(@shift, @sacks), @shift.crew)
+}
+
+fn buried_pockets(shift: Shift, sacks: [Sack]) -> List<Hollow> {
+  var buried = List<Hollow>()
+  for i, pocket in shift.pockets {
+    if sacks[i] == :buried { buried.push(pocket.site.hollow()) }
+  }
+
+  buried
+}
+
+fn Game.can_drill(self, spot: Spot) -> Bool {
+  @airborne is none and @bores_left() > 0 and @refusal_at(spot) is none
+}
+
+pub fn Game.drill(edit self, spot: Spot) {
+  // It's no throw, it moves no sack, and it leaves the forecast's length alone.
+  claim identical(self, Game { ..old self, rock: @rock, bores: @bores })
+  spec has_room = old @airborne is none and old @bores.size < old @shift.max_bores
+  claim if has_room and is_harmless(spot, @shift, @sacks) {
+    @bores == old @bores + [spot]
+  } else {
+    identical(self, old self)
+  }
+
+  if not @can_drill(spot) { return }
+  @rock = Rock(@rock.hollows + [spot.hollow()])
+  @bores.push(spot)
+}
+
+// A bore has the number of its place in `bores`.
+pub fn Game.fill_in(edit self, bore: Int) {
+  claim identical(self, Game { ..old self, rock: @rock, bores: @bores })
+  claim if old @airborne is none and 0 <= bore < old @bores.size {
+    @bores == old @bores[..bore] + old @bores[bore + 1..]
+  } else {
+    identical(self, old self)
+  }
+
+  if @airborne is not none or @bores.get(bore) is none { return }
+  _ = @bores.remove(bore)
+  @rock = rock_left_by(@shift, @sacks, @bores)
+}
+
+fn rock_left_by(shift: Shift, sacks: [Sack], bores: [Spot]) -> Rock {
+  var hollows = bores.map(bore => bore.hollow())
+  for i, sack in sacks {
+    if sack != :buried { hollows.push(shift.pockets[i].site.hollow()) }
+  }
+
+  Rock(hollows)
+}
+
+// How a sack would fly after drilling at a spot. It's none if that can't be drilled.
+pub fn Game.preview(self, spot: Spot, sack: Int, aim: Aim) -> Flight? {
+  if not @can_drill(spot) { return none }
+  after_drilling(self, spot).forecast(sack, aim)
+}
+
+fn after_drilling(take game: Game, spot: Spot) -> Game {
+  game.drill(spot)
+  game
 }
 
 // How a sack would fly. It's none unless someone is holding that sack and the sky is clear.
@@ -306,18 +391,17 @@ pub fn Game.restore(shift: Shift, snapshot: Snapshot) -> Game? {
 
   if not snapshot.is_possible_in(shift) { return none }
   Snapshot { spin, sacks, throws, misses } = snapshot
-  var hollows = List<Hollow>()
-  for i, sack in sacks {
-    if sack != :buried { hollows.push(shift.pockets[i].site.hollow()) }
-  }
-
-  Game { shift: Shift { ..shift, spin }, rock: Rock(hollows), sacks, throws, misses }
+  rock = rock_left_by(shift, sacks, [])
+  Game { shift: Shift { ..shift, spin }, rock, sacks, throws, misses }
 }
 
-// So a restored game has the gravity that it had before, though the order of digging is forgotten.
-pub proof fn the_sacks_decide_the_rock(a: Game, b: Game, point: Vector) {
+// Gravity and crashes don't depend on the order of digging and drilling, or on what was filled in.
+// So a restored game has the rock that it had before.
+pub proof fn the_sacks_and_bores_decide_the_rock(a: Game, b: Game, point: Vector) {
   require a.shift.pockets == b.shift.pockets
   require every i, sack in a.sacks { (sack == :buried) == (b.sacks[i] == :buried) }
+  require (every bore in a.bores { b.bores.has(bore) })
+    and every bore in b.bores { a.bores.has(bore) }
 
   claim identical(a.rock.pull_at(point), b.rock.pull_at(point))
   claim a.rock.is_solid_at(point) == b.rock.is_solid_at(point)

@@ -1,6 +1,7 @@
+import ./bore { spot }
 import ./flight { Ending, Sample }
-import ./plane { Vector }
-import ./shifts
+import ./plane { Vector, origin, vector }
+import ./shifts { Site }
 import ./solutions
 
 const feeble = Aim { lean: 0, power: 10 }
@@ -198,4 +199,105 @@ test "ice can't have filled an order for gold, and free play can't spin past its
   for spin in [-0.68, 0.68, F64.nan()] {
     expect Game.restore(shifts.all[6], Snapshot { ..free, spin }) is none
   }
+}
+
+fn off_duty() -> Game { Game(shifts.all[shifts.all.size - 1]) }
+
+test "a bore takes rock but gives no sack, and filling it in puts the rock back" {
+  var game = off_duty()
+  game.drill(spot(5, 25))
+  expect game.rock.share_left().is_near(0.97, 0.005) and game.bores_left() == 4
+  expect not game.rock.is_solid_at(vector(0.5, 1.26)) and game.rock.is_solid_at(vector(0.5, 1.24))
+  expect game.sacks == off_duty().sacks
+  game.fill_in(0)
+  expect game == off_duty()
+}
+
+test "filling in a bore leaves the hollows that it overlapped" {
+  var game = off_duty()
+  game.dig(Int(Site.eli_deep))
+  for place in [spot(0, 5), spot(0, 15)] { game.drill(place) }
+  game.fill_in(0)
+  expect game.bores == [spot(0, 15)]
+  expect [vector(0.0, 0.0), vector(0.0, 1.2), vector(-1.2, 0.5)].map(
+    it => game.rock.is_solid_at(it)
+  ) == [false, false, true]
+}
+
+test "nobody drills or fills in while a sack is in the air, and neither changes the forecast" {
+  var game = off_duty()
+  game.drill(spot(5, 25))
+  game.dig(0)
+  game.throw(0, feeble)
+  in_flight = copy game
+  game.drill(spot(5, 25))
+  game.fill_in(0)
+  expect game == in_flight
+
+  game.land()
+  game.drill(spot(5, 25))
+  game.fill_in(0)
+  expect (game.throws, game.forecast_time(), game.bores.size) == (1, 43.0, 1)
+}
+
+expect shifts.all[..6].all(shift => Game(shift).bores_left() == 0)
+
+// These spots are a kilometer apart, so that most are on the rock and many overlap.
+type Along = Int where -10 <= it <= 10
+type Across = Int where -5 <= it <= 5
+type Work = dig(u8) | drill(Along, Across) | fill_in(u8)
+
+// The ticket's rules, for a shift with the whole crew and five bores.
+fn model_allows(center: Vector, buried: [Site], bores: [Vector]) -> Bool {
+  bores.size < 5
+    and peanut.contains(center)
+    and buried.all(site => (center - vector(site.x, site.y)).length() >= site.radius + 2.5 / 2.0)
+    and Miner.all.all(miner => (center - miner.stance().feet).length() >= 1.5)
+}
+
+fn model_is_hollow(point: Vector, buried: [Site], bores: [Vector]) -> Bool {
+  bores.any(center => (point - center).length() < 2.5 / 2.0) or Site.all.any(site => {
+    not buried.has(site) and (point - vector(site.x, site.y)).length() < site.radius
+  })
+}
+
+test "whatever is dug, drilled and filled in, the rock is what a plain model says remains" (
+  first_dug: List<Site>,
+  work: List<Work>,
+  aim: Aim,
+) {
+  set_time_limit(120s)
+  var game = off_duty(), buried = Site.all.filter(it => not first_dug.has(it) and it != :ada_deep)
+  var bores = List<Vector>()
+  for site in first_dug + [:ada_deep] { game.dig(Int(site)) }
+  for step in work {
+    match step {
+      :dig(n) => {
+        game.dig(Int(n) % 10)
+        buried.retain(site => Int(site) != Int(n) % 10)
+      }
+      :drill(x, y) => {
+        preview = game.preview(spot(10 * x, 10 * y), 0, aim)
+        game.drill(spot(10 * x, 10 * y))
+        is_allowed = model_allows(vector(F64(x), F64(y)), buried, bores)
+        if is_allowed { bores.push(vector(F64(x), F64(y))) }
+        expect preview == if is_allowed { game.forecast(0, aim) } else { none }
+      }
+      :fill_in(n) => {
+        game.fill_in(Int(n) % 6)
+        if Int(n) % 6 < bores.size { _ = bores.remove(Int(n) % 6) }
+      }
+    }
+
+    expect game.bores.map(bore => bore.center()) == bores
+  }
+
+  var pull = origin
+  for column in peanut.columns {
+    is_hollow = model_is_hollow(column.position, buried, bores)
+    expect game.rock.is_solid_at(column.position) == not is_hollow
+    if not is_hollow { pull += column.pull_on(vector(2.0, 7.0)) }
+  }
+
+  expect game.rock.pull_at(vector(2.0, 7.0)) == pull
 }

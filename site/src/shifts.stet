@@ -43,6 +43,7 @@ pub data Shift {
   orders: List<Order>,
   forecast: F64,  // How much of a flight is shown in advance, until someone misses.
   par: Int,       // The most throws that still earn three stars.
+  max_bores: Size = 0,  // How many there can be at a time.
 }
   where pockets.all(pocket => crew.has(pocket.site.miner))
     and orders.all(order => crew.has(order.miner))
@@ -141,5 +142,6 @@ pub const all: List<Shift> = [
     orders: [],
     forecast: 40.0,
     par: 0,
+    max_bores: 5,
   },
 ]
