@@ -356,13 +356,21 @@ fn Game.find_open(self, wanted: Order) -> Int? {
   none
 }
 
-// All that a game has to be restored from. The rock isn't here, since it follows from the sacks.
-pub data Snapshot { spin: F64, sacks: List<Sack>, throws: Size, misses: Size }
+// All that a game has to be restored from. The rock isn't here, since it follows from the sacks and
+// the bores. One that was kept before there was drilling has no list of bores.
+pub data Snapshot {
+  spin: F64,
+  sacks: List<Sack>,
+  throws: Size,
+  misses: Size,
+  bores: List<Spot> = [],
+}
+
 pub Snapshot is Json
 
 // While a sack is in the air, this is the game just before that throw, which can be made again.
 pub fn Game.snapshot(self) -> Snapshot {
-  claim identical(result.spin, @shift.spin) and result.misses == @misses
+  claim identical(result.spin, @shift.spin) and result.misses == @misses and result.bores == @bores
   claim result.throws == if @airborne is none { @throws } else { @throws - 1 }
   claim result.sacks.size == @sacks.size and every i, sack in @sacks {
     match @airborne {
@@ -377,22 +385,23 @@ pub fn Game.snapshot(self) -> Snapshot {
     throws -= 1
   }
 
-  Snapshot { spin: @shift.spin, sacks, throws, misses: @misses }
+  Snapshot { spin: @shift.spin, sacks, throws, misses: @misses, bores: @bores }
 }
 
 // It's none if the snapshot breaks the rules of this shift.
 pub fn Game.restore(shift: Shift, snapshot: Snapshot) -> Game? {
   claim if result is some(game) {
     (game.sacks, game.throws, game.misses) == (snapshot.sacks, snapshot.throws, snapshot.misses)
+      and game.bores == snapshot.bores
       and game.airborne is none
       and identical(game.shift, Shift { ..shift, spin: snapshot.spin })
       and (shift.orders.is_empty() or game.shift.spin == shift.spin)
   }
 
   if not snapshot.is_possible_in(shift) { return none }
-  Snapshot { spin, sacks, throws, misses } = snapshot
-  rock = rock_left_by(shift, sacks, [])
-  Game { shift: Shift { ..shift, spin }, rock, sacks, throws, misses }
+  Snapshot { spin, sacks, throws, misses, bores } = snapshot
+  rock = rock_left_by(shift, sacks, bores)
+  Game { shift: Shift { ..shift, spin }, rock, sacks, bores, throws, misses }
 }
 
 // Gravity and crashes don't depend on the order of digging and drilling, or on what was filled in.
@@ -412,6 +421,11 @@ pub proof fn the_sacks_and_bores_decide_the_rock(a: Game, b: Game, point: Vector
 fn Snapshot.is_possible_in(self, shift: Shift) -> Bool {
   has_right_spin = if shift.is_free_play() { @spin.abs() <= max_spin } else { @spin == shift.spin }
   if not has_right_spin or @sacks.size != shift.pockets.size { return false }
+
+  // Ore is never buried again, so a spot that was allowed when it was drilled still is.
+  if @bores.size > shift.max_bores { return false }
+  buried = buried_pockets(shift, @sacks)
+  if @bores.any(bore => bore.refusal(buried, shift.crew) is not none) { return false }
 
   // Each miss took a throw, and so did each sack that has left the miner who dug it.
   var fewest_throws: Int = @misses

@@ -300,4 +300,6 @@ test "whatever is dug, drilled and filled in, the rock is what a plain model say
   }
 
   expect game.rock.pull_at(vector(2.0, 7.0)) == pull
+  again = restored(game, shifts.all.size - 1)
+  expect again.bores == game.bores and again.forecast(0, aim) == game.forecast(0, aim)
 }

@@ -1,6 +1,8 @@
 import ./game { Sack }
+import ./plane
 
-// Fen has filled one order, missed once, and has the second sack in hand.
+// Fen has filled one order, missed once, and has the second sack in hand. This is how it was kept
+// before there was drilling.
 const half_played = `{"title":"Hollow ground",`
   + `"game":{"spin":0.42,"sacks":[{"delivered":0},{"held":"fen"},"buried"],"throws":2,"misses":1},`
   + `"miner":"fen","hand":{"holding":1},"aims":[[5,70],[0,60],[0,60],[0,60],[0,60],[-40,90]]}`
@@ -14,7 +16,38 @@ test "a kept shift is resumed, and then kept just as it was" {
     half_played.replace(`{"holding":1}`, `"empty"`),
   )
   session = resumed(text) else panic("it's sound")
+  expect json.encode(session.kept()) == text.replace(`"misses":1`, `"misses":1,"bores":[]`)
+}
+
+// Eli's pocket has been dug, and the others haven't.
+fn off_duty_with(bores: [Str]) -> Text {
+  `{"title":"Off duty","game":{"spin":0.5,"sacks":["buried","buried","buried","buried","buried",`
+    + `"buried",{"held":"eli"},"buried","buried","buried"],"throws":0,"misses":0,"bores":[`
+    + bores.join(",")
+    + `]},"miner":"eli","hand":{"holding":6},"aims":[[0,60],[0,60],[0,60],[0,60],[0,60],[0,60]]}`
+}
+
+const in_elis_hollow = `{"along":1,"across":-5}`
+const in_the_waist = `{"along":5,"across":25}`
+
+test "as many as five bores are resumed, in their order" {
+  text = off_duty_with([in_the_waist, in_elis_hollow, in_the_waist, in_the_waist, in_the_waist])
+  session = resumed(text) else panic("it's sound")
   expect json.encode(session.kept()) == text
+  expect not session.game.rock.is_solid_at(plane.vector(0.5, 2.5))
+}
+
+test "a kept shift with too many bores, or a refused one, is dropped" {
+  text = each(
+    off_duty_with([in_the_waist; 6]),
+    off_duty_with([in_the_waist, `{"along":0,"across":60}`]),
+    off_duty_with([in_the_waist, `{"along":40,"across":-20}`]),
+    off_duty_with([in_the_waist, `{"along":0,"across":-25}`]),
+    off_duty_with([`{"along":5,"across":111}`]),
+    off_duty_with([`{"along":5}`]),
+    half_played.replace(`"misses":1`, `"misses":1,"bores":[` + in_the_waist + "]"),
+  )
+  expect resumed(text) is none
 }
 
 test "a kept shift is dropped if any one part of it is wrong" {
