@@ -55,7 +55,7 @@ test "in any window, whatever Tab reaches in the panel can be seen" {
   tab = open_tab("/")
   tab.set_frame_rate(1)
   tab.resize(width, height)
-  tab.click(css("nav button:nth-child({each(6, 7)})"))
+  tab.click(css("nav button:nth-child({each(6, 9)})"))
   tab.press("t")
   tab.focus("Swap the views")
   for _ in 0..tab.count(css("aside button, aside input")) {

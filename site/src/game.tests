@@ -157,6 +157,7 @@ test "a game that's restored at every turn goes on just as one that isn't" (
 test "every moment of every known solution can be restored" {
   for number, moves in solutions.all {
     var game = Game(shifts.all[number])
+    solutions.prepare(edit game)
     for move in moves {
       play(edit game, move.sack, move.aim)
       expect restored(game, number).sacks == game.sacks
@@ -195,13 +196,13 @@ test "ice can't have filled an order for gold, and free play can't spin past its
     expect (Game.restore(shifts.all[0], snapshot) is none) == (order == 1)
   }
 
-  free = Game(shifts.all[6]).snapshot()
+  free = Game(shifts.all[8]).snapshot()
   for spin in [-0.68, 0.68, F64.nan()] {
-    expect Game.restore(shifts.all[6], Snapshot { ..free, spin }) is none
+    expect Game.restore(shifts.all[8], Snapshot { ..free, spin }) is none
   }
 }
 
-fn off_duty() -> Game { Game(shifts.all[shifts.all.size - 1]) }
+fn off_duty() -> Game { Game(shifts.all[8]) }
 
 test "a bore takes rock but gives no sack, and filling it in puts the rock back" {
   var game = off_duty()
@@ -300,6 +301,6 @@ test "whatever is dug, drilled and filled in, the rock is what a plain model say
   }
 
   expect game.rock.pull_at(vector(2.0, 7.0)) == pull
-  again = restored(game, shifts.all.size - 1)
+  again = restored(game, 8)
   expect again.bores == game.bores and again.forecast(0, aim) == game.forecast(0, aim)
 }

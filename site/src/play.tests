@@ -85,7 +85,7 @@ fn take_step(tab: BrowserTab, step: Step) {
 
 test "a player who reloads after every step sees the same game as one who never does" {
   set_time_limit(240s)
-  number = each(1, 2, 6)
+  number = each(1, 2, 8)
   (steady, reloaded) = (open_game(), open_game(browser: "other"))
   for tab in [steady, reloaded] { tab.click(css("nav button:nth-child({number + 1})")) }
   for step in steps_for(number, u64(number)) {
@@ -145,6 +145,24 @@ test "best results from before shifts were kept still load" {
   tab.store(:local, "progress", `{"fewest_throws":{"First toss":3}}`)
   tab.reload()
   expect text_of(tab, "h2") == "Hollow ground" and tab.is_visible("First toss, 2 of 3 stars")
+}
+
+test "with results for the first six shifts, the page opens at the first one with a drill" {
+  tab = open_game()
+  results = shifts.all[..6].map(shift => `"` + shift.title + `":9`).join(",")
+  tab.store(:local, "progress", `{"fewest_throws":{` + results + "}}")
+  tab.reload()
+  expect text_of(tab, "h2, dd") == "Lighten the load | 0 | 2 | 100%"
+}
+
+test "a half-played shift that was kept before there was drilling resumes as it was" {
+  tab = open_game()
+  tab.store(:local, "shift", session.half_played)
+  tab.reload()
+  expect text_of(tab, "h2, dd") == "Hollow ground | 2 | 4 | 92%"
+  expect text_of(tab, "#orders small") == "filled | under 5 m/s | under 5 m/s"
+  expect text_of(tab, "#sacks [aria-pressed=true], .reading") == "Fen has ice | 40° left | 4.50 m/s"
+  expect text_of(tab, "#forecast") == "The forecast ends after 1 h 40 min."
 }
 
 test "starting over discards what was kept, and doesn't ask before a throw or in free play" {

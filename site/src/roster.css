@@ -42,8 +42,13 @@ p { margin: 0; color: var(--soft); }
 
 @keyframes pop { from { scale: 0; } }
 
+@media (max-width: 900px) {
+  nav { gap: 0; }
+  nav button { min-width: 2.4rem; padding-inline: 0; }
+}
+
 @media (max-width: 760px) {
-  nav { order: 1; justify-content: space-between; gap: 0; width: 100%; }
-  nav button { min-width: 0; }
+  nav { order: 1; width: 100%; }
+  nav button { flex: 1; min-width: 0; }
   .result { order: -1; padding-top: 0.8rem; }
 }

@@ -41,8 +41,8 @@ pub data Shift {
   crew: List<Miner>,
   pockets: List<Pocket>,
   orders: List<Order>,
-  forecast: F64,  // How much of a flight is shown in advance, until someone misses.
-  par: Int,       // The most throws that still earn three stars.
+  forecast: F64,        // How much of a flight is shown in advance, until someone misses.
+  par: Int,             // The most throws that still earn three stars.
   max_bores: Size = 0,  // How many there can be at a time.
 }
   where pockets.all(pocket => crew.has(pocket.site.miner))
@@ -132,6 +132,28 @@ pub const all: List<Shift> = [
     ],
     forecast: 5.0,
     par: 9,
+  },
+  Shift {
+    title: "Lighten the load",
+    briefing: "The rock under Cruz pulls opal in too hard. Drill some away, and it might land softly.",
+    spin: -0.1,
+    crew: [:cruz, :dara],
+    pockets: [pocket(:dara_deep, :opal)],
+    orders: [order(:cruz, :opal)],
+    forecast: 16.0,
+    par: 2,
+    max_bores: 2,
+  },
+  Shift {
+    title: "Straight through",
+    briefing: "No way round will get the ice to Eli. But the waist is thin, and a row of bores is a tunnel.",
+    spin: 0.12,
+    crew: [:ada, :eli],
+    pockets: [pocket(:ada_deep, :ice), pocket(:eli_deep, :gold)],
+    orders: [order(:eli, :ice), order(:ada, :gold)],
+    forecast: 16.0,
+    par: 4,
+    max_bores: 5,
   },
   Shift {
     title: "Off duty",

@@ -1,4 +1,5 @@
 import ./aim { Aim }
+import ./bore { spot }
 import ./flight { Throw, fly }
 import ./game { Game }
 import ./rock { Rock }
@@ -8,6 +9,7 @@ test "every shift that has orders can be finished within its par" {
   number = each(0..all.size)
   if all[number].is_free_play() { return }
   var game = Game(all[number])
+  solutions.prepare(edit game)
   for move in solutions.all[number] {
     expect not game.is_finished()
     game.dig(move.sack)
@@ -24,6 +26,7 @@ test "a player who digs every pocket first can still finish within par" {
   var game = Game(all[number])
   for sack in reverse 0..game.sacks.size { game.dig(sack) }
   expect game.rock.hollows.size == game.shift.pockets.size
+  solutions.prepare(edit game)
   for move in solutions.after_digging_all[number] {
     game.throw(move.sack, move.aim)
     game.land()
@@ -58,7 +61,7 @@ test "whatever has been dug and whoever holds a sack, it can reach each miner wh
   set_time_limit(120s)
   number = each(0..all.size)
   shift = all[number]
-  if shift.is_free_play() { return }
+  if shift.is_free_play() or shift.max_bores > 0 { return }
   var dug = List<Pocket>()
   for pocket in shift.pockets {
     if each(false, true) { dug.push(pocket) }
@@ -69,6 +72,55 @@ test "whatever has been dug and whoever holds a sack, it can reach each miner wh
     catches = catches_over(rock, number, ore)
     for order in shift.orders.filter(it => it.ore == ore) {
       expect senders_to(order.miner, catches) == Set.of(shift.crew)
+    }
+  }
+}
+
+type Along = Int where -100 <= it <= 100
+type Across = Int where -50 <= it <= 50
+type Work = dig(Bool) | drill(Along, Across) | fill_in(u8) | toss(Bool, Aim) | win(Bool)
+
+test "whatever has been done on a shift with a drill, it can still be finished" (work: List<Work>) {
+  set_time_limit(120s)
+  number = each(6, 7)
+  var game = Game(all[number])
+  moves = solutions.all[number]
+  for step in work {
+    match step {
+      :dig(is_last) => game.dig(if is_last { moves.size - 1 } else { 0 })
+      :drill(along, across) => game.drill(spot(along, across))
+      :fill_in(bore) => game.fill_in(Int(bore) % 5)
+      :toss(is_last, aim) => game.throw(if is_last { moves.size - 1 } else { 0 }, aim)
+      :win(is_last) => {
+        solutions.prepare(edit game)
+        move = moves[if is_last { moves.size - 1 } else { 0 }]
+        game.throw(move.sack, move.aim)
+      }
+    }
+
+    game.land()
+  }
+
+  for _ in 0..game.shift.max_bores { game.fill_in(0) }
+  solutions.prepare(edit game)
+  for move in moves {
+    game.throw(move.sack, move.aim)
+    game.land()
+  }
+
+  expect game.is_finished()
+}
+
+// slow/needs_drilling.sh tries every aim.
+test "without drilling, no aim on a coarse grid gets the opal to Cruz or the ice to Eli" {
+  set_time_limit(120s)
+  (number, pockets_dug) = each((6, 1), (7, 1), (7, 2))
+  var game = Game(all[number])
+  for sack in 0..pockets_dug { game.dig(sack) }
+  for lean in -100..=100 by 8 {
+    for power in 10..=180 by 5 {
+      flight = game.forecast(0, Aim { lean, power }) else panic("it has been dug")
+      expect flight.ending != :caught(game.shift.orders[0].miner)
     }
   }
 }

@@ -1,6 +1,8 @@
-// A way to finish each shift, found by searching over all aims.
+// A way to finish each shift, found by searching over all aims, as slow/search.stet does.
 import ./aim { Aim }
+import ./bore { Spot, spot }
 import ./crew { Miner }
+import ./game { Game }
 
 pub data Move { sack: Int, aim: Aim }
 
@@ -16,6 +18,8 @@ pub const all: List<List<Move>> = [
     move(0, -94, 34), move(1, -28, 88), move(2, -2, 98), move(3, -22, 56), move(4, 16, 88),
     move(5, -10, 124),
   ],
+  [move(0, -62, 115)],
+  [move(0, 56, 62), move(1, 65, 164)],
 ]
 
 // The same, for a player who digs every pocket before the first throw.
@@ -29,7 +33,24 @@ pub const after_digging_all: List<List<Move>> = [
     move(0, -76, 20), move(1, -36, 74), move(2, 8, 94), move(3, -8, 62), move(4, 20, 88),
     move(5, -16, 122),
   ],
+  [move(0, -62, 115)],
+  [move(0, 56, 62), move(1, 65, 164)],
 ]
+
+pub const under_cruz = spot(80, -10)
+pub const tunnel: List<Spot> = [spot(16, -35), spot(10, -18), spot(-3, 15), spot(-6, 36)]
+
+// The moves for a shift with a drill begin with every pocket dug, and with its bores drilled.
+pub fn prepare(edit game: Game) {
+  bores: List<Spot> = match game.shift.title {
+    "Lighten the load" => [under_cruz]
+    "Straight through" => tunnel
+    else => return
+  }
+
+  for sack in 0..game.sacks.size { game.dig(sack) }
+  for bore in bores { game.drill(bore) }
+}
 
 pub data Pass { thrower: Miner, aim: Aim }
 
@@ -37,9 +58,9 @@ fn pass(thrower: Miner, lean: Int, power: Int) -> Pass {
   Pass { thrower, aim: Aim { lean, power } }
 }
 
-// For each shift, enough throws to get any sack where it's wanted, whatever has been dug. They were
-// picked from every fourth angle and every second speed. If a change leaves a sack with no route,
-// search those for its holder again.
+// For each shift with no drill, enough throws to get any sack where it's wanted, whatever has been
+// dug. They were picked from every fourth angle and every second speed. If a change leaves a sack
+// with no route, search those for its holder again.
 pub const passes: List<List<Pass>> = [
   [pass(:ada, -28, 96), pass(:bo, -80, 92)],
   [pass(:fen, -24, 80), pass(:fen, -16, 92), pass(:fen, 4, 88)],
