@@ -36,6 +36,8 @@ pub fn Spot.center(self) -> Vector {
 
 pub fn Spot.hollow(self) -> Hollow { Hollow { center: @center(), radius: bore_radius } }
 
+pub fn km_text(km: F64) -> Text { km.to_fixed(1).replace("-", "−") }
+
 pub type Refusal = off_the_rock | spoils_ore | undermines(Miner)
 
 // The first reason not to drill here, among these buried pockets and this crew.

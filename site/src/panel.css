@@ -23,6 +23,7 @@ li { display: flex; gap: 0.55rem; align-items: center; margin: 0; padding: 0.12r
 li small { display: flex; gap: 0.25rem; align-items: center; margin-left: auto; color: var(--faint); }
 li.done > span { opacity: 0.5; }
 li.done small, p.good { color: var(--safe); }
+p.refused { color: var(--too-fast); }
 
 .nugget {
   flex: none;
@@ -41,6 +42,7 @@ li.done small, p.good { color: var(--safe); }
   padding-bottom: 1rem;
   border-top: var(--line);
   background: var(--raised);
+  outline: none;
 }
 
 fieldset {
@@ -55,7 +57,9 @@ fieldset {
 
 [type="range"] { width: 100%; }
 .reading { font-size: 0.9rem; text-align: right; font-variant-numeric: tabular-nums; }
-#go { width: 100%; min-height: 2.8rem; font-size: 1.05rem; font-weight: 700; }
+.buttons { display: flex; gap: 0.5rem; }
+.buttons button { min-width: 7rem; min-height: 2.8rem; }
+.buttons .primary { flex: 1; font-size: 1.05rem; font-weight: 700; }
 
 @media (max-width: 760px) {
   aside { border-left: 0; }

@@ -1,11 +1,14 @@
-// The side panel: the shift's orders and sacks, and the controls for a throw.
+// The side panel: the shift's orders and sacks, and the controls for a throw or a bore.
 import icons { Icon }
 import math { tau }
 import ./aim { Aim, max_lean, max_power, min_power }
+import ./bore { Spot, km_text }
 import ./crew { Miner }
 import ./keys { keep_arrows }
 import ./lens
 import ./outcome { time_text }
+import ./peanut
+import ./plane { vector }
 import ./play
 import ./roster { Result }
 import ./shifts { Ore, max_spin }
@@ -102,7 +105,7 @@ view Sacks() {
         <button
           class="small"
           aria-pressed={play.chosen_sack == sack}
-          disabled={play.flight_time is not none}
+          disabled={play.is_busy}
           on.click={play.choose(sack)}
         >
           <Nugget ore={pocket.ore}/>
@@ -151,49 +154,121 @@ fn next_step() -> Text {
 
 fn forecast_text() -> Text {
   if play.flight_time is some(time) { return "In the air for {time_text(time)}" }
+  if play.refusal is some(refusal) { return refusal.reason() }
   if play.foreseen_outcome is some(outcome) { return outcome.prediction() }
-  if play.is_aiming {
+  if play.forecast is not none {
     return "The forecast ends after {time_text(play.game.forecast_time())}."
   }
 
   "No sack is in hand."
 }
 
+// This takes the focus when the button that had it goes.
 view Controls() {
-  <section class="controls">
-    <fieldset disabled={not play.is_aiming} on.keydown={keep_arrows(event)}>
-      <label for="angle">"Angle"</label>
-      <input
-        id="angle"
-        type="range"
-        min={-max_lean}
-        max={max_lean}
-        aria-valuetext={lean_text(play.aim.lean)}
-        value={play.aim.lean}
-        on.input={play.set_aim(Aim { ..play.aim, lean: value })}
-      />
-      <span class="reading">{lean_text(play.aim.lean)}</span>
-      <label for="speed">"Speed"</label>
-      <input
-        id="speed"
-        type="range"
-        min={min_power}
-        max={max_power}
-        aria-valuetext="{play.aim.speed().to_fixed(2)} m/s"
-        value={play.aim.power}
-        on.input={play.set_aim(Aim { ..play.aim, power: value })}
-      />
-      <span class="reading">"{play.aim.speed().to_fixed(2)} m/s"</span>
-    </fieldset>
-    <p id="forecast" class.good={play.foreseen_outcome is some(:caught(_, _))}>{forecast_text()}</p>
-    // A click changes what this does, so the rest of a double click would throw a sack unaimed.
-    <button
-      id="go"
-      class="primary"
-      aria-disabled={play.flight_time is not none}
-      on.click={if event.click_count <= 1 { play.go_on() }}
+  <section class="controls" tabindex="-1">
+    if play.circle is some(spot) { <SpotSliders spot={spot}/> } else { <AimSliders/> }
+    <p
+      id="forecast"
+      class.good={play.foreseen_outcome is some(:caught(_, _))}
+      class.refused={play.refusal is not none}
+      aria-live={if play.is_placing { "polite" } else { "off" }}
     >
-      {next_step()}
-    </button>
+      {forecast_text()}
+    </p>
+    <div class="buttons">
+      if play.is_placing { <PlacingButtons/> } else { <ThrowingButtons/> }
+    </div>
   </section>
+}
+
+view AimSliders() {
+  <fieldset disabled={not play.is_aiming} on.keydown={keep_arrows(event)}>
+    <label for="angle">"Angle"</label>
+    <input
+      id="angle"
+      type="range"
+      min={-max_lean}
+      max={max_lean}
+      aria-valuetext={lean_text(play.aim.lean)}
+      value={play.aim.lean}
+      on.input={play.set_aim(Aim { ..play.aim, lean: value })}
+    />
+    <span class="reading">{lean_text(play.aim.lean)}</span>
+    <label for="speed">"Speed"</label>
+    <input
+      id="speed"
+      type="range"
+      min={min_power}
+      max={max_power}
+      aria-valuetext="{play.aim.speed().to_fixed(2)} m/s"
+      value={play.aim.power}
+      on.input={play.set_aim(Aim { ..play.aim, power: value })}
+    />
+    <span class="reading">"{play.aim.speed().to_fixed(2)} m/s"</span>
+  </fieldset>
+}
+
+view SpotSliders(spot: Spot) {
+  live center = spot.center()
+
+  <fieldset on.keydown={keep_arrows(event)}>
+    <SpotSlider
+      name="Along"
+      km={@center.x}
+      on.slide={play.move_circle(Spot.nearest(vector(value, @center.y)))}
+    />
+    <SpotSlider
+      name="Across"
+      km={@center.y}
+      on.slide={play.move_circle(Spot.nearest(vector(@center.x, value)))}
+    />
+  </fieldset>
+}
+
+view SpotSlider(name: Str, km: F64, on.slide: F64) {
+  <label for="spot-{name}">{name}</label>
+  <input
+    id="spot-{name}"
+    type="range"
+    min={-peanut.outer_radius}
+    max={peanut.outer_radius}
+    step="0.1"
+    aria-valuetext="{km_text(km)} km"
+    value={km}
+    on.input={on.slide(value)}
+  />
+  <span class="reading">"{km_text(km)} km"</span>
+}
+
+view ThrowingButtons() {
+  if play.game.shift.max_bores > 0 {
+    <button id="drill" disabled={not play.can_start_placing} on.click={play.start_placing()}>
+      "Drill ({play.game.bores_left()} left)"
+    </button>
+  }
+
+  // A click changes what this does, so the rest of a double click would throw a sack unaimed.
+  <button
+    id="go"
+    class="primary"
+    aria-disabled={play.flight_time is not none}
+    on.click={if event.click_count <= 1 { play.go_on() }}
+  >
+    {next_step()}
+  </button>
+}
+
+view PlacingButtons() {
+  <button on.click={play.cancel_placing()}>"Cancel"</button>
+
+  // An Enter that's still held down from pressing Drill doesn't count.
+  <button
+    class="primary"
+    autofocus
+    aria-disabled={play.refusal is not none}
+    on.keydown.enter={if event.repeat { event.prevent_default() }}
+    on.click={play.drill_here()}
+  >
+    "Drill here"
+  </button>
 }

@@ -1,6 +1,7 @@
 // The state of play, and everything that the player can do to it.
 import storage
 import ./aim { Aim }
+import ./bore { Spot }
 import ./effects { Effect }
 import ./flight { Flight }
 import ./game { Airborne, Game }
@@ -9,6 +10,10 @@ import ./progress
 import ./session { Kept, Session }
 
 const hurried_pace = 5.0
+const rubble = "#c9a98c"
+
+// Where the drill's circle first appears. It's clear of every pocket and every miner.
+const first_spot = Spot { along: -30, across: 8 }
 
 // This is only read as the page opens, so each tab goes on with its own shift.
 live saved = storage.slot<Kept?>("shift", none)
@@ -32,15 +37,23 @@ var has_dug_since_throw = false
 
 pub var news = ""
 
+// Where a bore is being placed. Until it's drilled, the game knows nothing of it.
+pub var circle: Spot? = none
+
+pub live is_placing = @circle is not none
+pub live refusal = if @circle is some(spot) { @game.refusal_at(spot) } else { none }
+pub live can_change_bores = @flight_time is none and not @game.is_finished()
+pub live can_start_placing = @can_change_bores and not @is_placing and @game.bores_left() > 0
+
 pub live aim = @aims[Int(@miner)]
 
 pub live forecast = if @chosen_sack is some(sack) and @flight_time is none {
-  @game.forecast(sack, @aim)
+  if @circle is some(spot) { @game.preview(spot, sack, @aim) } else { @game.forecast(sack, @aim) }
 } else {
   none
 }
 
-pub live is_aiming = @forecast is not none
+pub live is_aiming = @forecast is not none and not @is_placing
 
 // It's none if the flight goes on for longer than the crew can foresee.
 pub live foreseen_outcome: Outcome? = match @forecast {
@@ -48,7 +61,10 @@ pub live foreseen_outcome: Outcome? = match @forecast {
   else => none
 }
 
-pub live can_replay = @latest is not none and @flight_time is none and not @has_dug_since_throw
+// Nothing is dug, thrown or replayed while a sack is being watched, or a bore is being placed.
+pub live is_busy = @flight_time is not none or @is_placing
+
+pub live can_replay = @latest is not none and not @is_busy and not @has_dug_since_throw
 
 // Where the pictures show each sack. One that's being replayed is in the air, whoever has it now.
 pub live shown_sacks = {
@@ -81,13 +97,14 @@ pub fn start(number: Int) {
   @latest = none
   @flight_time = none
   @is_hurried = false
+  @circle = none
   @news = ""
   keep()
 }
 
 // Takes up a sack, and digs it out first if it's still buried.
 pub fn choose(sack: Int) {
-  if @flight_time is not none { return }
+  if @is_busy { return }
   if @game.can_dig(sack) { dig(sack) }
   @miner = @game.holder_of(sack) else return
   @chosen_sack = sack
@@ -98,7 +115,28 @@ pub fn choose(sack: Int) {
 fn dig(sack: Int) {
   @game.dig(sack)
   @has_dug_since_throw = true
-  effects.show(:dig, @game.shift.pockets[sack].site.hollow().center, "#c9a98c")
+  effects.show(:dig, @game.shift.pockets[sack].site.hollow().center, rubble)
+}
+
+pub fn start_placing() {
+  if @can_start_placing { @circle = first_spot }
+}
+
+pub fn move_circle(spot: Spot) {
+  if @is_placing { @circle = spot }
+}
+
+pub fn cancel_placing() { @circle = none }
+
+pub fn drill_here() {
+  spot = @circle else return
+  if @refusal is not none { return }
+  @game.drill(spot)
+  @has_dug_since_throw = true
+  @news = ""
+  effects.show(:dig, spot.center(), rubble)
+  @circle = none
+  keep()
 }
 
 pub fn set_aim(chosen: Aim) {
@@ -118,7 +156,7 @@ pub fn toggle_hurry() { @is_hurried = @flight_time is not none and not @is_hurri
 
 // Throws the sack in hand, or else takes up the next one.
 pub fn go_on() {
-  if @flight_time is not none { return }
+  if @is_busy { return }
   if @chosen_sack is some(sack) { throw(sack) } else if @next_sack is some(sack) { choose(sack) }
 }
 
@@ -171,7 +209,14 @@ fn announce(sack: Int, flight: Flight) {
     :crashed | :adrift => (Effect.miss, "A drone fetched it back.")
   }
 
-  cheer = if effect != :miss and flight.laps() > 0.5 { "The long way round! " } else { "" }
+  cheer = if effect != :miss and went_round(flight) { "The long way round! " } else { "" }
   @news = "{cheer}{Outcome.of(flight).report()} {sequel}"
   effects.show(effect, flight.landing().position, @game.ore_of(sack).color)
+}
+
+// A tunnel passes so near the axis that going straight through it can make half a lap.
+fn went_round(flight: Flight) -> Bool {
+  flight.laps() > 0.5 and not flight.samples.any(sample => {
+    @game.bores.any(bore => bore.hollow().contains(sample.position))
+  })
 }

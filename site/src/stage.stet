@@ -44,6 +44,11 @@ fn title_of(viewpoint: Viewpoint) -> Text {
 
 fn hint() -> Text {
   if play.flight_time is not none { return "" }
+  if play.is_placing { return "Tap or drag to place the bore, and then press Drill here." }
+  if play.is_aiming and play.can_start_placing {
+    return "Drag anywhere to aim. Drill takes away rock, to weaken the pull or to open a tunnel."
+  }
+
   if play.is_aiming {
     return "Drag anywhere to aim. A sack can be caught in a ring, where its dots are green."
   }
@@ -94,7 +99,7 @@ pub view Stage() {
 view Commentary() {
   <div class="commentary">
     <p id="news" role="status">
-      if play.news.is_empty() { {hint()} } else { {play.news} }
+      if play.news.is_empty() or play.is_placing { {hint()} } else { {play.news} }
     </p>
     if play.flight_time is not none {
       <button aria-pressed={play.is_hurried} on.click={play.toggle_hurry()}>

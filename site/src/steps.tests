@@ -1,6 +1,7 @@
 // Steps that the page's tests share.
 import test_tabs { BrowserTab, becomes_true, css, open_tab }
 import ./aim { Aim }
+import ./bore { Spot }
 import ./camera { Attitude, Camera }
 import ./plane { Vector, vector }
 
@@ -38,6 +39,21 @@ pub fn throw(tab: BrowserTab, aim: Aim) {
   set_aim(tab, aim)
   tab.click("Throw")
   finish_flight(tab)
+}
+
+pub fn slide_circle_to(tab: BrowserTab, spot: Spot) {
+  tab.type("Along", "{spot.center().x}")
+  tab.type("Across", "{spot.center().y}")
+}
+
+pub fn place_circle(tab: BrowserTab, spot: Spot) {
+  tab.click(css("#drill"))
+  slide_circle_to(tab, spot)
+}
+
+pub fn drill(tab: BrowserTab, spot: Spot) {
+  place_circle(tab, spot)
+  tab.click("Drill here")
 }
 
 // The large picture's camera as the page opens, with Bo upright.

@@ -1,0 +1,145 @@
+// Placing, drilling and filling in bores, by the panel's controls.
+import test_tabs { BrowserTab, css, role }
+import ./aim { Aim }
+import ./bore { spot }
+import ./solutions { tunnel, under_cruz }
+import ./steps { drill, open_shift, place_circle, set_aim, slide_circle_to, text_of, throw }
+
+with test_tabs
+
+const throw_to_cruz = Aim { lean: -62, power: 115 }
+const throw_to_eli = Aim { lean: 56, power: 62 }
+
+fn open_with_opal_aimed() -> BrowserTab {
+  tab = open_shift("Lighten the load")
+  tab.click("Dig out the opal")
+  set_aim(tab, throw_to_cruz)
+  tab
+}
+
+// The rock that's left, the forecast, and the Drill button.
+fn status(tab: BrowserTab) -> Text { text_of(tab, "#rock-left, #forecast, #drill") }
+
+test "a bore is previewed and canceled, and then drilled, and the throw flies as previewed" {
+  set_time_limit(120s)
+  tab = open_with_opal_aimed()
+  expect text_of(tab, ".reading") == "62° left | 5.75 m/s"
+  expect status(tab) == "95% | Too fast for Cruz, at 4.3 m/s. | Drill (2 left)"
+  (before, kept) = (text_of(tab, "main"), tab.stored(:local, "shift"))
+  place_circle(tab, under_cruz)
+  expect text_of(tab, ".reading") == "8.0 km | −1.0 km"
+  tab.press("t")
+  expect status(tab) == "95% | Cruz will catch it at 3.9 m/s." and text_of(tab, "#throws") == "0"
+  tab.click("Cancel")
+  expect text_of(tab, "main") == before and tab.stored(:local, "shift") == kept
+
+  drill(tab, under_cruz)
+  expect status(tab) == "92% | Cruz will catch it at 3.9 m/s. | Drill (1 left)"
+  expect text_of(tab, "#throws") == "0"
+  throw(tab, throw_to_cruz)
+  expect text_of(tab, "#news") == "Cruz caught it at 3.9 m/s. Order filled!"
+  expect text_of(tab, ".result p") == "1 throw. Your best is 1."
+  expect tab.name_of(css(".result .stars")) == "3 of 3 stars"
+}
+
+test "a refused spot says why and can't be drilled, and ore only stands in the way until it's dug" {
+  set_time_limit(120s)
+  tab = open_shift("Lighten the load")
+  tab.click("Drill (2 left)")
+  for (place, reason) in [
+    (spot(0, 60), "That's off the rock."),
+    (spot(40, -20), "That would spoil the ore."),
+    (spot(95, -10), "That would undermine Cruz."),
+  ] {
+    slide_circle_to(tab, place)
+    expect tab.attribute("Drill here", "aria-disabled") == "true"
+    tab.press_in("Drill here", "enter")
+    expect status(tab) == "100% | {reason}"
+  }
+
+  tab.press("t")
+  expect tab.is_disabled("Dig Dara's opal") and text_of(tab, "#rock-left") == "100%"
+  tab.click("Cancel")
+  tab.click("Dig Dara's opal")
+  drill(tab, spot(40, -20))
+  expect tab.is_visible("Drill (1 left)")
+}
+
+test "the circle first appears where it may be drilled, and goes when the shift starts over" {
+  tab = open_shift(each("Lighten the load", "Straight through", "Off duty"))
+  tab.click(css("#drill"))
+  expect status(tab) == "100% | No sack is in hand."
+  expect text_of(tab, "#news") == "Tap or drag to place the bore, and then press Drill here."
+  tab.click("Start over")
+  expect not tab.is_visible("Drill here") and tab.is_enabled(css("#drill"))
+}
+
+test "a preview is no longer than the forecast, and the last throw waits to be replayed" {
+  set_time_limit(120s)
+  tab = open_with_opal_aimed()
+  throw(tab, throw_to_cruz)
+  set_aim(tab, Aim { lean: 0, power: 150 })
+  report = text_of(tab, ".commentary")
+  place_circle(tab, under_cruz)
+  tab.press("r")
+  expect not tab.is_visible("Replay")
+  expect text_of(tab, "#forecast") == "The forecast ends after 5 h 17 min."
+  tab.click("Cancel")
+  expect text_of(tab, ".commentary") == report and tab.is_visible("Replay")
+
+  drill(tab, under_cruz)
+  expect not tab.is_visible("Replay")
+  expect text_of(tab, "#throws, #forecast") == "1 | The forecast ends after 5 h 17 min."
+}
+
+fn open_with_tunnel() -> BrowserTab {
+  tab = open_shift("Straight through")
+  for sack in ["Dig Eli's gold", "Dig Ada's ice"] { tab.click(sack) }
+  set_aim(tab, throw_to_eli)
+  expect status(tab) == "90% | It will hit the ground. | Drill (5 left)"
+  for bore in tunnel { drill(tab, bore) }
+  tab.reload()
+  tab
+}
+
+test "a tunnel survives a reload, and both sacks go through it" {
+  set_time_limit(120s)
+  tab = open_with_tunnel()
+  expect status(tab) == "83% | Eli will catch it at 4.9 m/s. | Drill (1 left)"
+  throw(tab, throw_to_eli)
+  expect text_of(tab, "#news") == "Eli caught it at 4.9 m/s. Order filled!"
+  tab.click("Pick up the gold")
+  throw(tab, Aim { lean: 65, power: 164 })
+  expect text_of(tab, "#news").ends_with("Ada caught it at 5.5 m/s. Order filled!")
+  expect tab.is_visible("Go off duty")
+}
+
+test "off duty, a bore stays when the spin changes, and goes on starting over" {
+  tab = open_shift("Off duty")
+  drill(tab, spot(5, 25))
+  expect status(tab) == "97% | No sack is in hand. | Drill (4 left)"
+  tab.type(role(:field, "Spin"), "-0.2")
+  expect status(tab) == "97% | No sack is in hand. | Drill (4 left)"
+  tab.click("Start over")
+  expect status(tab) == "100% | No sack is in hand. | Drill (5 left)"
+}
+
+test "a double click on a button of the drill does just what one click does" {
+  tab = open_with_opal_aimed()
+  tab.double_click("Drill (2 left)")
+  tab.double_click("Cancel")
+  tab.double_click("Drill (2 left)")
+  tab.double_click("Drill here")
+  expect text_of(tab, "#throws, #drill") == "0 | Drill (1 left)"
+}
+
+test "an Enter that's held down on Drill doesn't go on to drill" {
+  tab = open_with_opal_aimed()
+  tab.focus("Drill (2 left)")
+  tab.key_down("enter")
+  tab.key_repeat("enter")
+  tab.key_up("enter")
+  expect tab.is_focused("Drill here")
+  tab.press("enter")
+  expect text_of(tab, "#throws, #drill") == "0 | Drill (1 left)"
+}
