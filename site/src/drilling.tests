@@ -40,6 +40,10 @@ test "a bore is previewed and canceled, and then drilled, and the throw flies as
   expect text_of(tab, "#news") == "Cruz caught it at 3.9 m/s. Order filled!"
   expect text_of(tab, ".result p") == "1 throw. Your best is 1."
   expect tab.name_of(css(".result .stars")) == "3 of 3 stars"
+
+  // The shift is over, so the rock stays as it was for the winning throw.
+  tab.press("d")
+  expect tab.is_disabled("Fill in bore 1") and tab.is_visible("Replay")
 }
 
 test "a refused spot says why and can't be drilled, and ore only stands in the way until it's dug" {
@@ -112,6 +116,55 @@ test "a tunnel survives a reload, and both sacks go through it" {
   throw(tab, Aim { lean: 65, power: 164 })
   expect text_of(tab, "#news").ends_with("Ada caught it at 5.5 m/s. Order filled!")
   expect tab.is_visible("Go off duty")
+}
+
+test "of two bores in one spot, the rock only comes back once both are filled in" {
+  set_time_limit(120s)
+  tab = open_with_opal_aimed()
+  for _ in 0..2 { drill(tab, under_cruz) }
+  expect status(tab) == "92% | Cruz will catch it at 3.9 m/s. | Drill (0 left)"
+  expect text_of(tab, "#bores span") == "Bore 1 at (8.0, −1.0) | Bore 2 at (8.0, −1.0)"
+  tab.press("d")
+  expect tab.is_disabled("Drill (0 left)")
+  tab.double_click("Fill in bore 1")
+  expect status(tab) == "92% | Cruz will catch it at 3.9 m/s. | Drill (1 left)"
+  tab.click("Fill in bore 1")
+  expect status(tab) == "95% | Too fast for Cruz, at 4.3 m/s. | Drill (2 left)"
+  tab.reload()
+  expect status(tab) == "95% | Too fast for Cruz, at 4.3 m/s. | Drill (2 left)"
+}
+
+fn expect_bores_locked(tab: BrowserTab) {
+  tab.press("d")
+  expect text_of(tab, "#go") == "In flight…" and tab.is_disabled("Drill (1 left)")
+  expect tab.count(css("#bores button:disabled")) == 4
+}
+
+test "bores can't change during a flight or a replay, and filling them in undoes no delivery" {
+  set_time_limit(120s)
+  tab = open_with_tunnel()
+  for button in ["Throw", "Replay"] {
+    tab.click(button)
+    expect_bores_locked(tab)
+    steps.finish_flight(tab)
+  }
+
+  tab.click("Fill in bore 2")
+  expect not tab.is_visible("Replay")
+  expect text_of(tab, "#bores span")
+    == "Bore 1 at (1.6, −3.5) | Bore 2 at (−0.3, 1.5) | Bore 3 at (−0.6, 3.6)"
+  for _ in 0..3 { tab.click("Fill in bore 1") }
+  expect text_of(tab, "dd, #orders small") == "1 | 4 | 90% | filled | under 6 m/s"
+  expect not tab.is_visible("Replay") and tab.is_enabled("Drill (5 left)")
+}
+
+test "filling in a bore while another is being placed changes the preview" {
+  tab = open_with_opal_aimed()
+  drill(tab, spot(50, 20))
+  place_circle(tab, under_cruz)
+  expect text_of(tab, "#forecast") != "Cruz will catch it at 3.9 m/s."
+  tab.click("Fill in bore 1")
+  expect text_of(tab, "#forecast") == "Cruz will catch it at 3.9 m/s."
 }
 
 test "off duty, a bore stays when the spin changes, and goes on starting over" {

@@ -18,9 +18,12 @@ dd { margin: 0; font-size: 1.3rem; font-weight: 600; font-variant-numeric: tabul
 /* This scrolls by itself, so that the controls stay in view without covering any of it. */
 .shift { flex: 1; min-height: 6rem; padding-bottom: 0.8rem; overflow-y: auto; scroll-padding: 0.5rem; }
 
+.shift, .controls { outline: none; }
+
 ul { margin: 0.2rem 0 0; padding: 0; list-style: none; }
 li { display: flex; gap: 0.55rem; align-items: center; margin: 0; padding: 0.12rem 0; }
 li small { display: flex; gap: 0.25rem; align-items: center; margin-left: auto; color: var(--faint); }
+li button { margin-left: auto; }
 li.done > span { opacity: 0.5; }
 li.done small, p.good { color: var(--safe); }
 p.refused { color: var(--too-fast); }
@@ -42,7 +45,6 @@ p.refused { color: var(--too-fast); }
   padding-bottom: 1rem;
   border-top: var(--line);
   background: var(--raised);
-  outline: none;
 }
 
 fieldset {

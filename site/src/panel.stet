@@ -1,4 +1,4 @@
-// The side panel: the shift's orders and sacks, and the controls for a throw or a bore.
+// The side panel: the shift's orders, sacks and bores, and the controls for a throw or a bore.
 import icons { Icon }
 import math { tau }
 import ./aim { Aim, max_lean, max_power, min_power }
@@ -15,7 +15,8 @@ import ./shifts { Ore, max_spin }
 
 pub view Panel() {
   <aside>
-    <div class="shift">
+    // This takes the focus when the last bore's button goes.
+    <div class="shift" tabindex="-1">
       <section class="briefing">
         <h2>{play.game.shift.title}</h2>
         <p>{play.game.shift.briefing}</p>
@@ -23,6 +24,7 @@ pub view Panel() {
       </section>
       if play.game.shift.is_free_play() { <SpinSlider/> } else { <Orders/> }
       <Sacks/>
+      <Bores/>
       <GravitySwitch/>
     </div>
     if play.game.is_finished() { <Result/> } else { <Controls/> }
@@ -117,6 +119,32 @@ view Sacks() {
         </button>
       }
     </div>
+  </section>
+}
+
+view Bores() {
+  if play.game.bores.is_empty() { return }
+  <section>
+    <h3>"Bores"</h3>
+    <ul id="bores">
+      for bore, spot in play.game.bores key bore {
+        <li>
+          <span>
+            <b>"Bore {bore + 1}"</b>
+            " at ({km_text(spot.center().x)}, {km_text(spot.center().y)})"
+          </span>
+          // The next bore moves up into this row, so the rest of a double click would fill it in too.
+          <button
+            class="small"
+            aria-label="Fill in bore {bore + 1}"
+            disabled={not play.can_change_bores}
+            on.click={if event.click_count <= 1 { play.fill_in(bore) }}
+          >
+            "Fill in"
+          </button>
+        </li>
+      }
+    </ul>
   </section>
 }
 

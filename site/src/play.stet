@@ -139,6 +139,18 @@ pub fn drill_here() {
   keep()
 }
 
+pub fn fill_in(bore: Int) {
+  if not @can_change_bores { return }
+  spot = @game.bores.get(bore) else return
+  @game.fill_in(bore)
+
+  // The last throw's trail goes too, since it might now run through rock.
+  @latest = none
+  @news = ""
+  effects.show(:dig, spot.center(), rubble)
+  keep()
+}
+
 pub fn set_aim(chosen: Aim) {
   if not @is_aiming { return }
   @aims[Int(@miner)] = chosen
