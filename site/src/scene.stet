@@ -5,6 +5,7 @@ import ./crew { Miner, Stance }
 import ./effects
 import ./flight { Flight, fly }
 import ./lens { Picture }
+import ./paint/bores
 import ./paint/bursts
 import ./paint/figures
 import ./paint/gravity
@@ -15,7 +16,7 @@ import ./paint/trails
 import ./plane { angle_of }
 import ./play
 import ./rock { Rock }
-import ./tags { Area, Tag, arrange }
+import ./tags { Area, Tag, arrange, arrange_numbers }
 
 live needles = gravity.needles_around(play.game.rock)
 
@@ -39,7 +40,9 @@ pub fn paint(pen: Pen, camera: Camera, picture: Picture, controls: [Area]) {
   }
 
   crew_tags = paint_crew(pen, camera)
+  if play.circle is some(spot) { bores.paint_circle(pen, camera, spot, play.refusal is not none) }
   paint_last_trail(pen, camera)
+  if picture == :large { paint_bore_numbers(pen, camera, controls) }
   paint_next_throw(pen, camera, picture)
   if picture == :large { paint_tags(pen, camera, crew_tags, controls) }
   paint_flying_sack(pen, camera, picture)
@@ -64,6 +67,12 @@ fn paint_crew(pen: Pen, camera: Camera) -> List<Tag> {
 fn paint_tags(pen: Pen, camera: Camera, crew_tags: [Tag], controls: [Area]) {
   for i, area in arrange(crew_tags, camera, controls) {
     figures.paint_tag(pen, crew_tags[i], area.center)
+  }
+}
+
+fn paint_bore_numbers(pen: Pen, camera: Camera, controls: [Area]) {
+  for bore, area in arrange_numbers(play.game.bores, camera, controls) {
+    bores.paint_number(pen, bore, area.center)
   }
 }
 

@@ -1,5 +1,6 @@
 // Where each miner's tag goes on the large picture. It has their name, above a nugget for each sack
-// that they're waiting for.
+// that they're waiting for. Each bore has a number there too.
+import ./bore { Spot }
 import ./camera { Camera }
 import ./crew { Miner, reach }
 import ./plane { Vector, vector }
@@ -67,6 +68,17 @@ pub fn arrange(tags: [Tag], camera: Camera, controls: [Area]) -> List<Area> {
     area = usual.moved_clear(size, obstacles) else usual.moved_clear(size, controls) else usual
     placed.push(area)
     obstacles.push(area)
+  }
+
+  placed
+}
+
+// The area of each bore's number. It's at the bore's center, unless a control or another number is.
+pub fn arrange_numbers(bores: [Spot], camera: Camera, controls: [Area]) -> List<Area> {
+  var placed = List<Area>()
+  for bore in bores {
+    usual = Area { center: camera.place(bore.center()), half: vector(5.0, 6.0) }
+    placed.push(usual.moved_clear(camera.center * 2.0, controls + placed) else usual)
   }
 
   placed

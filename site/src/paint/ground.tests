@@ -14,7 +14,7 @@ with test_tabs
 const feeble = Aim { lean: 0, power: 10 }
 
 // The sky is blue, and even in the deepest shade the rock is nearly as red as it's blue.
-fn shows_rock(sight: Sight, point: Vector) -> Bool {
+pub fn shows_rock(sight: Sight, point: Vector) -> Bool {
   color = sight.color_of(point)
   color.r > 35 and color.r * 10 > color.b * 7
 }
