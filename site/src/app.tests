@@ -26,6 +26,7 @@ test "the help lists the keys, which do nothing while it's open" {
     css("dialog"),
     "never gets clear hits the ground, and still counts as a throw",
   )
+  expect tab.has_text(css("dialog"), "a bore takes away rock") and tab.is_visible("Cancel drilling")
   tab.press("t")
   tab.click("Back to work")
   expect not tab.is_visible("Dig or throw") and tab.texts(css("#rock-left")) == ["100%"]

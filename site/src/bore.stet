@@ -34,6 +34,17 @@ pub fn Spot.center(self) -> Vector {
   vector(F64(@along) / steps_per_km, F64(@across) / steps_per_km)
 }
 
+// One step on, either along or across, whichever is nearer to this heading.
+pub fn Spot.nudged(self, heading: Vector) -> Spot {
+  step = if heading.x.abs() >= heading.y.abs() {
+    vector(heading.x, 0.0)
+  } else {
+    vector(0.0, heading.y)
+  }
+
+  Spot.nearest(@center() + step.normalize_or_zero() / steps_per_km)
+}
+
 pub fn Spot.hollow(self) -> Hollow { Hollow { center: @center(), radius: bore_radius } }
 
 pub fn km_text(km: F64) -> Text { km.to_fixed(1).replace("-", "−") }

@@ -61,3 +61,7 @@ test "a spot is the nearest to its own center" (place: Spot) {
 
 expect Spot.nearest(vector(7.96, -1.04)) == spot(80, -10)
 expect reason_at(Spot.nearest(vector(300.0, -1.0)), [], []) == "That's off the rock."
+
+expect spot(3, 4).nudged(vector(-0.8, 0.6)) == spot(2, 4)
+expect spot(3, 4).nudged(vector(-0.6, 0.8)) == spot(3, 5)
+expect spot(110, 4).nudged(vector(1.0, 0.0)) == spot(110, 4)

@@ -25,13 +25,13 @@ test "a bore is previewed and canceled, and then drilled, and the throw flies as
   tab = open_with_opal_aimed()
   expect text_of(tab, ".reading") == "62° left | 5.75 m/s"
   expect status(tab) == "95% | Too fast for Cruz, at 4.3 m/s. | Drill (2 left)"
-  (before, kept) = (text_of(tab, "main"), tab.stored(:local, "shift"))
+  (before, kept) = (text_of(tab, ".stage, aside"), tab.stored(:local, "shift"))
   place_circle(tab, under_cruz)
   expect text_of(tab, ".reading") == "8.0 km | −1.0 km"
   tab.press("t")
   expect status(tab) == "95% | Cruz will catch it at 3.9 m/s." and text_of(tab, "#throws") == "0"
   tab.click("Cancel")
-  expect text_of(tab, "main") == before and tab.stored(:local, "shift") == kept
+  expect text_of(tab, ".stage, aside") == before and tab.stored(:local, "shift") == kept
 
   drill(tab, under_cruz)
   expect status(tab) == "92% | Cruz will catch it at 3.9 m/s. | Drill (1 left)"

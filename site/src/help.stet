@@ -40,6 +40,13 @@ view Rules() {
     "then. A toss that never gets clear hits the ground, and still counts as a throw and a miss."
   </p>
   <p>
+    <b>"Drill. "</b>
+    "On the last two shifts and off duty, a bore takes away rock, to weaken the pull or to open a "
+    "tunnel. Press Drill, and place the circle by a tap, a drag, the arrow keys or the sliders. The "
+    "dots show your throw as it would then fly. Keep on the rock, and clear of ore and of the "
+    "crew's feet. Drilling is no throw, and Fill in gives you the bore back."
+  </p>
+  <p>
     <b>"Look twice. "</b>
     "From space a sack simply falls, and a dotted outline shows where the rock will be when it "
     "lands. The miner turns with the ground, and sees that same flight curl and loop."

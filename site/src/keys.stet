@@ -1,9 +1,21 @@
 // The keyboard's shortcuts.
 import widgets/shortcuts { Command }
 import ./lens
+import ./plane { vector }
 import ./play
 
-pub type Shortcut = left | right | harder | softer | go_on | hurry | replay | swap_views | gravity
+pub type Shortcut =
+  | left
+  | right
+  | harder
+  | softer
+  | go_on
+  | drill
+  | cancel
+  | hurry
+  | replay
+  | swap_views
+  | gravity
 
 pub const commands: List<Command<Shortcut>> = [
   Command { id: :left, label: "Aim left", keys: "left" },
@@ -11,6 +23,8 @@ pub const commands: List<Command<Shortcut>> = [
   Command { id: :harder, label: "Throw harder", keys: "up" },
   Command { id: :softer, label: "Throw softer", keys: "down" },
   Command { id: :go_on, label: "Dig or throw", keys: "t" },
+  Command { id: :drill, label: "Drill", keys: "d" },
+  Command { id: :cancel, label: "Cancel drilling", keys: "escape" },
   Command { id: :hurry, label: "Fast forward", keys: "f" },
   Command { id: :replay, label: "Replay", keys: "r" },
   Command { id: :swap_views, label: "Swap the views", keys: "v" },
@@ -22,16 +36,28 @@ var listener = shortcuts.Listener()
 pub fn press(event: KeyEvent) {
   shortcut = @listener.press(event, commands) else return
   match shortcut {
-    :left => play.set_aim(play.aim.nudged(lean: -1))
-    :right => play.set_aim(play.aim.nudged(lean: 1))
-    :harder => play.set_aim(play.aim.nudged(power: 1))
-    :softer => play.set_aim(play.aim.nudged(power: -1))
+    :left => nudge(-1, 0)
+    :right => nudge(1, 0)
+    :harder => nudge(0, 1)
+    :softer => nudge(0, -1)
     _ if event.repeat => {}
     :go_on => play.go_on()
+    :drill => play.start_placing()
+    :cancel => play.cancel_placing()
     :hurry => play.toggle_hurry()
     :replay => play.replay()
     :gravity => lens.toggle_gravity()
     :swap_views => lens.look_from(lens.viewpoint.other())
+  }
+}
+
+// The arrows aim, or else move the drill's circle. That goes the way that they point in the large
+// picture, since the rock's map may be upside down there.
+fn nudge(right: Int, up: Int) {
+  if play.circle is some(spot) {
+    play.move_circle(spot.nudged(lens.to_map(vector(F64(right), F64(-up)))))
+  } else {
+    play.set_aim(play.aim.nudged(lean: right, power: up))
   }
 }
 

@@ -59,3 +59,45 @@ test "each arrow key moves the slider that has the focus by one step, and no oth
     }
   }
 }
+
+test "the six shifts with no drill have no button for it, and D does nothing" {
+  set_time_limit(120s)
+  tab = open_game()
+  for number in 1..=6 {
+    tab.click(css("nav button:nth-child({number})"))
+    tab.press("t")
+    before = text_of(tab, ".stage, aside")
+    tab.press("d")
+    expect text_of(tab, ".stage, aside") == before and not before.contains("Drill")
+  }
+}
+
+test "the arrows move the circle the way that they point, and Escape leaves the aim as it was" {
+  set_time_limit(120s)
+
+  // Ada stands on top of the map, and Dara nearly underneath it.
+  (title, moved) =
+    each(("Straight through", "−2.8 km | 0.9 km"), ("Lighten the load", "−3.2 km | 0.7 km"))
+  tab = open_shift(title)
+  tab.press("t")
+  wait(2s)  // The camera has to settle.
+  before = text_of(tab, ".stage, aside")
+  expect before.contains("Drill takes away rock, to weaken the pull or to open a tunnel.")
+  tab.press("d")
+  expect text_of(tab, ".reading") == "−3.0 km | 0.8 km"
+  for key in ["right", "right", "right", "left", "up", "up", "down", "d"] { tab.press(key) }
+  expect text_of(tab, ".reading") == moved
+  tab.press("escape")
+  expect text_of(tab, ".stage, aside") == before
+}
+
+test "Along and Across keep their own arrow keys, but not Escape" {
+  tab = open_shift("Lighten the load")
+  tab.press("d")
+  for slider in ["Along", "Along", "Across"] { tab.press_in(slider, "right") }
+  expect text_of(tab, ".reading") == "−2.8 km | 0.9 km"
+  tab.press_in("Across", "escape")
+  tab.press("d")
+  tab.press("enter")
+  expect text_of(tab, "#bores span") == "Bore 1 at (−3.0, 0.8)"
+}

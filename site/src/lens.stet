@@ -1,8 +1,9 @@
 // How the game is being looked at. Nothing in play.stet depends on this.
 import ./camera { Attitude, Camera, Viewpoint }
 import ./flight { Flight, sample_time }
-import ./plane { Vector }
+import ./plane { Vector, origin }
 import ./play
+import ./pointer
 
 const closest_radius = 15.0
 
@@ -23,6 +24,9 @@ pub fn camera_for(picture: Picture, size: Vector) -> Camera {
   Camera(if picture == :large { @large_attitude } else { @small_attitude }, size, @radius)
 }
 
+// A direction on the large picture, as one on the rock's map.
+pub fn to_map(heading: Vector) -> Vector { camera_for(:large, origin).to_map(heading) }
+
 // Moves the cameras on by one frame, in which the rock spun by `turn`.
 pub fn follow(seconds: F64, turn: F64) {
   ease = 1.0 - (-5.0 * seconds).exp()
@@ -33,6 +37,8 @@ pub fn follow(seconds: F64, turn: F64) {
 
 // The cameras pull back to fit the path, but give away no more of it than is about to be shown.
 fn wanted_radius() -> F64 {
+  // They hold still under a circle that's being dragged, or that has no forecast to fit.
+  if play.is_placing and (pointer.is_dragging or play.forecast is none) { return @radius }
   if play.forecast is some(flight) { return radius_to_fit(flight, play.game.forecast_time()) }
   latest = play.latest else return closest_radius
   radius_to_fit(latest.flight, (play.flight_time else latest.flight.duration()) + 1.5)

@@ -1,6 +1,8 @@
-// A drag on the large picture aims the throw, and a tap digs or takes up a sack.
+// A drag on the large picture aims the throw, and a tap digs or takes up a sack. While a bore
+// is being placed, either one moves its circle instead.
 import extra/gestures
 import ./aim { Aim }
+import ./bore { Spot }
 import ./camera { Camera }
 import ./crew { reach }
 import ./game { Game }
@@ -9,7 +11,7 @@ import ./plane { Vector, vector }
 import ./play
 
 // `velocity` isn't rounded as an aim is, so that small moves add up.
-data Drag { velocity: Vector, first_aim: Aim }
+type Drag = aiming(velocity: Vector, first_aim: Aim) | placing(first_spot: Spot)
 
 var pointers = gestures.Pointers()
 var drag: Drag? = none
@@ -18,7 +20,7 @@ pub live is_dragging = @drag is not none
 
 // A key can throw the sack or change the shift while the pointer is still down.
 task drop_stale_drag {
-  restart on play.miner, play.is_aiming
+  restart on play.miner, play.is_aiming, play.is_placing
 
   @drag = none
 }
@@ -27,10 +29,20 @@ fn camera_under(event: PointerEvent) -> Camera {
   lens.camera_for(:large, vector(event.width, event.height))
 }
 
+fn point_under(event: PointerEvent) -> Vector {
+  camera_under(event).point_under(vector(event.x, event.y))
+}
+
 pub fn press(event: PointerEvent) {
   if event.button != 0 { return }
   @pointers.press(event)
-  if not play.is_aiming or @is_dragging { return }
+  if @is_dragging { return }
+  if play.circle is some(first_spot) {
+    @drag = :placing(first_spot)
+    play.move_circle(Spot.nearest(point_under(event)))
+  }
+
+  if not play.is_aiming { return }
 
   // A drag from the thrower draws a new arrow. One from anywhere else moves the arrow's tip.
   camera = camera_under(event)
@@ -41,7 +53,7 @@ pub fn press(event: PointerEvent) {
     play.aim.velocity(play.miner)
   }
 
-  @drag = Drag { velocity, first_aim: play.aim }
+  @drag = :aiming(velocity, play.aim)
 }
 
 pub fn move(event: PointerEvent) {
@@ -49,22 +61,32 @@ pub fn move(event: PointerEvent) {
   held = @drag else return
   if motion.pointer_count != 1 { return }
 
-  camera = camera_under(event)
-  velocity = held.velocity + camera.to_map(vector(motion.dx, motion.dy)) / camera.pixels_per_speed()
-  @drag = Drag { ..held, velocity }
-  play.set_aim(Aim.nearest(velocity, play.miner))
+  match held {
+    :aiming(earlier, first_aim) => {
+      camera = camera_under(event)
+      velocity = earlier + camera.to_map(vector(motion.dx, motion.dy)) / camera.pixels_per_speed()
+      @drag = :aiming(velocity, first_aim)
+      play.set_aim(Aim.nearest(velocity, play.miner))
+    }
+    :placing(_) => play.move_circle(Spot.nearest(point_under(event)))
+  }
 }
 
 pub fn lift(event: PointerEvent) {
   is_tap = @pointers.lift(event)
   if @pointers.count() == 0 { @drag = none }
-  point = camera_under(event).point_under(vector(event.x, event.y))
+  point = point_under(event)
   if is_tap and sack_at(play.game, play.chosen_sack, point) is some(sack) { play.choose(sack) }
 }
 
 pub fn cancel(event: PointerEvent) {
   @pointers.cancel(event)
-  if @drag is some(drag) { play.set_aim(drag.first_aim) }
+  match @drag {
+    some(:aiming(_, first_aim)) => play.set_aim(first_aim)
+    some(:placing(first_spot)) => play.move_circle(first_spot)
+    none => {}
+  }
+
   @drag = none
 }
 

@@ -122,3 +122,70 @@ test "the rock waits during a drag, and turns again afterward" {
   wait(1s)
   expect colors_across(tab) != held
 }
+
+test "in either view, a tap or a drag places the circle, and neither digs nor aims" {
+  set_time_limit(120s)
+  tab = open_still_game()
+  is_from_space = each(false, true)
+  if is_from_space { tab.press("v") }
+  wait(3s)
+  tab.click("Straight through, 0 of 3 stars")
+  tab.click("Dig Ada's ice")
+  wait(3s)  // The camera has to settle.
+
+  // From space, the rock is still as the page opened, with Bo upright.
+  sight = Sight(tab, "#large", 0.0, upright: if is_from_space { :bo } else { :ada })
+  tab.press("d")
+  point_at(tab, sight.pixel_of(vector(0.1, -0.5), 0.0))
+  tab.pointer_down()
+  tab.pointer_up()
+  expect text_of(tab, ".reading, #forecast") == "0.1 km | −0.5 km | That would spoil the ore."
+
+  tab.pointer_down()
+  point_at(tab, sight.pixel_of(vector(7.0, 1.5), 0.0))
+  tab.pointer_up()
+  point_at(tab, sight.pixel_of(vector(2.0, 2.0), 0.0))
+  expect text_of(tab, ".reading") == "7.0 km | 1.5 km"
+
+  tab.finger_down(css("#large"), 200.0, 600.0)
+  expect text_of(tab, "#forecast") == "That's off the rock."
+  tab.cancel_touch()
+  tab.click("Drill here")
+  expect text_of(tab, "#bores span") == "Bore 1 at (7.0, 1.5)"
+  expect text_of(tab, "#sacks button, .reading")
+    == "Ada has ice | Dig Eli's gold | straight up | 3.00 m/s"
+}
+
+test "the rock neither turns nor zooms under a circle that's being dragged" {
+  set_time_limit(120s)
+  tab = steps.open_shift("Lighten the load")
+  tab.press("v")
+  tab.click("Dig out the opal")
+  steps.set_aim(tab, Aim { lean: 0, power: 140 })
+  tab.press("d")
+  point_at(tab, first_camera(tab).center)
+  tab.pointer_down()
+  point_at(tab, first_camera(tab).center + vector(50.0, 0.0))
+  wait(2s)  // The switch of views has to settle.
+  point_at(tab, first_camera(tab).center + vector(60.0, 0.0))
+  held = text_of(tab, ".reading")
+  point_at(tab, first_camera(tab).center)
+  wait(1s)
+  point_at(tab, first_camera(tab).center + vector(60.0, 0.0))
+  expect text_of(tab, ".reading") == held
+}
+
+test "a drag that was aiming doesn't go on to move the circle, or the other way round" {
+  tab = steps.open_shift("Lighten the load")
+  tab.click("Dig out the opal")
+  drag_by(tab, vector(200.0, 500.0), vector(0.0, 2.0))
+  aimed = text_of(tab, ".reading")
+  tab.press("d")
+  point_at(tab, vector(400.0, 400.0))
+  tab.pointer_up()
+  expect text_of(tab, ".reading") == "−3.0 km | 0.8 km"
+  tab.pointer_down()
+  tab.press("escape")
+  point_at(tab, vector(300.0, 300.0))
+  expect text_of(tab, ".reading") == aimed
+}

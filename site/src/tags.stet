@@ -75,13 +75,13 @@ pub fn arrange(tags: [Tag], camera: Camera, controls: [Area]) -> List<Area> {
 
 // The area of each bore's number. It's at the bore's center, unless a control or another number is.
 pub fn arrange_numbers(bores: [Spot], camera: Camera, controls: [Area]) -> List<Area> {
-  var placed = List<Area>()
+  var obstacles: List<Area> = controls
   for bore in bores {
     usual = Area { center: camera.place(bore.center()), half: vector(5.0, 6.0) }
-    placed.push(usual.moved_clear(camera.center * 2.0, controls + placed) else usual)
+    obstacles.push(usual.moved_clear(camera.center * 2.0, obstacles) else usual)
   }
 
-  placed
+  obstacles[controls.size..]
 }
 
 fn Tag.usual_area(self, camera: Camera) -> Area {
