@@ -13,10 +13,10 @@ import ./paint/ground
 import ./paint/shapes { Pen }
 import ./paint/sky
 import ./paint/trails
-import ./plane { angle_of }
+import ./plane { Vector, angle_of }
 import ./play
 import ./rock { Rock }
-import ./tags { Area, Tag, arrange, arrange_numbers }
+import ./tags { Area, Tag, area_of_arrowhead, arrange, arrange_numbers }
 
 live needles = gravity.needles_around(play.game.rock)
 
@@ -65,7 +65,13 @@ fn paint_crew(pen: Pen, camera: Camera) -> List<Tag> {
 }
 
 fn paint_tags(pen: Pen, camera: Camera, crew_tags: [Tag], controls: [Area]) {
-  for i, area in arrange(crew_tags, camera, controls) {
+  var in_the_way: List<Area> = controls
+  if play.forecast is some(flight) {
+    (from, length) = arrow_of(flight, camera)
+    in_the_way.push(area_of_arrowhead(from + length))
+  }
+
+  for i, area in arrange(crew_tags, camera, in_the_way) {
     figures.paint_tag(pen, crew_tags[i], area.center)
   }
 }
@@ -107,8 +113,13 @@ fn paint_next_throw(pen: Pen, camera: Camera, picture: Picture) {
   if @undug_flight is some(undug) { trails.paint_undug(pen, camera, undug, horizon) }
   trails.paint_forecast(pen, camera, flight, horizon)
   if picture == :large {
-    start = flight.samples[0]
-    length = camera.to_screen(start.velocity) * camera.pixels_per_speed()
-    trails.paint_arrow(pen, camera.place(start.position), length)
+    (from, length) = arrow_of(flight, camera)
+    trails.paint_arrow(pen, from, length)
   }
+}
+
+// Where a throw's arrow starts on the screen, and the pixels from there to its tip.
+fn arrow_of(flight: Flight, camera: Camera) -> (Vector, Vector) {
+  start = flight.samples[0]
+  (camera.place(start.position), camera.to_screen(start.velocity) * camera.pixels_per_speed())
 }

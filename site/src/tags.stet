@@ -51,10 +51,16 @@ fn Area.moved_clear(self, size: Vector, obstacles: [Area]) -> Area? {
   nearest
 }
 
+// This covers the barbs, whichever way the arrow points. It's a little off center, or a tag that's
+// straight above the thrower would be torn between the two sides, and flicker.
+pub fn area_of_arrowhead(tip: Vector) -> Area {
+  Area { center: tip + vector(1.0, 0.0), half: vector(13.0, 12.0) }
+}
+
 pub data Tag { miner: Miner, wanted: List<Ore> }
 
-// The area of each tag. It keeps clear of the page's controls, and if there's room, of the miners
-// and the other tags.
+// The area of each tag. It keeps clear of the controls, which include the arrowhead, and if there's
+// room, of the miners and the other tags.
 pub fn arrange(tags: [Tag], camera: Camera, controls: [Area]) -> List<Area> {
   size = camera.center * 2.0
   var obstacles = controls + tags.map(tag => Area {

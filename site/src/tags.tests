@@ -92,7 +92,34 @@ test "on a phone that's on its side, both names and their nuggets can be seen" {
   }
 }
 
-// The last shift has the most names and nuggets.
+// The tip of a throw that goes straight up. At 14 m/s, it would be half as long as the picture's
+// shorter side.
+fn tip_when_upright(sight: Sight, thrower: Miner, power: Int) -> Vector {
+  length = F64(power) * 0.05 * min(sight.center.x, sight.center.y) / 14.0
+  sight.pixel_of(thrower.stance().hands, 0.0) - vector(0.0, length)
+}
+
+test "no name or nugget hides the head of an arrow that points straight up" {
+  set_time_limit(180s)
+  tab = open_aimed_game(Aim {}, :miner)
+  for (width, height) in [(1280, 800), (390, 800), (844, 390)] {
+    tab.resize(width, height, pixel_ratio: 2.0)
+    for power in [45, 60, 75] {
+      steps.set_aim(tab, Aim { lean: 0, power })
+      wait(250ms)
+      sight = Sight(tab, "#large", 0.0)
+      tip = tip_when_upright(sight, :bo, power)
+      for back in [0.0, 3.0, 6.0, 9.0] {
+        for side in [-0.65, 0.65] {
+          color = sight.color_at(tip + vector(side * back, back))
+          expect min(color.r, min(color.g, color.b)) > 210
+        }
+      }
+    }
+  }
+}
+
+// "Last freighter out" has the most names and nuggets.
 const busiest = shifts.all[5]
 
 fn busiest_tags() -> List<Tag> {
@@ -135,11 +162,13 @@ test "in any window, however the rock is turned, every tag is in the picture and
     for degrees in 0..360 by 3 {
       attitude = Attitude { rock_angle: F64(degrees).to_radians(), sky_angle: 0.0, spaceness: 1.0 }
       for radius in [15.0, 22.0, 50.0] {
-        expect_clear(
-          arrange(busiest_tags(), Camera(attitude, size, radius), controls),
-          size,
-          controls,
-        )
+        camera = Camera(attitude, size, radius)
+        expect_clear(arrange(busiest_tags(), camera, controls), size, controls)
+
+        // An arrowhead is most in the way when it's just where a tag would be.
+        thrower = busiest_tags()[degrees / 3 % 6]
+        with_arrow = controls + [area_of_arrowhead(thrower.usual_area(camera).center)]
+        expect_clear(arrange(busiest_tags(), camera, with_arrow), size, with_arrow)
       }
     }
   }
@@ -165,7 +194,8 @@ test "in a small window, the page paints each tag where it's clear of the contro
     wait(250ms)
     sight = Sight(tab, "#large", 0.0, upright: :dara)
     camera = Camera(Attitude(:miner, :dara), sight.center * 2.0, 15.0)
-    for i, area in arrange(busiest_tags(), camera, controls_of(tab)) {
+    controls = controls_of(tab) + [area_of_arrowhead(tip_when_upright(sight, :dara, 60))]
+    for i, area in arrange(busiest_tags(), camera, controls) {
       Tag { miner, wanted } = busiest_tags()[i]
       expect nuggets_at(sight, area.center) == wanted
       if (area.center - usual_spot(sight, miner)).length() > 5.0 { moved += 1 }
@@ -178,4 +208,17 @@ test "in a small window, the page paints each tag where it's clear of the contro
   }
 
   expect moved >= 6
+}
+
+test "a tag that's straight above an upright arrow keeps to one side as the camera zooms" {
+  tag = Tag { miner: each(Miner.all), wanted: [:gold] }
+  for step in 0..100 {
+    camera = Camera(Attitude(:miner, tag.miner), vector(944.0, 747.0), 15.0 + F64(step) / 100.0)
+    usual = tag.usual_area(camera).center
+
+    // A control keeps it from going above the arrowhead.
+    above = Area { center: usual - vector(0.0, 60.0), half: vector(100.0, 30.0) }
+    tip = vector(camera.place(tag.miner.stance().hands).x, usual.y)
+    expect arrange([tag], camera, [above, area_of_arrowhead(tip)])[0].center.x < usual.x - 30.0
+  }
 }
