@@ -1,4 +1,7 @@
-import test_tabs { css, open_tab }
+import test_tabs { BrowserTab, css, open_tab }
+import ./shifts
+import ./solutions
+import ./steps
 
 with test_tabs
 
@@ -76,4 +79,34 @@ test "random presses don't break the page" {
   tab = open_tab("/")
   tab.set_frame_rate(1)
   tab.run_random_steps(60)
+}
+
+fn expect_in_view(tab: BrowserTab, selector: Str, count: Int) {
+  boxes = tab.bounding_boxes(css(selector))
+  expect boxes.size == count and not tab.overflows_horizontally(css("html"))
+  expect tab.bounding_box(css("header")).y == 0.0
+  for box in boxes {
+    expect box.x >= 0.0 and box.x + box.width <= 390.0 and box.y + box.height <= 800.0
+  }
+}
+
+test "at 390 by 800, throws, par, Drill and every shift's button are in view without scrolling" {
+  set_time_limit(180s)
+  tab = steps.open_game()
+  tab.resize(390, 800)
+  for number, shift in shifts.all {
+    tab.click(css("nav button:nth-child({number + 1})"))
+    tab.press("t")
+    expect_in_view(tab, "nav button", 9)
+    expect_in_view(tab, "dd", if shift.is_free_play() { 2 } else { 3 })
+    if number >= 6 { expect_in_view(tab, "#drill", 1) }
+  }
+
+  tab.click("Lighten the load, 0 of 3 stars")
+  tab.press("t")
+  steps.place_circle(tab, solutions.under_cruz)
+  expect_in_view(tab, "dd, .buttons button", 5)
+  tab.click("Drill here")
+  steps.throw(tab, solutions.all[6][0].aim)
+  expect_in_view(tab, "dd, .result button", 4)
 }

@@ -66,5 +66,7 @@ fieldset {
 @media (max-width: 760px) {
   aside { border-left: 0; }
   .shift { overflow-y: visible; }
-  .controls { order: -1; }
+  .controls { order: -1; padding-bottom: 0.8rem; }
+  .briefing { display: grid; }
+  dl { order: -1; margin: 0 0 0.6rem; }
 }

@@ -90,7 +90,8 @@ pub fn paint_speed(pen: Pen, camera: Camera, flight: Flight, time: F64) {
   claim before label(_, text, _, _) { text == speed_text(flight.at(time).velocity.length()) }
 
   sample = flight.at(time)
-  color = if is_safe_at(flight, time) { safe } else { too_fast }
+  is_clear = flight.time_to_clear() is some(cleared) and time >= cleared
+  color = if not is_clear { neutral } else if is_safe_at(flight, time) { safe } else { too_fast }
   spot = camera.place(sample.position) - vector(0.0, 26.0)
   label(pen, speed_text(sample.velocity.length()), spot, color)
 }

@@ -4,6 +4,7 @@ import ../aim { Aim }
 import ../camera { Viewpoint }
 import ../pictures { Sight, both_sights, first_flight, is_green, open_aimed_game, short_throw }
 import ../crew { Miner }
+import ../outcome { time_text }
 import ../plane { direction, turned }
 import ../steps { text_of }
 
@@ -161,14 +162,24 @@ test "dots are gray until the sack first leaves the ring, and then green just wh
   }
 }
 
-// The green or red pixels of the speed above a sack, up to its unit. The sack may be `doubt` pixels
-// from where it's said to be.
-fn speed_ink(sight: Sight, sack: Vector, doubt: Int = 0) -> List<(Int, Int)> {
+type Ink = gray | green | red
+
+// Gray ink is a little blue, which a miner's suit isn't. It counts where it covers as much of a
+// pixel as green ink has to.
+fn ink_of(color: TestColor) -> Ink? {
+  if is_green(color) { return :green }
+  if is_red(color) { return :red }
+  if color.g > 124 and 10 <= color.b - color.r <= 18 { :gray } else { none }
+}
+
+// The pixels of the speed above a sack that have this ink, up to its unit. The sack may be `doubt`
+// pixels from where it's said to be.
+fn speed_ink(sight: Sight, sack: Vector, wanted: Ink, doubt: Int = 0) -> List<(Int, Int)> {
   var ink = List<(Int, Int)>()
   for x in -26 - doubt..doubt {
     for y in -33 - doubt..-20 + doubt {
       color = sight.color_at(sack + vector(F64(x), F64(y)))
-      if is_green(color) or is_red(color) { ink.push((x, y)) }
+      if ink_of(color) == wanted { ink.push((x, y)) }
     }
   }
 
@@ -199,6 +210,7 @@ fn ink_at_release(tab: BrowserTab, power: Int) -> List<(Int, Int)> {
   ink = speed_ink(
     Sight(tab, "#large", 0.0),
     Sight(tab, "#large", 0.0).pixel_of(Miner.bo.stance().hands, 0.0),
+    :gray,
   )
   tab.set_frame_rate(4)
   steps.finish_flight(tab)
@@ -226,10 +238,39 @@ test "the speed beside a sack is its speed over the ground at that moment, in bo
     // The camera is still pulling back, so this is only within a few pixels.
     sight =
       Sight(tab, "#large", if large == :space { pictures.first_spin } else { 0.0 }, radius: 16.4)
-    ink = speed_ink(sight, sight.pixel_of(first_flight(aim).at(1.8).position, 1.8), doubt: 4)
+    ink = speed_ink(
+      sight,
+      sight.pixel_of(first_flight(aim).at(1.8).position, 1.8),
+      :green,
+      doubt: 4,
+    )
     (text, likest) = known.max_by(((_, other)) => likeness(ink, other)) else panic("some are known")
     expect text == "2.7" and likeness(ink, likest) > 0.5
     steps.close_and_forget(tab)
+  }
+}
+
+test "the speed beside a sack is gray until it first leaves the ring, whatever that speed is" {
+  set_time_limit(180s)
+
+  // One leaves the ring slowly, and the other too fast.
+  (aim, frames_to_clear, ink) =
+    each((Aim { lean: 0, power: 70 }, 4, Ink.green), (Aim { lean: -95, power: 110 }, 2, Ink.red))
+  flight = first_flight(aim)
+  tab = open_aimed_game(aim, :miner)
+  sight = Sight(tab, "#large", 0.0)
+  tab.set_frame_rate(5)
+  wait(250ms)
+  tab.click("Throw")
+  for frame in 1..=4 {
+    wait(200ms)
+    time = F64(frame) * 0.2
+    expect text_of(tab, "#forecast") == "In the air for {time_text(time)}"
+    expected = if frame < frames_to_clear { Ink.gray } else { ink }
+    expect (Miner.bo.distance_to(flight.at(time).position) <= 1.7) == (expected == :gray)
+    sack = sight.pixel_of(flight.at(time).position, time)
+    row = List.filled_by(48, x => ink_of(sight.color_at(sack + vector(F64(x - 24), -26.0))))
+    expect Ink.all.filter(it => row.count(found => found == it) >= 5) == [expected]
   }
 }
 
