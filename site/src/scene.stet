@@ -68,7 +68,7 @@ fn paint_tags(pen: Pen, camera: Camera, crew_tags: [Tag], controls: [Area]) {
   var in_the_way: List<Area> = controls
   if play.forecast is some(flight) {
     (from, length) = arrow_of(flight, camera)
-    in_the_way.push(area_of_arrowhead(from + length))
+    in_the_way.push(area_of_arrowhead(from, length))
   }
 
   for i, area in arrange(crew_tags, camera, in_the_way) {

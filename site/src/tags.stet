@@ -7,6 +7,7 @@ import ./plane { Vector, vector }
 import ./shifts { Ore }
 
 pub const nugget_spacing = 13.0
+pub const number_radius = 7.0
 const gap = 1.0
 
 // An upright rectangle of the picture, in pixels. `half` is half of its width and of its height.
@@ -51,10 +52,14 @@ fn Area.moved_clear(self, size: Vector, obstacles: [Area]) -> Area? {
   nearest
 }
 
-// This covers the barbs, whichever way the arrow points. It's a little off center, or a tag that's
-// straight above the thrower would be torn between the two sides, and flicker.
-pub fn area_of_arrowhead(tip: Vector) -> Area {
-  Area { center: tip + vector(1.0, 0.0), half: vector(13.0, 12.0) }
+// This covers the barbs, and enough of the shaft that a tag steps aside and doesn't slide down it.
+// It's a little off center, or a tag above an upright arrow would flicker between the two sides.
+pub fn area_of_arrowhead(from: Vector, length: Vector) -> Area {
+  neck = length.normalize_or_zero() * min(length.length(), 40.0) / 2.0
+  Area {
+    center: from + length - neck + vector(1.0, 0.0),
+    half: vector(13.0 + neck.x.abs(), 12.0 + neck.y.abs()),
+  }
 }
 
 pub data Tag { miner: Miner, wanted: List<Ore> }
@@ -83,7 +88,7 @@ pub fn arrange(tags: [Tag], camera: Camera, controls: [Area]) -> List<Area> {
 pub fn arrange_numbers(bores: [Spot], camera: Camera, controls: [Area]) -> List<Area> {
   var obstacles: List<Area> = controls
   for bore in bores {
-    usual = Area { center: camera.place(bore.center()), half: vector(5.0, 6.0) }
+    usual = Area { center: camera.place(bore.center()), half: vector(1.0, 1.0) * number_radius }
     obstacles.push(usual.moved_clear(camera.center * 2.0, obstacles) else usual)
   }
 

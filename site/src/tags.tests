@@ -115,6 +115,8 @@ test "no name or nugget hides the head of an arrow that points straight up" {
           expect min(color.r, min(color.g, color.b)) > 210
         }
       }
+
+      for back in 10..24 by 2 { expect sight.color_at(tip + vector(0.0, F64(back))).b > 200 }
     }
   }
 }
@@ -167,7 +169,9 @@ test "in any window, however the rock is turned, every tag is in the picture and
 
         // An arrowhead is most in the way when it's just where a tag would be.
         thrower = busiest_tags()[degrees / 3 % 6]
-        with_arrow = controls + [area_of_arrowhead(thrower.usual_area(camera).center)]
+        hands = camera.place(thrower.miner.stance().hands)
+        with_arrow =
+          controls + [area_of_arrowhead(hands, thrower.usual_area(camera).center - hands)]
         expect_clear(arrange(busiest_tags(), camera, with_arrow), size, with_arrow)
       }
     }
@@ -194,7 +198,9 @@ test "in a small window, the page paints each tag where it's clear of the contro
     wait(250ms)
     sight = Sight(tab, "#large", 0.0, upright: :dara)
     camera = Camera(Attitude(:miner, :dara), sight.center * 2.0, 15.0)
-    controls = controls_of(tab) + [area_of_arrowhead(tip_when_upright(sight, :dara, 60))]
+    hands = sight.pixel_of(Miner.dara.stance().hands, 0.0)
+    arrowhead = area_of_arrowhead(hands, tip_when_upright(sight, :dara, 60) - hands)
+    controls = controls_of(tab) + [arrowhead]
     for i, area in arrange(busiest_tags(), camera, controls) {
       Tag { miner, wanted } = busiest_tags()[i]
       expect nuggets_at(sight, area.center) == wanted
@@ -218,7 +224,8 @@ test "a tag that's straight above an upright arrow keeps to one side as the came
 
     // A control keeps it from going above the arrowhead.
     above = Area { center: usual - vector(0.0, 60.0), half: vector(100.0, 30.0) }
-    tip = vector(camera.place(tag.miner.stance().hands).x, usual.y)
-    expect arrange([tag], camera, [above, area_of_arrowhead(tip)])[0].center.x < usual.x - 30.0
+    hands = camera.place(tag.miner.stance().hands)
+    arrowhead = area_of_arrowhead(hands, vector(0.0, usual.y - hands.y))
+    expect arrange([tag], camera, [above, arrowhead])[0].center.x < usual.x - 30.0
   }
 }

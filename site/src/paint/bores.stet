@@ -3,7 +3,10 @@ import browser
 import ../bore { Spot, bore_radius }
 import ../camera { Camera }
 import ../plane { Vector }
+import ../tags { number_radius }
 import ./shapes { Pen, disc, label, night, ring }
+
+const chalk = "#f0d2b0"
 
 pub fn paint_circle(pen: Pen, camera: Camera, spot: Spot, is_refused: Bool) {
   (center, radius) = (camera.place(spot.center()), bore_radius * camera.scale)
@@ -14,5 +17,8 @@ pub fn paint_circle(pen: Pen, camera: Camera, spot: Spot, is_refused: Bool) {
 }
 
 pub fn paint_number(pen: Pen, bore: Int, center: Vector) {
-  label(pen, "{bore + 1}", center, "#f0d2b0")
+  label(pen, "{bore + 1}", center, chalk)
+
+  // Without this, the numbers of two bores that are side by side would read as one.
+  ring(pen, center, number_radius, chalk, 1.0)
 }

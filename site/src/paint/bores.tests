@@ -185,6 +185,6 @@ test "on a phone, five bores in one spot each have their own number, inside that
   areas = arrange_numbers([under_cruz; 5], camera, [])
   for i, area in areas {
     expect (area.center - camera.place(under_cruz.center())).length() < 1.25 * camera.scale
-    expect areas[..i].all(earlier => (earlier.center - area.center).length() >= 10.0)
+    expect areas[..i].all(earlier => (earlier.center - area.center).length() >= 14.0)
   }
 }
