@@ -151,11 +151,25 @@ pub fn Game.dig(edit self, sack: Int) {
 
 pub fn Game.bores_left(self) -> Int { @shift.max_bores - @bores.size }
 
-pub fn Game.refusal_at(self, spot: Spot) -> Refusal? {
-  spot.refusal(buried_pockets(@shift, @sacks), @shift.crew)
+pub fn Game.refusal_at(self, spot: Spot) -> Refusal? { refusal_among(@shift, @sacks, spot) }
+
+fn refusal_among(shift: Shift, sacks: [Sack], spot: Spot) -> Refusal? {
+  claim (result is none) == is_harmless(spot, shift, sacks)
+
+  spot.refusal(buried_pockets(shift, sacks), shift.crew)
 }
 
 fn buried_pockets(shift: Shift, sacks: [Sack]) -> List<Hollow> {
+  claim every i, pocket in shift.pockets {
+    sacks.get(i) != :buried or any hollow in result { identical(hollow, pocket.site.hollow()) }
+  }
+
+  claim every hollow in result {
+    any i, pocket in shift.pockets {
+      sacks.get(i) == :buried and identical(hollow, pocket.site.hollow())
+    }
+  }
+
   var buried = List<Hollow>()
   for i, pocket in shift.pockets {
     if sacks[i] == :buried { buried.push(pocket.site.hollow()) }
@@ -208,12 +222,31 @@ fn rock_left_by(shift: Shift, sacks: [Sack], bores: [Spot]) -> Rock {
 
 // How a sack would fly after drilling at a spot. It's none if that can't be drilled.
 pub fn Game.preview(self, spot: Spot, sack: Int, aim: Aim) -> Flight? {
+  spec can_be_drilled = @bores.size < @shift.max_bores and is_harmless(spot, @shift, @sacks)
+  claim (result is not none) == (can_be_drilled and @forecast(sack, aim) is not none)
+
   if not @can_drill(spot) { return none }
   after_drilling(self, spot).forecast(sack, aim)
 }
 
 fn after_drilling(take game: Game, spot: Spot) -> Game {
   game.drill(spot)
+  game
+}
+
+// After drilling, a throw flies exactly as it was previewed.
+pub proof fn the_preview_comes_true(game: Game, spot: Spot, sack: Int, aim: Aim) {
+  claim if game.preview(spot, sack, aim) is some(flight) {
+    identical(after_drilling_and_throwing(game, spot, sack, aim).airborne, some(Airborne {
+      sack,
+      flight,
+    }))
+  }
+}
+
+fn after_drilling_and_throwing(take game: Game, spot: Spot, sack: Int, aim: Aim) -> Game {
+  game.drill(spot)
+  game.throw(sack, aim)
   game
 }
 
@@ -245,6 +278,7 @@ pub fn Game.throw(edit self, sack: Int, aim: Aim) {
 
   claim every order: Int { @is_filled(order) == (old self).is_filled(order) }
   claim moves_only(old self, self, sack) and identical(@rock, old @rock)
+  claim @bores == old @bores
 
   flight = @forecast(sack, aim) else return
   @airborne = Airborne { sack, flight }
@@ -280,6 +314,7 @@ pub fn Game.land(edit self) {
 
   // The sack ends up with its catcher, or else with its thrower, and nothing else moves.
   claim @airborne is none and identical(@rock, before.rock) and @throws == before.throws
+  claim @bores == before.bores
   claim match before.airborne {
     some(Airborne { sack, flight }) => moves_only(before, self, sack) and match flight.ending {
       :caught(miner) => has_sack(self, miner, sack)
@@ -424,8 +459,7 @@ fn Snapshot.is_possible_in(self, shift: Shift) -> Bool {
 
   // Ore is never buried again, so a spot that was allowed when it was drilled still is.
   if @bores.size > shift.max_bores { return false }
-  buried = buried_pockets(shift, @sacks)
-  if @bores.any(bore => bore.refusal(buried, shift.crew) is not none) { return false }
+  if @bores.any(bore => refusal_among(shift, @sacks, bore) is not none) { return false }
 
   // Each miss took a throw, and so did each sack that has left the miner who dug it.
   var fewest_throws: Int = @misses

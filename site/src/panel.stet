@@ -133,7 +133,8 @@ view Bores() {
             <b>"Bore {bore + 1}"</b>
             " at ({km_text(spot.center().x)}, {km_text(spot.center().y)})"
           </span>
-          // The next bore moves up into this row, so the rest of a double click would fill it in too.
+          // The next bore moves up into this row, so the rest of a double click would fill it in
+          // too.
           <button
             class="small"
             aria-label="Fill in bore {bore + 1}"

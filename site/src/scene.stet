@@ -40,7 +40,10 @@ pub fn paint(pen: Pen, camera: Camera, picture: Picture, controls: [Area]) {
   }
 
   crew_tags = paint_crew(pen, camera)
-  if play.circle is some(spot) { bores.paint_circle(pen, camera, spot, play.refusal is not none) }
+  if play.circle is some(spot) {
+    bores.paint_circle(pen, camera, spot, play.refusal is not none)
+  }
+
   paint_last_trail(pen, camera)
   if picture == :large { paint_bore_numbers(pen, camera, controls) }
   paint_next_throw(pen, camera, picture)

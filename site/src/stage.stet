@@ -44,7 +44,10 @@ fn title_of(viewpoint: Viewpoint) -> Text {
 
 fn hint() -> Text {
   if play.flight_time is not none { return "" }
-  if play.is_placing { return "Tap or drag to place the bore, and then press Drill here." }
+  if play.is_placing {
+    return "Tap or drag to place the bore, and then press Drill here."
+  }
+
   if play.is_aiming and play.can_start_placing {
     return "Drag anywhere to aim. Drill takes away rock, to weaken the pull or to open a tunnel."
   }
