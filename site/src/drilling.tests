@@ -118,6 +118,46 @@ test "a tunnel survives a reload, and both sacks go through it" {
   expect tab.is_visible("Go off duty")
 }
 
+test "a reload forgets a circle, and a sack that's in the tunnel flies through it again" {
+  set_time_limit(120s)
+  tab = open_with_tunnel()
+  place_circle(tab, spot(-10, 0))
+  tab.reload()
+  expect status(tab) == "83% | Eli will catch it at 4.9 m/s. | Drill (1 left)"
+  tab.click("Throw")
+  test_tabs.wait(2500ms)
+  tab.reload()
+  steps.finish_flight(tab)
+  expect text_of(tab, "#news, #throws") == "Eli caught it at 4.9 m/s. Order filled! | 1"
+}
+
+test "a kept shift with a refused bore is dropped whole" {
+  tab = open_with_opal_aimed()
+  drill(tab, under_cruz)
+  text = tab.stored(:local, "shift") else panic("the shift is kept")
+  tab.store(:local, "shift", text.replace(`"along":80`, `"along":95`))
+  tab.reload()
+  expect text_of(tab, "h2, dd") == "First toss | 0 | 2 | 100%"
+}
+
+test "Escape closes the help, and leaves the circle where it is" {
+  tab = open_shift("Off duty")
+  place_circle(tab, spot(5, 25))
+  tab.click("Help")
+  tab.press("escape")
+  expect not tab.is_visible("Back to work") and text_of(tab, ".reading") == "0.5 km | 2.5 km"
+}
+
+test "off duty, everything can be dug and five bores drilled, and a reload keeps it all" {
+  set_time_limit(120s)
+  tab = open_shift("Off duty")
+  for number in 1..=10 { tab.click(css("#sacks button:nth-child({number})")) }
+  for bore in tunnel + [under_cruz] { drill(tab, bore) }
+  before = text_of(tab, "aside")
+  tab.reload()
+  expect text_of(tab, "aside") == before and tab.is_disabled("Drill (0 left)")
+}
+
 test "of two bores in one spot, the rock only comes back once both are filled in" {
   set_time_limit(120s)
   tab = open_with_opal_aimed()
