@@ -151,7 +151,22 @@ pub fn Game.dig(edit self, sack: Int) {
 
 pub fn Game.bores_left(self) -> Int { @shift.max_bores - @bores.size }
 
-pub fn Game.refusal_at(self, spot: Spot) -> Refusal? { refusal_among(@shift, @sacks, spot) }
+pub fn Game.refusal_at(self, spot: Spot) -> Refusal? {
+  spec is_on_rock = peanut.contains(spot.center())
+  spec spoils_ore = any i, pocket in @shift.pockets {
+    @sacks[i] == :buried and overlaps(spot, pocket.site.hollow())
+  }
+
+  claim match result {
+    some(:off_the_rock) => not is_on_rock
+    some(:spoils_ore) => is_on_rock and spoils_ore
+    some(:undermines(miner)) =>
+      is_on_rock and not spoils_ore and @shift.crew.has(miner) and is_under(spot, miner)
+    none => is_harmless(spot, @shift, @sacks)
+  }
+
+  refusal_among(@shift, @sacks, spot)
+}
 
 fn refusal_among(shift: Shift, sacks: [Sack], spot: Spot) -> Refusal? {
   claim (result is none) == is_harmless(spot, shift, sacks)
