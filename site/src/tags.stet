@@ -54,10 +54,11 @@ fn Area.moved_clear(self, size: Vector, obstacles: [Area]) -> Area? {
 
 // This covers the barbs, and enough of the shaft that a tag steps aside and doesn't slide down it.
 // It's a little off center, or a tag above an upright arrow would flicker between the two sides.
+// The tag goes right, since from space most shifts' spin carries the dots to the left.
 pub fn area_of_arrowhead(from: Vector, length: Vector) -> Area {
   neck = length.normalize_or_zero() * min(length.length(), 40.0) / 2.0
   Area {
-    center: from + length - neck + vector(1.0, 0.0),
+    center: from + length - neck - vector(1.0, 0.0),
     half: vector(13.0 + neck.x.abs(), 12.0 + neck.y.abs()),
   }
 }

@@ -226,6 +226,6 @@ test "a tag that's straight above an upright arrow keeps to one side as the came
     above = Area { center: usual - vector(0.0, 60.0), half: vector(100.0, 30.0) }
     hands = camera.place(tag.miner.stance().hands)
     arrowhead = area_of_arrowhead(hands, vector(0.0, usual.y - hands.y))
-    expect arrange([tag], camera, [above, arrowhead])[0].center.x < usual.x - 30.0
+    expect arrange([tag], camera, [above, arrowhead])[0].center.x > usual.x + 30.0
   }
 }
