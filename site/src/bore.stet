@@ -47,6 +47,10 @@ pub fn Spot.nudged(self, heading: Vector) -> Spot {
 
 pub fn Spot.hollow(self) -> Hollow { Hollow { center: @center(), radius: bore_radius } }
 
+pub fn Spot.spoils(self, pocket: Hollow) -> Bool {
+  (@center() - pocket.center).length() < pocket.radius + bore_radius
+}
+
 pub fn km_text(km: F64) -> Text { km.to_fixed(1).replace("-", "−") }
 
 pub type Refusal = off_the_rock | spoils_ore | undermines(Miner)
@@ -65,10 +69,7 @@ pub fn Spot.refusal(self, buried: [Hollow], crew: [Miner]) -> Refusal? {
 
   center = @center()
   if not peanut.contains(center) { return :off_the_rock }
-  if buried.any(pocket => (center - pocket.center).length() < pocket.radius + bore_radius) {
-    return :spoils_ore
-  }
-
+  if buried.any(pocket => @spoils(pocket)) { return :spoils_ore }
   miner = try crew.first_where(it => (center - it.stance().feet).length() < footing)
   :undermines(miner)
 }

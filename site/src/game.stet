@@ -1,4 +1,4 @@
-// One shift in progress: digging, drilling, throwing, and filling orders.
+// One shift in progress: digging, putting back, drilling, throwing, and filling orders.
 import json { Json }
 import ./aim { Aim }
 import ./bore { Refusal, Spot, is_under, overlaps }
@@ -147,6 +147,32 @@ pub fn Game.dig(edit self, sack: Int) {
   site = @shift.pockets[sack].site
   @rock = Rock(@rock.hollows + [site.hollow()])
   @sacks[sack] = :held(site.miner)
+}
+
+// Why a sack that someone is holding can't be put back.
+pub type Hindrance = dug_by(Miner) | bore_in_the_way(Int)
+
+pub fn Hindrance.reason(self) -> Text {
+  match self {
+    :dug_by(miner) => "Only {miner.title} can put that back."
+    :bore_in_the_way(bore) => "Bore {bore + 1} is in the way. Fill it in first."
+  }
+}
+
+// A bore may be drilled where ore has been dug, and burying the ore there again would spoil it.
+pub fn Game.hindrance_to(self, sack: Int) -> Hindrance? {
+  require 0 <= sack < @sacks.size
+
+  site = @shift.pockets[sack].site
+  if @holder_of(sack) != site.miner { return :dug_by(site.miner) }
+  :bore_in_the_way(try @bores.find_where(bore => bore.spoils(site.hollow())))
+}
+
+pub fn Game.put_back(edit self, sack: Int) {
+  if @airborne is not none or @holder_of(sack) is none { return }
+  if @hindrance_to(sack) is not none { return }
+  @sacks[sack] = :buried
+  @rock = rock_left_by(@shift, @sacks, @bores)
 }
 
 pub fn Game.bores_left(self) -> Int { @shift.max_bores - @bores.size }
@@ -472,7 +498,7 @@ fn Snapshot.is_possible_in(self, shift: Shift) -> Bool {
   has_right_spin = if shift.is_free_play() { @spin.abs() <= max_spin } else { @spin == shift.spin }
   if not has_right_spin or @sacks.size != shift.pockets.size { return false }
 
-  // Ore is never buried again, so a spot that was allowed when it was drilled still is.
+  // Ore is never put back where a bore is, so a spot that was allowed when it was drilled still is.
   if @bores.size > shift.max_bores { return false }
   if @bores.any(bore => refusal_among(shift, @sacks, bore) is not none) { return false }
 

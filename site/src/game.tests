@@ -118,7 +118,7 @@ fn restored(game: Game, number: Int) -> Game {
 }
 
 // Known passes are often caught, which other aims seldom are.
-type Move = dig(u8) | toss(u8, Aim) | pass(u8, u8)
+type Move = dig(u8) | put_back(u8) | toss(u8, Aim) | pass(u8, u8)
 
 test "a game that's restored at every turn goes on just as one that isn't" (
   choice: u8,
@@ -130,10 +130,15 @@ test "a game that's restored at every turn goes on just as one that isn't" (
   game.set_spin(if choice % 2 == 0 { -0.66 } else { 0.66 })
   for move in moves {
     sack = Int(match move {
-      :dig(n) | :toss(n, _) | :pass(n, _) => n
+      :dig(n) | :put_back(n) | :toss(n, _) | :pass(n, _) => n
     }) % game.sacks.size
 
     game.dig(sack)
+    if move is :put_back(_) {
+      game.put_back(sack)
+      expect restored(game, number).snapshot() == game.snapshot()
+    }
+
     known = solutions.passes[min(number, 5)].filter(it => it.thrower == game.holder_of(sack))
     aim = match move {
       :toss(_, chosen) => chosen
@@ -246,7 +251,7 @@ expect shifts.all[..6].all(shift => Game(shift).bores_left() == 0)
 // These spots are a kilometer apart, so that most are on the rock and many overlap.
 type Along = Int where -10 <= it <= 10
 type Across = Int where -5 <= it <= 5
-type Work = dig(u8) | drill(Along, Across) | fill_in(u8)
+type Work = dig(u8) | put_back(Site) | drill(Along, Across) | fill_in(u8)
 
 // The ticket's rules, for a shift with the whole crew and five bores.
 fn model_allows(center: Vector, buried: [Site], bores: [Vector]) -> Bool {
@@ -262,7 +267,7 @@ fn model_is_hollow(point: Vector, buried: [Site], bores: [Vector]) -> Bool {
   })
 }
 
-test "whatever is dug, drilled and filled in, the rock is what a plain model says remains" (
+test "whatever is dug, put back, drilled and filled in, the rock is what a plain model says" (
   first_dug: List<Site>,
   work: List<Work>,
   aim: Aim,
@@ -276,6 +281,12 @@ test "whatever is dug, drilled and filled in, the rock is what a plain model say
       :dig(n) => {
         game.dig(Int(n) % 10)
         buried.retain(site => Int(site) != Int(n) % 10)
+      }
+      :put_back(site) => {
+        game.put_back(Int(site))
+        is_clear =
+          bores.all(it => (it - vector(site.x, site.y)).length() >= site.radius + 2.5 / 2.0)
+        if is_clear and not buried.has(site) { buried.push(site) }
       }
       :drill(x, y) => {
         preview = game.preview(spot(10 * x, 10 * y), 0, aim)
@@ -291,6 +302,7 @@ test "whatever is dug, drilled and filled in, the rock is what a plain model say
     }
 
     expect game.bores.map(bore => bore.center()) == bores
+    expect Site.all.all(site => game.can_dig(Int(site)) == buried.has(site))
   }
 
   var pull = origin
@@ -303,4 +315,67 @@ test "whatever is dug, drilled and filled in, the rock is what a plain model say
   expect game.rock.pull_at(vector(2.0, 7.0)) == pull
   again = restored(game, 8)
   expect again.bores == game.bores and again.forecast(0, aim) == game.forecast(0, aim)
+}
+
+test "a sack that's put back leaves the rock as if it had never been dug" {
+  var game = Game(shifts.all[each(0..shifts.all.size)])
+  untouched = copy game
+  for sack in 0..game.sacks.size { game.dig(sack) }
+  for sack in 0..game.sacks.size { game.put_back(sack) }
+  expect game == untouched
+}
+
+test "a sack that's buried, delivered or not there can't be put back, nor any during a flight" {
+  var game = Game(shifts.all[1])
+  play(edit game, 0, Aim { lean: 20, power: 102 })
+  game.dig(1)
+  landed = copy game
+  for sack in [-1, 0, 2, 3] { game.put_back(sack) }
+  expect game == landed and game.sacks == [:delivered(0), :held(:fen), :buried]
+
+  game.dig(2)
+  game.throw(1, feeble)
+  in_flight = copy game
+  for sack in 0..3 { game.put_back(sack) }
+  expect game == in_flight
+}
+
+test "a sack that's been passed on can only be put back once it's been passed back" {
+  var game = Game(shifts.all[2])
+  play(edit game, 0, Aim { lean: -70, power: 90 })
+  game.put_back(0)
+  expect game.sacks == [:held(:ada), :buried] and game.hindrance_to(0) == :dug_by(:bo)
+  play(edit game, 0, Aim { lean: -50, power: 85 })
+  game.put_back(0)
+  expect game.sacks == [:buried, :buried] and game.throws == 2
+}
+
+test "a sack isn't put back while a bore overlaps its pocket, and one step further off is clear" {
+  // The opal is 1.5 km in radius, so a bore's center has to be 2.75 km from (4.1, -2.6).
+  var game = Game(shifts.all[6])
+  game.dig(0)
+  for place in [spot(69, -26), spot(68, -26)] { game.drill(place) }
+  drilled = copy game
+  game.put_back(0)
+  expect game == drilled and game.hindrance_to(0) == :bore_in_the_way(1)
+  game.fill_in(1)
+  game.put_back(0)
+  expect game.sacks == [:buried] and restored(game, 6).bores == [spot(69, -26)]
+}
+
+test "a sack that's put back and dug straight out again leaves every throw flying as it did" (
+  dug: List<Site>,
+  places: List<(Along, Across)>,
+  again: Site,
+  thrown: Site,
+  aim: Aim,
+) {
+  set_time_limit(120s)
+  var game = off_duty()
+  for site in [again] + dug + [thrown] { game.dig(Int(site)) }
+  for (x, y) in places { game.drill(spot(10 * x, 10 * y)) }
+  before = game.forecast(Int(thrown), aim) else panic("it has been dug")
+  game.put_back(Int(again))
+  game.dig(Int(again))
+  expect game.forecast(Int(thrown), aim) == before
 }

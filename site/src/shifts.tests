@@ -78,7 +78,14 @@ test "whatever has been dug and whoever holds a sack, it can reach each miner wh
 
 type Along = Int where -100 <= it <= 100
 type Across = Int where -50 <= it <= 50
-type Work = dig(Bool) | drill(Along, Across) | fill_in(u8) | toss(Bool, Aim) | win(Bool)
+
+type Work =
+  | dig(Bool)
+  | put_back(Bool)
+  | drill(Along, Across)
+  | fill_in(u8)
+  | toss(Bool, Aim)
+  | win(Bool)
 
 test "whatever has been done on a shift with a drill, it can still be finished" (work: List<Work>) {
   set_time_limit(120s)
@@ -88,6 +95,7 @@ test "whatever has been done on a shift with a drill, it can still be finished" 
   for step in work {
     match step {
       :dig(is_last) => game.dig(if is_last { moves.size - 1 } else { 0 })
+      :put_back(is_last) => game.put_back(if is_last { moves.size - 1 } else { 0 })
       :drill(along, across) => game.drill(spot(along, across))
       :fill_in(bore) => game.fill_in(Int(bore) % 5)
       :toss(is_last, aim) => game.throw(if is_last { moves.size - 1 } else { 0 }, aim)
