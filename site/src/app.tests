@@ -30,6 +30,8 @@ test "the help lists the keys, which do nothing while it's open" {
     "never gets clear hits the ground, and still counts as a throw",
   )
   expect tab.has_text(css("dialog"), "a bore takes away rock") and tab.is_visible("Cancel drilling")
+  expect tab.has_text(css("dialog"), "buries the sack in hand")
+  expect tab.is_visible("Put the sack back")
   tab.press("t")
   tab.click("Back to work")
   expect not tab.is_visible("Dig or throw") and tab.texts(css("#rock-left")) == ["100%"]
@@ -90,7 +92,7 @@ fn expect_in_view(tab: BrowserTab, selector: Str, count: Int) {
   }
 }
 
-test "at 390 by 800, throws, par, Drill and every shift's button are in view without scrolling" {
+test "at 390 by 800, the figures, the title and every shift's buttons are in view without scrolling" {
   set_time_limit(180s)
   tab = steps.open_game()
   tab.resize(390, 800)
@@ -100,6 +102,7 @@ test "at 390 by 800, throws, par, Drill and every shift's button are in view wit
     expect_in_view(tab, "nav button", 9)
     expect_in_view(tab, "dd", if shift.is_free_play() { 2 } else { 3 })
     if number >= 6 { expect_in_view(tab, "#drill", 1) }
+    expect_in_view(tab, "#put-back, #go, h2", 3)
   }
 
   tab.click("Lighten the load, 0 of 3 stars")
@@ -109,4 +112,18 @@ test "at 390 by 800, throws, par, Drill and every shift's button are in view wit
   tab.click("Drill here")
   steps.throw(tab, solutions.all[6][0].aim)
   expect_in_view(tab, "dd, .result button", 4)
+}
+
+test "Put back shares the row of Drill and Throw, and no button moves when it's pressed" {
+  set_time_limit(120s)
+  tab = steps.open_shift("Off duty")
+  for (width, height) in [(1280, 800), (390, 800), (320, 700)] {
+    tab.resize(width, height)
+    tab.press("t")
+    row = tab.bounding_boxes(css(".buttons button"))
+    expect row.size == 3 and row.all(box => box.y == row[0].y and box.height < 45.0)
+    expect row[2].x + row[2].width <= F64(width) - 15.0
+    tab.press("b")
+    expect tab.is_visible("Dig out the gold") and tab.bounding_boxes(css(".buttons button")) == row
+  }
 }

@@ -26,6 +26,11 @@ view Rules() {
     "Each pocket of ore gives one sack. It leaves a hollow, and rock that's gone no longer pulls."
   </p>
   <p>
+    <b>"Put back. "</b>
+    "This buries the sack in hand in its own pocket again, and brings back that rock's pull. It's "
+    "no throw. The miner who dug the sack has to be holding it, and no bore may overlap the pocket."
+  </p>
+  <p>
     <b>"Aim. "</b>
     "The dots forecast the flight. If they stop short, each miss shows you more of the next one."
   </p>

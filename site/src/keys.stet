@@ -10,6 +10,7 @@ pub type Shortcut =
   | harder
   | softer
   | go_on
+  | put_back
   | drill
   | cancel
   | hurry
@@ -23,6 +24,7 @@ pub const commands: List<Command<Shortcut>> = [
   Command { id: :harder, label: "Throw harder", keys: "up" },
   Command { id: :softer, label: "Throw softer", keys: "down" },
   Command { id: :go_on, label: "Dig or throw", keys: "t" },
+  Command { id: :put_back, label: "Put the sack back", keys: "b" },
   Command { id: :drill, label: "Drill", keys: "d" },
   Command { id: :cancel, label: "Cancel drilling", keys: "escape" },
   Command { id: :hurry, label: "Fast forward", keys: "f" },
@@ -42,6 +44,7 @@ pub fn press(event: KeyEvent) {
     :softer => nudge(0, -1)
     _ if event.repeat => {}
     :go_on => play.go_on()
+    :put_back => play.put_back()
     :drill => play.start_placing()
     :cancel => play.cancel_placing()
     :hurry => play.toggle_hurry()

@@ -60,8 +60,20 @@ fieldset {
 [type="range"] { width: 100%; }
 .reading { font-size: 0.9rem; text-align: right; font-variant-numeric: tabular-nums; }
 .buttons { display: flex; gap: 0.5rem; }
-.buttons button { min-width: 7rem; min-height: 2.8rem; }
-.buttons .primary { flex: 1; font-size: 1.05rem; font-weight: 700; }
+
+/* If the row is tight its labels wrap, since a second row would push other things out of view. */
+.buttons button {
+  flex: 1 0 auto;
+  max-width: 7rem;
+  min-height: 2.8rem;
+  padding: 0 0.5rem;
+  line-height: 1.1;
+  white-space: normal;
+}
+
+/* This has room for its longest label, so that no button moves when the label changes. */
+.buttons .primary { flex: 1 1 9.4rem; max-width: none; font-size: 1.05rem; font-weight: 700; }
+#put-back { flex-shrink: 100; }
 
 @media (max-width: 760px) {
   aside { border-left: 0; }

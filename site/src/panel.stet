@@ -276,6 +276,8 @@ view ThrowingButtons() {
     </button>
   }
 
+  <button id="put-back" disabled={not play.is_aiming} on.click={play.put_back()}>"Put back"</button>
+
   // A click changes what this does, so the rest of a double click would throw a sack unaimed.
   <button
     id="go"

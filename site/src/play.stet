@@ -61,7 +61,7 @@ pub live foreseen_outcome: Outcome? = match @forecast {
   else => none
 }
 
-// Nothing is dug, thrown or replayed while a sack is being watched, or a bore is being placed.
+// Nothing is dug, put back, thrown or replayed while a sack is watched, or a bore is being placed.
 pub live is_busy = @flight_time is not none or @is_placing
 
 pub live can_replay = @latest is not none and not @is_busy and not @has_dug_since_throw
@@ -116,6 +116,23 @@ fn dig(sack: Int) {
   @game.dig(sack)
   @has_dug_since_throw = true
   effects.show(:dig, @game.shift.pockets[sack].site.hollow().center, rubble)
+}
+
+// Buries the sack in hand again, or says why it can't be.
+pub fn put_back() {
+  if @is_busy { return }
+  sack = @chosen_sack else return
+  if @game.hindrance_to(sack) is some(hindrance) {
+    @news = hindrance.reason()
+    return
+  }
+
+  @game.put_back(sack)
+  @chosen_sack = none
+  @latest = none
+  @news = ""
+  effects.show(:dig, @game.shift.pockets[sack].site.hollow().center, rubble)
+  keep()
 }
 
 pub fn start_placing() {
