@@ -54,6 +54,22 @@ test "the painted needles show the pull of the rock that remains" with test_tabs
   }
 }
 
+test "the needles beside a pocket turn blue again once its sack is put back" with test_tabs {
+  set_time_limit(120s)
+  tab = open_aimed_game(Aim { lean: 0, power: 10 }, :miner)
+  tab.click("Show gravity")
+  wait(250ms)
+  sight = Sight(tab, "#large", 0.0)
+  beside = spots.filter(spot => 0.0 < spot.x < 4.0 and 4.8 < spot.y < 6.0)
+  expect beside.any(spot => sight.color_of(spot).r > sight.color_of(spot).b)
+  tab.click("Put back")
+  wait(1500ms)  // The chips have to clear.
+  for spot in beside {
+    expect sight.color_of(spot).b > sight.color_of(spot).r + 40
+    expect points_along(sight, spot, Rock([]).pull_at(spot))
+  }
+}
+
 fn is_blue_dash(color: TestColor) -> Bool { color.b > 240 and 130 < color.r < 155 }
 
 test "the blue dashes follow the same throw over a rock with no hollows" with test_tabs {

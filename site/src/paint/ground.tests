@@ -1,5 +1,5 @@
 // The rock that's painted has to be the rock that pulls, and that sacks crash into.
-import test_tabs { css, wait }
+import test_tabs { TestColor, css, wait }
 import ../aim { Aim }
 import ../camera { Viewpoint }
 import ../crew { Miner }
@@ -61,4 +61,44 @@ test "with every pocket dug, rock is painted just where it's solid" {
   wait(500ms)
   painted = rock_or_star.filter(point => shows_rock(sight, point))
   expect painted == clear.filter(point => rock.is_solid_at(point))
+}
+
+// The colors across a pocket, through its middle.
+fn colors_of(site: Site, sights: [Sight]) -> List<List<TestColor>> {
+  sights.map(sight => {
+    List.filled_by(
+      9,
+      i => sight.color_of(site.hollow().center + direction(0.0) * (F64(i - 4) * 0.2)),
+    )
+  })
+}
+
+test "in both pictures, a pocket glows as it did at first once its sack is put back" {
+  set_time_limit(120s)
+  tab = open_still_game()
+  sharpen(tab)
+  sights = both_sights(tab, :miner)
+  glowing = colors_of(:bo_deep, sights)
+  tab.click("Dig Bo's ice")
+  wait(1500ms)  // The chips have to clear.
+  for i, hollow in colors_of(:bo_deep, sights) { expect hollow != glowing[i] }
+  tab.click("Put back")
+  wait(1500ms)
+  expect colors_of(:bo_deep, sights) == glowing
+}
+
+test "of three pockets that were dug, only the one that's put back glows" {
+  set_time_limit(120s)
+  tab = open_still_game()
+  tab.click(css("nav button:nth-child(2)"))
+  for number in [1, 2, 3, 2] { tab.click(css("#sacks button:nth-child({number})")) }
+  tab.click("Put back")
+  wait(3s)
+  sharpen(tab)
+  sights = [Sight(tab, "#large", 0.0, upright: :fen), Sight(tab, "#small", 0.42)]
+  for site in [Site.fen_deep, Site.fen_cliff, Site.fen_far] {
+    for colors in colors_of(site, sights) {
+      expect (colors.count(color => color.b > 150) >= 3) == (site == :fen_cliff)
+    }
+  }
 }

@@ -2,7 +2,9 @@
 import test_tabs { BrowserTab, TestColor, becomes_true, wait }
 import ../aim { Aim }
 import ../camera { Viewpoint }
-import ../pictures { Sight, both_sights, first_flight, is_green, open_aimed_game, short_throw }
+import ../pictures {
+  Sight, both_sights, first_flight, is_green, is_white, open_aimed_game, short_throw,
+}
 import ../crew { Miner }
 import ../outcome { time_text }
 import ../plane { direction, turned }
@@ -99,6 +101,22 @@ test "after the landing, a faint line shows the way that the sack went" {
       spot = sight.pixel_of(flight.at(time).position, time)
       expect sight.color_at(spot).g > sight.color_at(spot + vector(0.0, 3.0)).g + 20
     }
+  }
+}
+
+test "putting a sack back takes away the last throw's trail, in both pictures" {
+  set_time_limit(120s)
+  tab = open_aimed_game(short_throw, :miner)
+  flight = first_flight(short_throw)
+  steps.throw(tab, short_throw)
+  steps.set_aim(tab, Aim { lean: 0, power: 10 })
+  for has_trail in [true, false] {
+    wait(1250ms)  // The chips have to clear.
+    for sight in both_sights(tab, :miner) {
+      expect is_white(sight.color_of(flight.landing().position, flight.duration())) == has_trail
+    }
+
+    tab.press("b")
   }
 }
 
