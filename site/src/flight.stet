@@ -2,7 +2,7 @@
 import ./aim { Aim }
 import ./crew { Miner, reach }
 import ./plane { Vector, direction }
-import ./rock { Rock }
+import ./rock { Rock, are_among, same_hollows_pull_alike }
 
 // Gravity is costly to sum, so that's done once a step. But a sack can cross the lip of a hollow in
 // less than a step, so catches and crashes are looked for at several samples along each one.
@@ -72,6 +72,12 @@ pub fn fly(rock: Rock, throw: Throw) -> Flight {
     not (result.ending == :adrift and is_away(sample, throw) and is_back(result.landing(), throw))
   }
 
+  // If two miners could catch it at once, it's the first of the crew who does.
+  claim if result.ending is :caught(miner) {
+    catcher_of(result.landing(), throw, any sample in result.samples { is_away(sample, throw) })
+      == miner
+  }
+
   // It's given up as soon as it's beyond 42 km or has flown for ten hours, and never before.
   claim if result.ending == :adrift { is_lost(result.landing(), result.samples.size - 1) }
   claim every i in 0..result.samples.size - 1 { not is_lost(result.samples[i], i) }
@@ -107,6 +113,31 @@ pub fn fly(rock: Rock, throw: Throw) -> Flight {
 
     sample = along_step(step_start, step_end, parts_done + 1)
   }
+}
+
+// A flight depends on which hollows there are, but not on the order in which they were made.
+pub proof fn same_hollows_fly_alike(a: Rock, b: Rock, throw: Throw) {
+  require are_among(a.hollows, b.hollows) and are_among(b.hollows, a.hollows)
+
+  claim identical(fly(a, throw), fly(b, throw))
+
+  spec last = min(fly(a, throw).samples.size, fly(b, throw).samples.size) - 1
+  paths_agree_up_to(last, a, b, throw)
+  same_hollows_pull_alike(a, b, fly(a, throw).samples[last].position)
+}
+
+proof fn paths_agree_up_to(last: Int, a: Rock, b: Rock, throw: Throw) {
+  require are_among(a.hollows, b.hollows) and are_among(b.hollows, a.hollows)
+  require 0 <= last < min(fly(a, throw).samples.size, fly(b, throw).samples.size)
+
+  claim every i in 0..=last {
+    identical(fly(a, throw).samples[i], fly(b, throw).samples[i])
+  }
+
+  if last == 0 { return }
+  paths_agree_up_to(last - 1, a, b, throw)
+  start = fly(a, throw).samples[start_of_step(last)]
+  same_hollows_pull_alike(a, b, coasted(start, throw.spin, time_step / 2.0).position)
 }
 
 // The index of the sample that began the step which leads to this one.

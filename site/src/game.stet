@@ -3,7 +3,7 @@ import json { Json }
 import ./aim { Aim }
 import ./bore { Refusal, Spot, is_under, overlaps }
 import ./crew { Miner, reach }
-import ./flight { Flight, Throw, fly }
+import ./flight { Flight, Throw, fly, same_hollows_fly_alike }
 import ./peanut
 import ./plane { Vector }
 import ./rock { Hollow, Rock, same_hollows_pull_alike }
@@ -163,16 +163,60 @@ pub fn Hindrance.reason(self) -> Text {
 pub fn Game.hindrance_to(self, sack: Int) -> Hindrance? {
   require 0 <= sack < @sacks.size
 
+  spec pocket = @shift.pockets[sack].site
+  spec is_with_digger = @sacks[sack] == :held(pocket.miner)
+  claim match result {
+    some(:dug_by(miner)) => not is_with_digger and miner == pocket.miner
+    some(:bore_in_the_way(bore)) =>
+      is_with_digger and 0 <= bore < @bores.size and overlaps(@bores[bore], pocket.hollow())
+    none => can_be_buried(self, sack)
+  }
+
   site = @shift.pockets[sack].site
   if @holder_of(sack) != site.miner { return :dug_by(site.miner) }
   :bore_in_the_way(try @bores.find_where(bore => bore.spoils(site.hollow())))
 }
 
+spec fn can_be_buried(game: Game, sack: Int) -> Bool {
+  pocket = game.shift.pockets.get(sack) else return false
+  game.sacks[sack] == :held(pocket.site.miner)
+    and every bore in game.bores { not overlaps(bore, pocket.site.hollow()) }
+}
+
 pub fn Game.put_back(edit self, sack: Int) {
+  // It's no throw, and it leaves the bores, the forecast's length and every other sack alone.
+  claim identical(self, Game { ..old self, rock: @rock, sacks: @sacks })
+  claim moves_only(old self, self, sack)
+  claim every order: Int { @is_filled(order) == (old self).is_filled(order) }
+  claim if old @airborne is none and can_be_buried(old self, sack) {
+    @sacks[sack] == :buried and @can_dig(sack)
+  } else {
+    identical(self, old self)
+  }
+
   if @airborne is not none or @holder_of(sack) is none { return }
   if @hindrance_to(sack) is not none { return }
   @sacks[sack] = :buried
   @rock = rock_left_by(@shift, @sacks, @bores)
+}
+
+// Putting a sack back and digging it straight out again leaves every throw flying as it did.
+pub proof fn digging_undoes_putting_back(game: Game, sack: Int, thrown: Int, aim: Aim) {
+  require game.holder_of(sack) is not none
+
+  spec after = after_putting_back_and_digging(game, sack)
+  claim identical(after.forecast(thrown, aim), game.forecast(thrown, aim))
+  claim identical(after, Game { ..game, rock: after.rock })
+
+  if game.forecast(thrown, aim) is some(flight) {
+    same_hollows_fly_alike(game.rock, after.rock, flight.throw)
+  }
+}
+
+fn after_putting_back_and_digging(take game: Game, sack: Int) -> Game {
+  game.put_back(sack)
+  game.dig(sack)
+  game
 }
 
 pub fn Game.bores_left(self) -> Int { @shift.max_bores - @bores.size }
