@@ -2,6 +2,7 @@
 import test_tabs { BrowserTab, css }
 import ./aim { Aim }
 import ./bore { spot }
+import ./solutions
 import ./steps { finish_flight, open_game, open_shift, set_aim, text_of, throw }
 
 with test_tabs
@@ -155,4 +156,22 @@ test "in every shift, a double click on Put back puts one sack back and does no 
     tab.double_click("Put back")
     expect text_of(tab, ".stage, aside") == fresh
   }
+}
+
+test "off duty, with all ten pockets dug and five bores, just the sacks with no bore go back" {
+  set_time_limit(120s)
+  tab = open_shift("Off duty")
+  tab.click("Show gravity")
+  for number in 1..=10 { tab.click(css("#sacks button:nth-child({number})")) }
+  for bore in solutions.tunnel + [solutions.under_cruz] { steps.drill(tab, bore) }
+  for number in 1..=10 {
+    tab.click(css("#sacks button:nth-child({number})"))
+    tab.press("b")
+  }
+
+  // The tunnel cuts Ada's cliff, Dara's pocket and Eli's, and the fifth bore is in Cruz's.
+  tab.reload()
+  expect tab.texts(css("#sacks button")).filter(it => not it.starts_with("Dig"))
+    == ["Ada has ice", "Cruz has ice", "Dara has opal", "Eli has gold"]
+  expect tab.is_disabled("Drill (0 left)")
 }
