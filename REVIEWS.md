@@ -39,3 +39,49 @@ None of these breaks a stated rule, but each could hurt a player. The worst is f
 5. **The view switch can hide the aim on a small screen.** At 800 by 390, off duty, dig Ada's gold.
    The switch covers the arrowhead and the top of the forecast. At 320 by 568, the small picture covers
    the end of the switch.
+
+## 2027-01-08, a second review, at e7ceab1
+
+**Two small bugs were found.** Neither loses work, or breaks a rule of flying or catching.
+
+### Bugs
+
+1. **A double click on one pocket can dig two.** In the miner's view, choose "Last freighter out", wait
+   until Dara is upright, and double click the middle of Ada's opal without moving the pointer. At 1280
+   by 800 that's the pink pocket at about (519, 527).
+   - Right: only the opal is dug, Ada has it in hand, and 98% of the rock is left. The player pointed at
+     one pocket. That's what a single click does, and a double click from space.
+   - Seen: with the clicks 120 to 180 ms apart, Bo's ice is dug too. At 300 to 490 ms, it's Dara's gold.
+     There's 93% of the rock, and the unwanted sack is the one in hand, so Throw would throw that.
+     "Put back" mends it, if the player notices.
+   - It happened in 15 of 22 tries on that pocket, by mouse and by touch at 390 by 800, but never at 200
+     to 270 ms. It's rare elsewhere: off duty, 1 of 60 tries over all ten pockets dug two.
+2. **In high contrast, a result of one star is shown as three.** Turn on forced colors, as Windows'
+   contrast themes do. (This was Chromium's emulation, both light and dark.) On "First toss", throw the
+   ice 62° left at 3.80 m/s. Throw the gold straight up at 0.50 m/s three times, and then 20° right at
+   5.60 m/s.
+   - Right: one star of three, since that's 5 throws and par is 2. A screen reader is told "1 of 3 stars".
+   - Seen: the result has three solid stars, all alike. In the row of shifts, every one but the current
+     shift has three solid stars too, though none has been played. In the dark theme, the current shift's
+     number is black on dark blue.
+
+### What was tried
+
+All but the first was on the built page, in Chromium, and there was no page error.
+
+- 12,474 throws, by every miner of every shift, with all pockets dug and bores where they're allowed,
+  against a separate integrator with finer steps. Eight ended differently, all after more than two and a
+  half hours in the air.
+- Double clicks and taps on the picture, and off the middle of "Drill here", "Next shift" and the
+  buttons of "Give up this shift?", where another control comes to lie under the pointer.
+- Leaving the page and coming Back, with and without the browser's cache of pages, while aiming,
+  placing a bore and in mid-flight. A slow network, and storage that's blocked or full.
+- Keys after the focused control is disabled, on the gravity switch, and while a slider is being dragged.
+  A reload at both ends of the Spin slider.
+- Forced colors, reduced motion, a 24 px font, and windows from 1 by 1 to 5000 by 3000.
+- 100 throws in one tab, putting the sack back after each. The page stayed under 6 MB of script memory.
+
+### For the owner to decide
+
+There's nothing new. The last review's point 3 didn't happen here: with storage full or blocked, the page
+says "Your changes couldn't be saved on this device." from the first dig, and still does at the finish.
