@@ -1,7 +1,8 @@
 import test_tabs { BrowserTab, css, role }
 import ./aim { Aim }
+import ./bore { spot }
 import ./solutions
-import ./steps { open_game, open_shift, text_of, throw }
+import ./steps { drill, open_game, open_shift, text_of, throw }
 
 with test_tabs
 
@@ -87,4 +88,64 @@ test "a sack reaches the neighbor by going round the rock" {
   tab.click("Dig out the gold")
   throw(tab, solutions.all[4][0].aim)
   expect text_of(tab, "#news") == "The long way round! Bo caught it at 3.8 m/s. Order filled!"
+}
+
+// It's empty if nothing is being asked.
+fn question(tab: BrowserTab) -> Text { text_of(tab, "dialog p") }
+
+test "choosing another shift asks before a tunnel is lost, even after a reload" {
+  set_time_limit(120s)
+  tab = open_shift("Straight through")
+  for sack in ["Dig Eli's gold", "Dig Ada's ice"] { tab.click(sack) }
+  steps.set_aim(tab, Aim { lean: 56, power: 62 })
+  for bore in solutions.tunnel { drill(tab, bore) }
+  kept = tab.stored(:local, "shift")
+  tab.click("Lighten the load, 0 of 3 stars")
+  expect question(tab) == "Your bores so far will be lost."
+  tab.click("Cancel")
+  expect text_of(tab, "#rock-left, #forecast, #drill")
+    == "83% | Eli will catch it at 4.9 m/s. | Drill (1 left)"
+  expect tab.stored(:local, "shift") == kept
+
+  tab.reload()
+  tab.click("Lighten the load, 0 of 3 stars")
+  tab.click(role(:button, "Give up"))
+  expect text_of(tab, "h2, #rock-left") == "Lighten the load | 100%"
+}
+
+test "off duty, starting over asks about a bore, but not once it's filled in" {
+  tab = open_shift("Off duty")
+  drill(tab, spot(-30, 8))
+  tab.click("Start over")
+  expect question(tab) == "Your bores so far will be lost."
+  tab.click("Cancel")
+  expect text_of(tab, "dd") == "0 | 96%"
+  for button in ["Fill in bore 1", "Dig Ada's gold"] { tab.click(button) }
+  throw(tab, Aim {})
+  tab.click("Start over")
+  expect question(tab) == "" and text_of(tab, "dd") == "0 | 100%"
+}
+
+test "digging and aiming are no reason to ask, but a throw is" {
+  tab = open_game()
+  tab.click("Dig Bo's ice")
+  steps.set_aim(tab, Aim { lean: 15, power: 81 })
+  tab.click("Start over")
+  expect question(tab) == "" and text_of(tab, "#rock-left") == "100%"
+  tab.click("Dig Bo's ice")
+  throw(tab, Aim { lean: -62, power: 76 })
+  tab.click("Start over")
+  expect question(tab) == "Your throws so far will be lost, with any orders that they filled."
+}
+
+test "a finished shift is left without a question, though its bore is still there" {
+  set_time_limit(120s)
+  (button, next) = each(("Start over", "Lighten the load"), ("Next shift", "Straight through"))
+  tab = open_shift("Lighten the load")
+  tab.click("Dig out the opal")
+  drill(tab, solutions.under_cruz)
+  throw(tab, solutions.all[6][0].aim)
+  expect tab.is_visible("Every order filled") and tab.count(css("#bores li")) == 1
+  tab.click(button)
+  expect question(tab) == "" and text_of(tab, "h2, #rock-left") == "{next} | 100%"
 }
