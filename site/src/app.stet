@@ -13,6 +13,14 @@ import ./roster { RestartButton, Roster }
 import ./sound
 import ./stage { Stage }
 
+// Starting a shift discards the one in progress. Unless the player agrees to that, it's finished,
+// or else it has no bore, and no throw that counts toward par.
+claim before play.start(_) {
+  dialog.confirm returned true
+    or play.game.is_finished()
+    or (play.game.bores.is_empty() and (play.game.throws <= 0 or play.game.shift.is_free_play()))
+}
+
 task keep_time {
   var last_frame = await Window.next_frame()
   loop {

@@ -149,3 +149,30 @@ test "a finished shift is left without a question, though its bore is still ther
   tab.click(button)
   expect question(tab) == "" and text_of(tab, "h2, #rock-left") == "{next} | 100%"
 }
+
+test "either way out of a shift asks just when it should, and names what would be lost" {
+  set_time_limit(180s)
+  (title, has_bore, has_thrown) =
+    (each("Lighten the load", "Off duty"), each(false, true), each(false, true))
+  tab = open_shift(title)
+  tab.press("t")
+  if title == "Off duty" { tab.type(role(:field, "Spin"), "-0.2") }
+  if has_thrown { throw(tab, Aim { lean: 0, power: 10 }) }
+  if has_bore { drill(tab, spot(5, 25)) }
+  steps.place_circle(tab, spot(-30, 8))
+  if not has_bore and not (has_thrown and title != "Off duty") {
+    tab.click("Backspin, 0 of 3 stars")
+    expect question(tab) == "" and text_of(tab, "h2") == "Backspin"
+    return
+  }
+
+  before = (text_of(tab, ".stage, aside"), tab.stored(:local, "shift"))
+  for button in ["Start over", "Backspin, 0 of 3 stars"] {
+    tab.click(button)
+    expect question(tab).contains("bores") == has_bore
+    expect question(tab).contains("throws") == has_thrown
+    expect question(tab).contains("orders") == (has_thrown and title != "Off duty")
+    tab.click(css("dialog button", text: "Cancel"))
+    expect (text_of(tab, ".stage, aside"), tab.stored(:local, "shift")) == before
+  }
+}
