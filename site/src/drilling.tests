@@ -214,6 +214,7 @@ test "off duty, a bore stays when the spin changes, and goes on starting over" {
   tab.type(role(:field, "Spin"), "-0.2")
   expect status(tab) == "97% | No sack is in hand. | Drill (4 left)"
   tab.click("Start over")
+  tab.click(role(:button, "Give up"))
   expect status(tab) == "100% | No sack is in hand. | Drill (5 left)"
 }
 

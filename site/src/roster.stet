@@ -5,12 +5,21 @@ import ./play
 import ./progress
 import ./shifts { Shift }
 
+// It's none if there's no need to ask. Off duty, throws alone aren't worth a question.
+table warning_of_loss(has_bores: Bool, has_thrown: Bool, is_free_play: Bool) -> Str? {
+  false | true  | false => "Your throws so far will be lost, with any orders that they filled."
+  false | _     | _     => none
+  true  | false | _     => "Your bores so far will be lost."
+  true  | true  | false => "Your bores and throws so far will be lost, with any filled orders."
+  true  | true  | true  => "Your bores and throws so far will be lost."
+}
+
 action ask_to_start(number: Int) {
   skip if running
 
-  has_work_to_lose = play.game.throws > 0 and not play.game.open_orders().is_empty()
-  if has_work_to_lose {
-    detail = "Your throws so far will be lost, with any orders that they filled."
+  game = play.game
+  warning = warning_of_loss(not game.bores.is_empty(), game.throws > 0, game.shift.is_free_play())
+  if not game.is_finished() and warning is some(detail) {
     if not await dialog.confirm("Give up this shift?", detail: detail, accept: "Give up") { return }
   }
 
@@ -75,7 +84,7 @@ pub view Result() {
       </p>
     </div>
     if shifts.all.get(@next) is some(shift) {
-      <button class="primary" autofocus on.click={play.start(@next)}>
+      <button class="primary" autofocus on.click={ask_to_start(@next)}>
         if shift.is_free_play() { "Go off duty" } else { "Next shift" }
       </button>
     }
