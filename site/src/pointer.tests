@@ -1,7 +1,7 @@
 import test_tabs { BrowserTab, css, wait }
 import ./crew { Miner }
 import ./pictures { Sight, open_still_game }
-import ./shifts
+import ./shifts { Site }
 import ./steps { first_camera, open_game, point_at, text_of }
 
 with test_tabs
@@ -188,4 +188,67 @@ test "a drag that was aiming doesn't go on to move the circle, or the other way 
   tab.press("escape")
   point_at(tab, vector(300.0, 300.0))
   expect text_of(tab, ".reading") == aimed
+}
+
+type Tool = mouse | finger
+
+fn tap_at(tab: BrowserTab, pixel: Vector, tool: Tool = :mouse) {
+  if tool == :finger {
+    tab.finger_down(css("#large"), pixel.x, pixel.y)
+    tab.finger_up()
+  } else {
+    point_at(tab, pixel)
+    tab.pointer_down()
+    tab.pointer_up()
+  }
+}
+
+// The rock that's left, and the sack in hand.
+fn status(tab: BrowserTab) -> Text { text_of(tab, "#rock-left, #sacks [aria-pressed=true]") }
+
+// Lets the camera come to rest, and then paints often enough to show it swing between two taps.
+fn settle(tab: BrowserTab) {
+  tab.set_frame_rate(4)
+  wait(3s)
+  tab.set_frame_rate(30)
+  wait(250ms)
+}
+
+test "a double click on Ada's opal digs nothing else, though the rock swings round under it" {
+  set_time_limit(120s)
+  (tool, width) = each((Tool.mouse, 1280), (Tool.finger, 390))
+  tab = steps.open_shift("Last freighter out")
+  tab.resize(width, 800)
+  opal = Sight(tab, "#large", 0.0, upright: :dara).pixel_of(Site.ada_cliff.hollow().center, 0.0)
+  for gap in [60ms, 150ms, 230ms, 400ms, 490ms] {
+    settle(tab)
+    tap_at(tab, opal, tool)
+    wait(gap)
+    tap_at(tab, opal, tool)
+    expect status(tab) == "98% | Ada has opal"
+    tab.click("Start over")
+  }
+}
+
+test "from space, quick taps on two pockets dig both" {
+  tab = open_still_game()
+  tab.press("v")
+  settle(tab)
+  sight = Sight(tab, "#large", 0.0)
+  tap_at(tab, sight.pixel_of(Site.bo_deep.hollow().center, 0.0))
+  wait(200ms)
+  tap_at(tab, sight.pixel_of(Site.ada_deep.hollow().center, 0.0))
+  expect status(tab) == "88% | Ada has gold"
+}
+
+test "quick taps on a miner still go round their sacks" {
+  tab = steps.open_shift("Hollow ground")
+  for number in [1, 2] { tab.click(css("#sacks button:nth-child({number})")) }
+  settle(tab)
+  fen = Sight(tab, "#large", 0.0, upright: :fen).pixel_of(Miner.fen.stance().hands, 0.0)
+  for number in [1, 2] {
+    tap_at(tab, fen)
+    expect tab.attribute(css("#sacks button:nth-child({number})"), "aria-pressed") == "true"
+    wait(200ms)
+  }
 }
