@@ -1,6 +1,7 @@
 import test_tabs { BrowserTab, css, wait }
 import ./crew { Miner }
 import ./pictures { Sight, open_still_game }
+import ./plane
 import ./shifts { Site }
 import ./steps { first_camera, open_game, point_at, text_of }
 
@@ -209,8 +210,8 @@ fn status(tab: BrowserTab) -> Text { text_of(tab, "#rock-left, #sacks [aria-pres
 // Lets the camera come to rest, and then paints often enough to show it swing between two taps.
 fn settle(tab: BrowserTab) {
   tab.set_frame_rate(4)
-  wait(3s)
-  tab.set_frame_rate(30)
+  wait(2s)
+  tab.set_frame_rate(15)
   wait(250ms)
 }
 
@@ -250,5 +251,46 @@ test "quick taps on a miner still go round their sacks" {
     tap_at(tab, fen)
     expect tab.attribute(css("#sacks button:nth-child({number})"), "aria-pressed") == "true"
     wait(200ms)
+  }
+}
+
+// From space, the rock stays as the page opened, with Bo upright.
+fn open_off_duty(is_from_space: Bool) -> BrowserTab {
+  tab = open_still_game()
+  tab.resize(390, 800)
+  if is_from_space { tab.press("v") }
+  settle(tab)
+  tab.click("Off duty")
+  tab
+}
+
+test "whatever a tap digs or takes up, shaky repeats of it change neither the rock nor the miner" {
+  set_time_limit(240s)
+  is_from_space = each(false, true)
+  tab = open_off_duty(is_from_space)
+  sight = Sight(tab, "#large", 0.0, upright: if is_from_space { :bo } else { :dara })
+
+  // Dara's sack is in hand as each round begins.
+  dug: List<Site> = [:bo_cliff, :eli_deep, :dara_deep]
+  for i, site in Site.all {
+    if site == :dara_deep { continue }
+    for earlier in dug {
+      tab.click(css("#sacks button:nth-child({Int(earlier) + 1})"))
+    }
+
+    settle(tab)
+    target = if dug.has(site) { site.miner.stance().hands } else { site.hollow().center }
+    tool: Tool = if i % 2 == 0 { :mouse } else { :finger }
+    tap_at(tab, sight.pixel_of(target, 0.0), tool)
+    expect tab.attribute(css("#sacks button:nth-child({i + 1})"), "aria-pressed") == "true"
+
+    rock_left = text_of(tab, "#rock-left")
+    for repeat in 0..5 {
+      wait(95ms)
+      tap_at(tab, sight.pixel_of(target, 0.0) + plane.direction(F64(repeat + i)) * 19.0, tool)
+      expect status(tab).starts_with("{rock_left} | {site.miner.title} has")
+    }
+
+    tab.click("Start over")
   }
 }
