@@ -4,7 +4,7 @@ import extra/gestures
 import ./aim { Aim }
 import ./bore { Spot }
 import ./camera { Camera }
-import ./crew { reach }
+import ./crew { Miner, reach }
 import ./game { Game }
 import ./lens
 import ./plane { Vector, vector }
@@ -13,8 +13,18 @@ import ./play
 // `velocity` isn't rounded as an aim is, so that small moves add up.
 type Drag = aiming(velocity: Vector, first_aim: Aim) | placing(first_spot: Spot)
 
+// A tap that dug or took up a sack of this miner's. The view then swings round to them, so the rest
+// of a double click may land on anything.
+data Tap { pixel: Vector, lifted_at: F64, miner: Miner }
+
+// A tap repeats another if it's pressed this soon after that was lifted, and this near to it.
+const repeat_ms = 500.0
+const repeat_pixels = 20.0
+
 var pointers = gestures.Pointers()
 var drag: Drag? = none
+var pressed_at = 0.0
+var recent_taps: List<Tap> = []
 
 pub live is_dragging = @drag is not none
 
@@ -36,6 +46,7 @@ fn point_under(event: PointerEvent) -> Vector {
 pub fn press(event: PointerEvent) {
   if event.button != 0 { return }
   @pointers.press(event)
+  @pressed_at = event.time_stamp
   if @is_dragging { return }
   if play.circle is some(first_spot) {
     @drag = :placing(first_spot)
@@ -75,8 +86,16 @@ pub fn move(event: PointerEvent) {
 pub fn lift(event: PointerEvent) {
   is_tap = @pointers.lift(event)
   if @pointers.count() == 0 { @drag = none }
-  point = point_under(event)
-  if is_tap and sack_at(play.game, play.chosen_sack, point) is some(sack) { play.choose(sack) }
+  if is_tap and not play.is_busy { choose_by_tap(event) }
+}
+
+fn choose_by_tap(event: PointerEvent) {
+  pixel = vector(event.x, event.y)
+  @recent_taps.retain(tap => @pressed_at - tap.lifted_at <= repeat_ms)
+  repeated = @recent_taps.filter(tap => (tap.pixel - pixel).length() <= repeat_pixels)
+  sack = sack_at(play.game, play.chosen_sack, point_under(event), repeated: repeated) else return
+  play.choose(sack)
+  @recent_taps.push(Tap { pixel, lifted_at: event.time_stamp, miner: play.miner })
 }
 
 pub fn cancel(event: PointerEvent) {
@@ -91,10 +110,16 @@ pub fn cancel(event: PointerEvent) {
 }
 
 // The search starts after the chosen sack, so that taps on a miner go round all that they hold.
-fn sack_at(game: Game, chosen: Int?, point: Vector) -> Int? {
+fn sack_at(game: Game, chosen: Int?, point: Vector, repeated: [Tap] = []) -> Int? {
+  // A tap that repeats another digs nothing, and takes up no other miner's sack.
+  claim if result is some(sack) {
+    every tap in repeated { game.sacks[sack] == :held(tap.miner) }
+  }
+
   first = chosen.map(sack => sack + 1) else 0
   for turn in 0..game.sacks.size {
     sack = (first + turn) % game.sacks.size
+    if repeated.any(tap => game.holder_of(sack) != tap.miner) { continue }
     if game.can_dig(sack) and game.shift.pockets[sack].site.hollow().contains(point) { return sack }
     holder = game.holder_of(sack) else continue
     if holder.distance_to(point) <= reach and chosen != sack { return sack }

@@ -294,3 +294,51 @@ test "whatever a tap digs or takes up, shaky repeats of it change neither the ro
     tab.click("Start over")
   }
 }
+
+// Dara's opal and Cruz's ice are neighbors. This is a spot of the opal, moved toward the ice.
+fn toward_the_ice(tab: BrowserTab, pixels: F64) -> Vector {
+  sight = Sight(tab, "#large", 0.0)
+  opal = sight.pixel_of(Site.dara_deep.hollow().center, 0.0)
+  ice = sight.pixel_of(Site.cruz_deep.hollow().center, 0.0)
+  opal + (ice - opal).normalize_or_zero() * (12.0 + pixels)
+}
+
+test "a tap only repeats another within half a second and 20 pixels" {
+  (gap, pixels, in_hand) = each(
+    (500ms, 19.5, "Dara has opal"),
+    (505ms, 19.5, "Cruz has ice"),
+    (10ms, 20.5, "Cruz has ice"),
+  )
+  tab = open_off_duty(true)
+  tap_at(tab, toward_the_ice(tab, 0.0))
+  wait(gap)
+  tap_at(tab, toward_the_ice(tab, pixels))
+  expect status(tab).ends_with(in_hand)
+}
+
+test "a repeat that did nothing doesn't prolong the half second, and a slow one doesn't outlast it" {
+  (is_held_down, in_hand) = each((false, "Cruz has ice"), (true, "Dara has opal"))
+  tab = open_off_duty(true)
+  tap_at(tab, toward_the_ice(tab, 0.0))
+  wait(400ms)
+  if not is_held_down { tap_at(tab, toward_the_ice(tab, 19.0)) }
+  point_at(tab, toward_the_ice(tab, 19.0))
+  if is_held_down { tab.pointer_down() }
+  wait(200ms)
+  if not is_held_down { tab.pointer_down() }
+  tab.pointer_up()
+  expect status(tab).ends_with(in_hand)
+}
+
+test "a tap elsewhere doesn't end the half second, and drags and keys don't wait for it" {
+  tab = open_off_duty(true)
+  tap_at(tab, toward_the_ice(tab, 0.0))
+  tap_at(tab, Sight(tab, "#large", 0.0).pixel_of(Site.ada_deep.hollow().center, 0.0))
+  tap_at(tab, toward_the_ice(tab, 19.0))
+  expect text_of(tab, "#sacks [aria-pressed=true]") == "Ada has gold"
+  drag_by(tab, toward_the_ice(tab, 0.0), vector(3.0, 0.0))
+  tab.pointer_up()
+  expect text_of(tab, ".reading") != "straight up | 3.00 m/s"
+  tab.press("b")
+  expect tab.is_visible("Dig Ada's gold")
+}
