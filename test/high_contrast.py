@@ -73,6 +73,10 @@ class Tab:
         self.wait_until(f"!!document.querySelector({selector!r})")
         self.run(f"document.querySelector({selector!r}).click()")
 
+    def hover(self, selector):
+        box = self.run(f"document.querySelector({selector!r}).getBoundingClientRect().toJSON()")
+        self.call("Input.dispatchMouseEvent", type="mouseMoved", x=box["x"] + 9, y=box["y"] + 9)
+
     def set_theme(self, forced, scheme):
         self.call("Emulation.setEmulatedMedia", features=[
             {"name": "forced-colors", "value": forced},
@@ -171,6 +175,40 @@ def check_a_result_of_one_star(tab):
         expect(f"{theme} The current number is readable", is_readable(tab, "nav button"), True)
 
 
+def check_every_count_of_stars(tab):
+    best = {"First toss": 2, "Hollow ground": 8, "Handle with care": 11}
+    tab.run(f"localStorage.setItem('progress', {json.dumps({'fewest_throws': best})!r})")
+    tab.run("window.isOld = true; location.reload()")
+    tab.wait_until("!window.isOld && !!document.querySelector('nav')")
+    tab.click("nav button:nth-child(2)")
+    for theme in THEMES:
+        tab.set_theme(*theme)
+        seen = stars(tab, "nav button:nth-child(-n + 4)")
+        expect(f"{theme} The first four shifts", seen, "★★★" + "★★☆" + "★☆☆" + "☆☆☆")
+
+
+def check_every_choice(tab):
+    """Whichever of a group is chosen has to be marked, and both have to be readable."""
+    tab.click("nav button:nth-child(1)")
+    for group in ["nav", ".viewpoints", "#sacks"]:
+        first, second = (f"{group} button:nth-child({number})" for number in (1, 2))
+        for theme in THEMES:
+            tab.set_theme(*theme)
+            looks = []
+            for chosen in [second, first]:
+                tab.click(chosen)
+                for under_pointer in [first, "h1"]:
+                    tab.hover(under_pointer)
+                    state = f"(chosen: {chosen == first}, hovered: {under_pointer == first})"
+                    expect(f"{theme} {first} {state} is readable", is_readable(tab, first), True)
+                looks += tab.pictures(f"[document.querySelector({first!r})]")
+
+            # A mark changes at least as much of the button as a line along it would.
+            changed = sum(contrast(a, b) >= 2 for rows in zip(*looks) for a, b in zip(*rows))
+            if theme[0] == "active":
+                expect(f"{theme} {first} is marked", changed >= 3 * len(looks[0][0]), True)
+
+
 class Site(http.server.SimpleHTTPRequestHandler):
     def log_message(self, *_):
         pass
@@ -185,6 +223,8 @@ def main():
         try:
             tab.call("Page.navigate", url=f"http://127.0.0.1:{server.server_port}/")
             check_a_result_of_one_star(tab)
+            check_every_count_of_stars(tab)
+            check_every_choice(tab)
         finally:
             tab.close()
     if failures:
