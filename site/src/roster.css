@@ -15,9 +15,16 @@ nav button {
 nav button:hover { background: var(--muted); }
 nav [aria-current="step"] { background: var(--muted); box-shadow: inset 0 0 0 1px var(--gold); }
 
-.stars { display: flex; font-size: 0.62rem; color: #454c78; }
-.stars :global(svg) { display: block; width: 1em; height: 1em; fill: currentcolor; }
+.stars { display: flex; font-size: 0.62rem; color: var(--faint); }
+.stars :global(svg) { display: block; width: 1em; height: 1em; }
 .earned { color: var(--gold); }
+.earned :global(svg) { fill: currentcolor; }
+
+/* The look stops colors from being forced on the current shift, so ours have to give way there. */
+@media (forced-colors: active) {
+  nav button[aria-current="step"] { background: Highlight; box-shadow: none; }
+  .stars, .earned { color: inherit; }
+}
 
 .result {
   display: grid;
