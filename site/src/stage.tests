@@ -35,13 +35,19 @@ fn expect_whole_switch(tab: BrowserTab) {
   expect not tab.overflows_horizontally(css(".viewpoints, .viewpoints button"))
 }
 
+// Off duty, this digs a miner's first pocket, and returns its number.
+fn dig_for(tab: BrowserTab, miner: Miner) -> Int {
+  sack = shifts.Site.all.find_where(site => site.miner == miner) else panic("everyone has one")
+  tab.click(css("#sacks button:nth-child({sack + 1})"))
+  sack
+}
+
 test "off duty in a small window, each thrower's ring and arrowhead can be seen, and the switch" {
   set_time_limit(180s)
   tab = open_shift("Off duty")
   var game = Game(shifts.all[8])
   for thrower in Miner.all {
-    sack = game.shift.pockets.find_where(it => it.site.miner == thrower) else panic("all have one")
-    tab.click(css("#sacks button:nth-child({sack + 1})"))
+    sack = dig_for(tab, thrower)
     game.dig(sack)
     wait(4s)  // The camera has to settle.
 
@@ -61,5 +67,35 @@ test "off duty in a small window, each thrower's ring and arrowhead can be seen,
 
       expect_whole_switch(tab)
     }
+  }
+}
+
+test "in a small window, nothing covers a thrower's starting aim, however far the camera pulls back" {
+  set_time_limit(180s)
+  tab = open_shift("Off duty")
+  for thrower in Miner.all {
+    _ = dig_for(tab, thrower)
+    for (width, height) in small_windows[..] + [(360, 720), (667, 375), (844, 390), (1024, 400)] {
+      tab.resize(width, height)
+      picture = tab.bounding_box(css("#large"))
+      covers = tab.bounding_boxes(css(".viewpoints, .inset"))
+      closest = Sight(tab, "#large", 0.0, upright: thrower)
+      for radius in 15..=51 {
+        sight = Sight { ..closest, scale: closest.scale * 15.0 / F64(radius) }
+        for box in boxes_of_aim(sight, picture, thrower) {
+          expect not covers.any(cover => box.overlaps(cover))
+        }
+      }
+    }
+  }
+}
+
+test "from 320 pixels wide, the whole switch is clear of the small picture, with the longest names" {
+  set_time_limit(180s)
+  tab = open_shift("Off duty")
+  _ = dig_for(tab, each(Miner.cruz, Miner.dara))
+  for width in List.filled_by(24, i => 320 + 32 * i) + [760, 761, 1920] {
+    tab.resize(width, 568)
+    expect_whole_switch(tab)
   }
 }
