@@ -1,4 +1,12 @@
-.stage { position: relative; min-width: 0; min-height: 0; overflow: hidden; user-select: none; }
+.stage {
+  container-type: inline-size;
+  position: relative;
+  min-width: 0;
+  min-height: 0;
+  overflow: hidden;
+  user-select: none;
+}
+
 canvas { position: absolute; inset: 0; width: 100%; height: 100%; }
 #large { touch-action: none; cursor: pointer; }
 #large.aiming { cursor: move; }
@@ -8,7 +16,7 @@ canvas { position: absolute; inset: 0; width: 100%; height: 100%; }
   position: absolute;
   top: 1rem;
   right: 1rem;
-  width: clamp(5.6rem, 19%, 16rem);
+  width: clamp(min(5.6rem, 25%), 19%, 16rem);
   height: auto;
   aspect-ratio: 1;
   overflow: hidden;
@@ -39,6 +47,13 @@ p { margin: 0; }
 #news:empty { position: absolute; opacity: 0; }
 .commentary { display: flex; gap: 0.5rem; align-items: center; }
 .commentary button { flex: none; border-radius: 1.2rem; pointer-events: auto; }
+
+/* The thrower stands at the top of the picture, so on a narrow one the switch keeps to its corner. */
+@container (max-width: 42rem) {
+  .viewpoints { flex-direction: column; width: 5rem; }
+  .viewpoints button { flex: none; padding: 0; font-size: 0.75rem; }
+  .viewpoints :global(svg) { display: none; }
+}
 
 @media (max-width: 760px) {
   .viewpoints { top: 0.5rem; left: 0.5rem; }
