@@ -1,5 +1,8 @@
 import test_tabs { BrowserTab, css }
 import ./aim { Aim }
+import ./game { Game }
+import ./shifts
+import ./solutions
 import ./steps { open_shift, set_aim, text_of, throw }
 
 with test_tabs
@@ -26,4 +29,29 @@ test "the help explains why the forecast grew after a miss, and shrank after a d
   help = help_on_aiming(tab)
   expect help.contains("Each miss adds 50 minutes")
   expect help.contains("filling an order takes it back to the shift's own length")
+}
+
+test "on every shift, the forecast's length changes by just what the help says" {
+  set_time_limit(120s)
+  (_, rest) = help_on_aiming(steps.open_game()).cut_text("miss adds ")
+  minutes = rest?.cut_text(" minutes").0.to_int() else panic("the help gives no figure")
+  for number, moves in solutions.all {
+    var game = Game(shifts.all[number]), added = 0
+    solutions.prepare(edit game)
+    for move in moves {
+      game.dig(move.sack)
+      for aim in [feeble_toss, feeble_toss, move.aim] {
+        open_orders = game.open_orders().size
+        game.throw(move.sack, aim)
+        game.land()
+        if aim == feeble_toss { added += minutes }
+        if game.open_orders().size < open_orders { added = 0 }
+
+        // The game's times are in thousands of seconds.
+        expect (game.forecast_time() - game.shift.forecast).is_near(F64(added) * 0.06, 1e-9)
+      }
+    }
+
+    expect game.is_finished()
+  }
 }
