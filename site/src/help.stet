@@ -32,7 +32,8 @@ view Rules() {
   </p>
   <p>
     <b>"Aim. "</b>
-    "The dots forecast the flight. If they stop short, each miss shows you more of the next one."
+    "The dots forecast the flight, but may stop short. Each miss adds 50 minutes to the forecast, "
+    "and filling an order takes it back to the shift's own length."
   </p>
   <p>
     <b>"Catch. "</b>
