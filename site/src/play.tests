@@ -219,3 +219,25 @@ test "free play is kept with every pocket dug, at either end of the Spin slider"
     expect text_of(tab, "aside") == before and before.contains("One turn in 2 h 39 min")
   }
 }
+
+test "the browser keeps exactly this text while aiming, during a flight and after the win" {
+  set_time_limit(120s)
+  tab = open_shift("Lighten the load")
+  tab.click("Dig out the opal")
+  steps.throw(tab, Aim { lean: 0, power: 10 })
+  steps.drill(tab, solutions.under_cruz)
+  steps.set_aim(tab, Aim { lean: -62, power: 115 })
+  aiming = `{"title":"Lighten the load","game":{"spin":-0.1,"sacks":[{"held":"dara"}],"throws":1,`
+    + `"misses":1,"bores":[{"along":80,"across":-10}]},"miner":"dara","hand":{"holding":0},`
+    + `"aims":[[0,60],[0,60],[0,60],[-62,115],[0,60],[0,60]]}`
+  expect tab.stored(:local, "shift") == aiming
+
+  tab.click("Throw")
+  wait(1s)
+  expect tab.stored(:local, "shift") == aiming.replace("holding", "thrown")
+
+  finish_flight(tab)
+  expect text_of(tab, "#news") == "Cruz caught it at 3.9 m/s. Order filled!"
+  expect tab.stored(:local, "shift") == "null"
+  expect tab.stored(:local, "progress") == `{"fewest_throws":{"Lighten the load":2}}`
+}

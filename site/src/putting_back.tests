@@ -175,3 +175,12 @@ test "off duty, with all ten pockets dug and five bores, just the sacks with no 
     == ["Ada has ice", "Cruz has ice", "Dara has opal", "Eli has gold"]
   expect tab.is_disabled("Drill (0 left)")
 }
+
+test "a miner who catches their own sack is told to pass it on, and can still put it back" {
+  tab = open_game()
+  tab.click("Dig Bo's ice")
+  throw(tab, Aim { lean: 0, power: 70 })
+  expect text_of(tab, "#news") == "Bo caught it at 1.5 m/s. Now pass it on."
+  tab.click("Put back")
+  expect status(tab) == "1 | 100% | No sack is in hand."
+}

@@ -176,3 +176,43 @@ test "either way out of a shift asks just when it should, and names what would b
     expect (text_of(tab, ".stage, aside"), tab.stored(:local, "shift")) == before
   }
 }
+
+// Bo's first throw is given up in mid-flight, and his second reaches Ada.
+fn start_over_from_space_and_deliver_ice(tab: BrowserTab) {
+  for button in ["Swap the views", "Show gravity", "Dig Bo's ice"] { tab.click(button) }
+  steps.set_aim(tab, Aim { lean: 0, power: 100 })
+  for button in ["Throw", "Fast forward", "Start over"] { tab.click(button) }
+  expect text_of(tab, "#go, .commentary [aria-pressed=true]") == "Fast forward | In flight…"
+  tab.click(role(:button, "Give up"))
+  expect text_of(tab, "[aria-pressed=true]") == "From space" and tab.is_checked("Show gravity")
+  expect text_of(tab, ".reading") == "straight up | 3.00 m/s"
+
+  tab.click("Dig Bo's ice")
+  steps.set_aim(tab, Aim { lean: -62, power: 76 })
+  tab.click("Throw")
+  expect tab.attribute("Fast forward", "aria-pressed") == "false"
+  test_tabs.wait(2s)
+  expect text_of(tab, "#forecast") == "In the air for 33 min"
+  expect test_tabs.becomes_true(2s, () => tab.is_visible("Replay"))
+}
+
+test "starting over keeps the view, the current shift's button does nothing, and a late win counts" {
+  set_time_limit(120s)
+  tab = open_game()
+  start_over_from_space_and_deliver_ice(tab)
+  tab.click("First toss, 0 of 3 stars")
+  expect question(tab) == "" and tab.is_visible("Replay")
+  expect text_of(tab, "#news, #throws") == "Ada caught it at 3.7 m/s. Order filled! | 1"
+  tab.reload()
+  expect text_of(tab, "[aria-pressed=true]") == "Bo's view" and not tab.is_checked("Show gravity")
+  expect text_of(tab, "#throws, #rock-left") == "1 | 95%" and not tab.is_visible("Replay")
+
+  tab.click("Dig Ada's gold")
+  steps.set_aim(tab, Aim { lean: 20, power: 112 })
+  for button in ["Throw", "Start over"] { tab.click(button) }
+  expect test_tabs.becomes_true(20s, () => text_of(tab, ".result h2") == "Every order filled")
+  expect question(tab) == "Your throws so far will be lost, with any orders that they filled."
+  tab.click(role(:button, "Give up"))
+  expect text_of(tab, "h2, #throws, #rock-left") == "First toss | 0 | 100%"
+  expect tab.is_visible("First toss, 3 of 3 stars")
+}

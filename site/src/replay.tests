@@ -1,0 +1,81 @@
+// What becomes of the last throw's trail, its report and its replay.
+import test_tabs { BrowserTab, role, wait }
+import ./aim { Aim }
+import ./bore { spot }
+import ./flight { Flight }
+import ./game { Game }
+import ./pictures { Sight, is_white, open_still_game, sharpen }
+import ./shifts { Site }
+import ./steps { drill, set_aim, text_of, throw }
+
+with test_tabs
+
+const straight_up = Aim { lean: 0, power: 60 }
+const report_of_crash = "It hit the ground. A drone fetched it back."
+const hint = "Drag anywhere to aim. Drill takes away rock, to weaken the pull or to open a tunnel."
+
+// How Ada's gold flies off duty, once these pockets have been dug.
+fn flight_of_gold(dug: [Site]) -> Flight {
+  var game = Game(shifts.all[8])
+  for site in dug { game.dig(Int(site)) }
+  game.forecast(Int(Site.ada_deep), straight_up) else panic("Ada has the sack")
+}
+
+fn open_after_gold_crashed() -> BrowserTab {
+  tab = open_still_game()
+  tab.click("Off duty")
+  tab.click("Dig Ada's gold")
+  throw(tab, straight_up)
+  expect text_of(tab, "#news") == report_of_crash and tab.is_visible("Replay")
+  sharpen(tab)
+  tab
+}
+
+// Both the faint line over the sky and the white dot of the landing are painted, or else neither
+// is.
+fn shows_trail(tab: BrowserTab, flight: Flight) -> Bool {
+  // The next throw's forecast would cover the dot, so it's moved away for a moment.
+  set_aim(tab, Aim { lean: 0, power: 10 })
+  wait(1500ms)  // The chips have to clear.
+  sight = Sight(tab, "#large", 0.0, upright: :ada)
+  has_dot = is_white(sight.color_of(flight.landing().position))
+  for time in [1.5, 1.8, 2.1] {
+    expect (sight.color_of(flight.at(time).position).g > 70) == has_dot
+  }
+
+  set_aim(tab, straight_up)
+  has_dot
+}
+
+test "digging and drilling end the replay but leave the trail, and filling in takes that too" {
+  set_time_limit(180s)
+  tab = open_after_gold_crashed()
+  tab.click("Dig Ada's ice")
+  expect text_of(tab, "#news, #rock-left") == "{hint} | 92%" and not tab.is_visible("Replay")
+  expect shows_trail(tab, flight_of_gold([:ada_deep]))
+
+  tab.click("Ada has gold")
+  throw(tab, straight_up)
+  expect text_of(tab, "#news") == report_of_crash and tab.is_visible("Replay")
+  tab.click("Ada has ice")
+  expect text_of(tab, "#news") == hint and tab.is_visible("Replay")
+
+  flight = flight_of_gold([:ada_deep, :ada_cliff])
+  drill(tab, spot(-30, 8))
+  expect text_of(tab, "#rock-left") == "88%" and not tab.is_visible("Replay")
+  expect shows_trail(tab, flight)
+  tab.click("Fill in bore 1")
+  expect text_of(tab, "#rock-left") == "92%" and not tab.is_visible("Replay")
+  expect not shows_trail(tab, flight)
+}
+
+test "a new spin takes away the trail and the replay, but leaves the report" {
+  set_time_limit(120s)
+  tab = open_after_gold_crashed()
+  flight = flight_of_gold([:ada_deep])
+  expect shows_trail(tab, flight)
+  tab.type(role(:field, "Spin"), "0.2")
+  expect text_of(tab, "#spin") == "One turn in 8 h 44 min, counterclockwise."
+  expect text_of(tab, "#news") == report_of_crash and not tab.is_visible("Replay")
+  expect not shows_trail(tab, flight)
+}
