@@ -17,15 +17,14 @@ const first_spot = Spot { along: -30, across: 8 }
 
 // This is only read as the page opens, so each tab goes on with its own shift.
 live saved = storage.slot<Kept?>("shift", none)
-var opening = @saved.value?.resume() else Session(progress.first_unfinished())
+var session = @saved.value?.resume() else Session(progress.first_unfinished())
 
-pub var shift_number = @opening.shift_number
-pub var game = @opening.game
-pub var chosen_sack = @opening.chosen_sack
-
-// The miner who is throwing, and whose point of view is shown.
-pub var miner = @opening.miner
-var aims = @opening.aims
+// Whatever reads just one part of the session isn't worked out again when another part changes.
+pub live shift_number = @session.shift_number
+pub live game = @session.game
+pub live chosen_sack = @session.chosen_sack
+pub live miner = @session.miner
+pub live aim = @session.aims[Int(@miner)]
 
 // The latest throw, and how far through it we are while it's being watched.
 pub var latest = @game.airborne
@@ -44,8 +43,6 @@ pub live is_placing = @circle is not none
 pub live refusal = if @circle is some(spot) { @game.refusal_at(spot) } else { none }
 pub live can_change_bores = @flight_time is none and not @game.is_finished()
 pub live can_start_placing = @can_change_bores and not @is_placing and @game.bores_left() > 0
-
-pub live aim = @aims[Int(@miner)]
 
 pub live forecast = if @chosen_sack is some(sack) and @flight_time is none {
   if @circle is some(spot) { @game.preview(spot, sack, @aim) } else { @game.forecast(sack, @aim) }
@@ -75,25 +72,12 @@ pub live shown_sacks = {
 
 pub live next_sack = @game.sacks.find_where(sack => sack is :buried | :held(_))
 
-live kept = Session {
-  shift_number: @shift_number,
-  game: @game,
-  chosen_sack: @chosen_sack,
-  miner: @miner,
-  aims: @aims,
-}.kept()
-
 // Each of the player's moves ends with this, so the tab that was last played is the one that's
 // kept.
-fn keep() { @saved.set(@kept) }
+fn keep() { @saved.set(@session.kept()) }
 
 pub fn start(number: Int) {
-  fresh = Session(number)
-  @shift_number = number
-  @game = fresh.game
-  @chosen_sack = fresh.chosen_sack
-  @miner = fresh.miner
-  @aims = fresh.aims
+  @session = Session(number)
   @latest = none
   @flight_time = none
   @is_hurried = false
@@ -106,14 +90,14 @@ pub fn start(number: Int) {
 pub fn choose(sack: Int) {
   if @is_busy { return }
   if @game.can_dig(sack) { dig(sack) }
-  @miner = @game.holder_of(sack) else return
-  @chosen_sack = sack
+  @session.miner = @game.holder_of(sack) else return
+  @session.chosen_sack = sack
   @news = ""
   keep()
 }
 
 fn dig(sack: Int) {
-  @game.dig(sack)
+  @session.game.dig(sack)
   @has_dug_since_throw = true
   effects.show(:dig, @game.shift.pockets[sack].site.hollow().center, rubble)
 }
@@ -127,8 +111,8 @@ pub fn put_back() {
     return
   }
 
-  @game.put_back(sack)
-  @chosen_sack = none
+  @session.game.put_back(sack)
+  @session.chosen_sack = none
   @latest = none
   @news = ""
   effects.show(:dig, @game.shift.pockets[sack].site.hollow().center, rubble)
@@ -148,7 +132,7 @@ pub fn cancel_placing() { @circle = none }
 pub fn drill_here() {
   spot = @circle else return
   if @refusal is not none { return }
-  @game.drill(spot)
+  @session.game.drill(spot)
   @has_dug_since_throw = true
   @news = ""
   effects.show(:dig, spot.center(), rubble)
@@ -159,7 +143,7 @@ pub fn drill_here() {
 pub fn fill_in(bore: Int) {
   if not @can_change_bores { return }
   spot = @game.bores.get(bore) else return
-  @game.fill_in(bore)
+  @session.game.fill_in(bore)
 
   // The last throw's trail goes too, since it might now run through rock.
   @latest = none
@@ -170,13 +154,13 @@ pub fn fill_in(bore: Int) {
 
 pub fn set_aim(chosen: Aim) {
   if not @is_aiming { return }
-  @aims[Int(@miner)] = chosen
+  @session.aims[Int(@miner)] = chosen
   keep()
 }
 
 pub fn set_spin(spin: F64) {
   if @flight_time is not none { return }
-  @game.set_spin(spin)
+  @session.game.set_spin(spin)
   @latest = none
   keep()
 }
@@ -190,7 +174,7 @@ pub fn go_on() {
 }
 
 fn throw(sack: Int) {
-  @game.throw(sack, @aim)
+  @session.game.throw(sack, @aim)
   @latest = @game.airborne
   @has_dug_since_throw = false
   @flight_time = 0.0
@@ -219,15 +203,20 @@ fn land() {
 
   // At the end of a replay, nothing is really in the air.
   Airborne { sack, flight } = @game.airborne else return
-  in_flight = @kept
-  @game.land()
+  in_flight = @session.kept()
+  @session.game.land()
 
-  if @game.holder_of(sack) is some(holder) { @miner = holder } else { @chosen_sack = none }
+  if @game.holder_of(sack) is some(holder) {
+    @session.miner = holder
+  } else {
+    @session.chosen_sack = none
+  }
+
   if @game.is_finished() { progress.record(@game.shift.title, @game.throws) }
   announce(sack, flight)
 
   // A landing is no move of the player's, so it doesn't replace what another tab has kept since.
-  landed = @kept
+  landed = @session.kept()
   @saved.change(it => if it == in_flight { it = copy landed })
 }
 

@@ -1,6 +1,7 @@
 // What the browser keeps of a shift in progress.
 import random
 import test_tabs { BrowserTab, css, role, wait }
+import ./session { half_played }
 import ./shifts
 import ./solutions
 import ./steps { finish_flight, open_game, open_shift, text_of }
@@ -157,7 +158,7 @@ test "with results for the first six shifts, the page opens at the first one wit
 
 test "a half-played shift that was kept before there was drilling resumes as it was" {
   tab = open_game()
-  tab.store(:local, "shift", session.half_played)
+  tab.store(:local, "shift", half_played)
   tab.reload()
   expect text_of(tab, "h2, dd") == "Hollow ground | 2 | 4 | 92%"
   expect text_of(tab, "#orders small") == "filled | under 5 m/s | under 5 m/s"

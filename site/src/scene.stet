@@ -18,7 +18,10 @@ import ./play
 import ./rock { Rock }
 import ./tags { Area, Tag, area_of_arrowhead, arrange, arrange_numbers }
 
-live needles = gravity.needles_around(play.game.rock)
+// The needles are slow to work out. They follow the rock alone, or each step of the Spin slider
+// would work them out again.
+live rock_left = play.game.rock
+live needles = gravity.needles_around(@rock_left)
 
 // How the throw in hand would have flown if nobody had dug.
 live undug_flight: Flight? = if lens.shows_gravity {

@@ -5,7 +5,8 @@ import ./crew { Miner }
 import ./game { Game, Snapshot }
 import ./shifts
 
-// There's an aim for each of `Miner.all`.
+// `miner` is the one who is throwing, and whose point of view is shown. There's an aim for each of
+// `Miner.all`.
 pub data Session { shift_number: Int, game: Game, chosen_sack: Int?, miner: Miner, aims: List<Aim> }
 
 pub fn Session.new(shift_number: Int) -> Session {
