@@ -40,8 +40,8 @@ fn wanted_radius() -> F64 {
   // They hold still under a circle that's being dragged, or that has no forecast to fit.
   if play.is_placing and (pointer.is_dragging or play.forecast is none) { return @radius }
   if play.forecast is some(flight) { return radius_to_fit(flight, play.game.forecast_time()) }
-  latest = play.latest else return closest_radius
-  radius_to_fit(latest.flight, (play.flight_time else latest.flight.duration()) + 1.5)
+  last = play.last_throw else return closest_radius
+  radius_to_fit(last.flight, (play.flight_time else last.flight.duration()) + 1.5)
 }
 
 fn radius_to_fit(flight: Flight, until: F64) -> F64 {

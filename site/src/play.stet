@@ -6,6 +6,7 @@ import ./effects { Effect }
 import ./flight { Flight }
 import ./game { Airborne, Game }
 import ./outcome { Outcome }
+import ./plane { Vector }
 import ./progress
 import ./session { Kept, Session }
 
@@ -26,13 +27,13 @@ pub live chosen_sack = @session.chosen_sack
 pub live miner = @session.miner
 pub live aim = @session.aims[Int(@miner)]
 
-// The latest throw, and how far through it we are while it's being watched.
-pub var latest = @game.airborne
-pub var flight_time = @latest.map(_ => 0.0)
-pub var is_hurried = false
+// A throw that's being watched, or whose trail is still painted.
+pub data LastThrow { sack: Int, flight: Flight, is_replayable: Bool = true }
 
-// A replay would be false if the rock that the sack flew over has changed since.
-var has_dug_since_throw = false
+// The last throw, and how far through it we are while it's being watched.
+pub var last_throw = throw_in_the_air(@game)
+pub var flight_time = @last_throw.map(_ => 0.0)
+pub var is_hurried = false
 
 pub var news = ""
 
@@ -61,12 +62,12 @@ pub live foreseen_outcome: Outcome? = match @forecast {
 // Nothing is dug, put back, thrown or replayed while a sack is watched, or a bore is being placed.
 pub live is_busy = @flight_time is not none or @is_placing
 
-pub live can_replay = @latest is not none and not @is_busy and not @has_dug_since_throw
+pub live can_replay = @last_throw is some(last) and last.is_replayable and not @is_busy
 
 // Where the pictures show each sack. One that's being replayed is in the air, whoever has it now.
 pub live shown_sacks = {
   var sacks = @game.sacks
-  if @flight_time is not none and @latest is some(latest) { sacks[latest.sack] = :flying }
+  if @flight_time is not none and @last_throw is some(last) { sacks[last.sack] = :flying }
   sacks
 }
 
@@ -76,30 +77,54 @@ pub live next_sack = @game.sacks.find_where(sack => sack is :buried | :held(_))
 // kept.
 fn keep() { @saved.set(@session.kept()) }
 
+// Most moves also make the news stale. Aiming and setting the spin leave it showing.
+fn end_move() {
+  @news = ""
+  keep()
+}
+
+// Ends a move that takes rock away at `center`, or brings it back.
+fn end_work(change: Change, center: Vector) {
+  outdate_last_throw(change)
+  effects.show(:dig, center, rubble)
+  end_move()
+}
+
+type Change = less_rock | more_rock | new_spin
+
+// After any change to the asteroid, a replay would be false. The trail stays if rock was only taken
+// away, but it might run through rock that has come back, and it would be drawn with the old spin.
+fn outdate_last_throw(change: Change) {
+  match change {
+    :less_rock => if edit @last_throw is some(last) { last.is_replayable = false }
+    :more_rock | :new_spin => @last_throw = none
+  }
+}
+
+fn throw_in_the_air(game: Game) -> LastThrow? {
+  Airborne { sack, flight } = try game.airborne
+  LastThrow { sack, flight }
+}
+
+fn center_of_pocket(sack: Int) -> Vector { @game.shift.pockets[sack].site.hollow().center }
+
 pub fn start(number: Int) {
   @session = Session(number)
-  @latest = none
+  @last_throw = none
   @flight_time = none
   @is_hurried = false
   @circle = none
-  @news = ""
-  keep()
+  end_move()
 }
 
 // Takes up a sack, and digs it out first if it's still buried.
 pub fn choose(sack: Int) {
   if @is_busy { return }
-  if @game.can_dig(sack) { dig(sack) }
+  is_buried = @game.can_dig(sack)
+  if is_buried { @session.game.dig(sack) }
   @session.miner = @game.holder_of(sack) else return
   @session.chosen_sack = sack
-  @news = ""
-  keep()
-}
-
-fn dig(sack: Int) {
-  @session.game.dig(sack)
-  @has_dug_since_throw = true
-  effects.show(:dig, @game.shift.pockets[sack].site.hollow().center, rubble)
+  if is_buried { end_work(:less_rock, center_of_pocket(sack)) } else { end_move() }
 }
 
 // Buries the sack in hand again, or says why it can't be.
@@ -113,10 +138,7 @@ pub fn put_back() {
 
   @session.game.put_back(sack)
   @session.chosen_sack = none
-  @latest = none
-  @news = ""
-  effects.show(:dig, @game.shift.pockets[sack].site.hollow().center, rubble)
-  keep()
+  end_work(:more_rock, center_of_pocket(sack))
 }
 
 pub fn start_placing() {
@@ -133,23 +155,15 @@ pub fn drill_here() {
   spot = @circle else return
   if @refusal is not none { return }
   @session.game.drill(spot)
-  @has_dug_since_throw = true
-  @news = ""
-  effects.show(:dig, spot.center(), rubble)
   @circle = none
-  keep()
+  end_work(:less_rock, spot.center())
 }
 
 pub fn fill_in(bore: Int) {
   if not @can_change_bores { return }
   spot = @game.bores.get(bore) else return
   @session.game.fill_in(bore)
-
-  // The last throw's trail goes too, since it might now run through rock.
-  @latest = none
-  @news = ""
-  effects.show(:dig, spot.center(), rubble)
-  keep()
+  end_work(:more_rock, spot.center())
 }
 
 pub fn set_aim(chosen: Aim) {
@@ -161,7 +175,7 @@ pub fn set_aim(chosen: Aim) {
 pub fn set_spin(spin: F64) {
   if @flight_time is not none { return }
   @session.game.set_spin(spin)
-  @latest = none
+  outdate_last_throw(:new_spin)
   keep()
 }
 
@@ -175,12 +189,10 @@ pub fn go_on() {
 
 fn throw(sack: Int) {
   @session.game.throw(sack, @aim)
-  @latest = @game.airborne
-  @has_dug_since_throw = false
+  @last_throw = throw_in_the_air(@game)
   @flight_time = 0.0
-  @news = ""
   effects.show(:throw, @miner.stance().hands, @miner.color)
-  keep()
+  end_move()
 }
 
 pub fn replay() {
@@ -190,7 +202,7 @@ pub fn replay() {
 // Moves the sack on for some seconds, and returns how much of its flight time that took.
 pub fn advance(seconds: F64) -> F64 {
   time = @flight_time else return 0.0
-  watched = @latest else return 0.0
+  watched = @last_throw else return 0.0
   left = watched.flight.duration() - time
   elapsed = min(if @is_hurried { seconds * hurried_pace } else { seconds }, left)
   if elapsed == left { land() } else { @flight_time = time + elapsed }

@@ -102,15 +102,15 @@ fn paint_sacks_of(pen: Pen, camera: Camera, miner: Miner) {
 }
 
 fn paint_last_trail(pen: Pen, camera: Camera) {
-  latest = play.latest else return
-  if play.flight_time is none { trails.paint_finished(pen, camera, latest.flight) }
+  last = play.last_throw else return
+  if play.flight_time is none { trails.paint_finished(pen, camera, last.flight) }
 }
 
 fn paint_flying_sack(pen: Pen, camera: Camera, picture: Picture) {
-  latest = play.latest else return
+  last = play.last_throw else return
   time = play.flight_time else return
-  trails.paint_in_flight(pen, camera, latest.flight, play.game.ore_of(latest.sack), time)
-  if picture == :large { trails.paint_speed(pen, camera, latest.flight, time) }
+  trails.paint_in_flight(pen, camera, last.flight, play.game.ore_of(last.sack), time)
+  if picture == :large { trails.paint_speed(pen, camera, last.flight, time) }
 }
 
 fn paint_next_throw(pen: Pen, camera: Camera, picture: Picture) {
