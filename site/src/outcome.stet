@@ -1,4 +1,5 @@
 // What came of a flight, and how to say it.
+import ./bore { Spot }
 import ./crew { Miner, reach }
 import ./flight { Flight }
 
@@ -62,7 +63,7 @@ pub fn Outcome.prediction(self) -> Text {
   }
 }
 
-pub fn Outcome.report(self) -> Text {
+fn Outcome.report(self) -> Text {
   match self {
     :caught(miner, speed) => "{miner.title} caught it at {speed_text(speed)}."
     :too_fast(miner, speed) => "It was too fast for {miner.title}, at {speed_text(speed)}."
@@ -70,6 +71,22 @@ pub fn Outcome.report(self) -> Text {
     :crashed => "It hit the ground."
     :adrift => "It was left adrift."
   }
+}
+
+// All that the player is told once a sack has landed.
+pub fn news_of_landing(flight: Flight, has_filled_order: Bool, bores: [Spot]) -> Text {
+  report = Outcome.of(flight).report()
+  if flight.ending is not :caught(_) { return "{report} A drone fetched it back." }
+  cheer = if went_round(flight, bores) { "The long way round! " } else { "" }
+  sequel = if has_filled_order { "Order filled!" } else { "Now pass it on." }
+  "{cheer}{report} {sequel}"
+}
+
+// A tunnel passes so near the axis that going straight through it can make half a lap.
+fn went_round(flight: Flight, bores: [Spot]) -> Bool {
+  flight.laps() > 0.5 and not flight.samples.any(sample => {
+    bores.any(bore => bore.hollow().contains(sample.position))
+  })
 }
 
 // This rounds down, so that a safe speed never reads the same as the limit.

@@ -5,7 +5,7 @@ import ./bore { Spot }
 import ./effects { Effect }
 import ./flight { Flight }
 import ./game { Airborne, Game }
-import ./outcome { Outcome }
+import ./outcome { Outcome, news_of_landing }
 import ./plane { Vector }
 import ./progress
 import ./session { Kept, Session }
@@ -233,20 +233,12 @@ fn land() {
 }
 
 fn announce(sack: Int, flight: Flight) {
-  (effect, sequel) = match flight.ending {
-    :caught(_) if @game.sacks[sack] is :delivered(_) => (Effect.delivery, "Order filled!")
-    :caught(_) => (Effect.caught, "Now pass it on.")
-    :crashed | :adrift => (Effect.miss, "A drone fetched it back.")
+  has_filled_order = @game.sacks[sack] is :delivered(_)
+  effect: Effect = match flight.ending {
+    :caught(_) => if has_filled_order { :delivery } else { :caught }
+    :crashed | :adrift => :miss
   }
 
-  cheer = if effect != :miss and went_round(flight) { "The long way round! " } else { "" }
-  @news = "{cheer}{Outcome.of(flight).report()} {sequel}"
+  @news = news_of_landing(flight, has_filled_order, @game.bores)
   effects.show(effect, flight.landing().position, @game.ore_of(sack).color)
-}
-
-// A tunnel passes so near the axis that going straight through it can make half a lap.
-fn went_round(flight: Flight) -> Bool {
-  flight.laps() > 0.5 and not flight.samples.any(sample => {
-    @game.bores.any(bore => bore.hollow().contains(sample.position))
-  })
 }
