@@ -230,6 +230,14 @@ test "filling in a bore leaves the hollows that it overlapped" {
   ) == [false, false, true]
 }
 
+test "the newest hollow is the last, so that its rim is painted over the others" {
+  var game = off_duty()
+  game.dig(Int(Site.eli_deep))
+  game.drill(spot(0, 15))
+  game.dig(Int(Site.ada_deep))
+  expect game.rock.hollows == [Site.eli_deep.hollow(), spot(0, 15).hollow(), Site.ada_deep.hollow()]
+}
+
 test "nobody drills or fills in while a sack is in the air, and neither changes the forecast" {
   var game = off_duty()
   game.drill(spot(5, 25))

@@ -14,7 +14,7 @@ pub fn Game.dig(edit self, sack: Int) {
 
   if not @can_dig(sack) { return }
   site = @shift.pockets[sack].site
-  @rock = Rock(@rock.hollows + [site.hollow()])
+  @rock = rock_with(@rock, site.hollow())
   @sacks[sack] = :held(site.miner)
 }
 
@@ -46,7 +46,7 @@ pub fn Game.drill(edit self, spot: Spot) {
   }
 
   if not @can_drill(spot) { return }
-  @rock = Rock(@rock.hollows + [spot.hollow()])
+  @rock = rock_with(@rock, spot.hollow())
   @bores.push(spot)
 }
 
@@ -160,6 +160,14 @@ fn Game.find_open(self, wanted: Order) -> Int? {
   none
 }
 
+// The rock is made in two ways. `the_sacks_and_bores_decide_the_rock` proves that they pull alike
+// and are solid alike, but they don't look alike, since the hollows' rims are painted in order. A
+// new hollow goes last, so that its rim lies over its neighbors' and the rest of the picture stays
+// put.
+fn rock_with(rock: Rock, hollow: Hollow) -> Rock { Rock(rock.hollows + [hollow]) }
+
+// A hollow doesn't say what made it, and a snapshot has none. So when rock comes back, or a game is
+// restored, the hollows are listed afresh from the bores and the sacks.
 fn rock_left_by(shift: Shift, sacks: [Sack], bores: [Spot]) -> Rock {
   var hollows = bores.map(bore => bore.hollow())
   for i, sack in sacks {
