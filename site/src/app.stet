@@ -15,6 +15,9 @@ import ./stage { Stage }
 
 // Starting a shift discards the one in progress. Unless the player agrees to that, it's finished,
 // or else it has no bore, and no throw that counts toward par.
+//
+// The question is asked by `ask_to_start`, in roster.stet. The claim is here because only one in
+// the page's main file covers every control, including any that's added later.
 claim before play.start(_) {
   dialog.confirm returned true
     or play.game.is_finished()

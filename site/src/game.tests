@@ -261,7 +261,7 @@ type Along = Int where -10 <= it <= 10
 type Across = Int where -5 <= it <= 5
 type Work = dig(u8) | put_back(Site) | drill(Along, Across) | fill_in(u8)
 
-// The ticket's rules, for a shift with the whole crew and five bores.
+// README.md's rules for where a bore may be, on a shift with the whole crew and five bores.
 fn model_allows(center: Vector, buried: [Site], bores: [Vector]) -> Bool {
   bores.size < 5
     and peanut.contains(center)

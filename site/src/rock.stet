@@ -47,22 +47,13 @@ pub proof fn hollows_are_empty(rock: Rock) {
   }
 }
 
-// It matters which hollows have been dug, but not in what order.
-pub proof fn order_of_digging_is_ignored(a: Rock, b: Rock, point: Vector) {
-  require is_permutation(a.hollows, b.hollows)
-
-  claim identical(a.pull_at(point), b.pull_at(point))
-  claim a.is_solid_at(point) == b.is_solid_at(point)
-
-  same_hollows_pull_alike(a, b, point)
-}
-
 pub spec fn are_among(these: [Hollow], those: [Hollow]) -> Bool {
   every hollow in these {
     any other in those { identical(other, hollow) }
   }
 }
 
+// It matters which hollows have been dug, but not in what order, or how often.
 pub proof fn same_hollows_pull_alike(a: Rock, b: Rock, point: Vector) {
   require are_among(a.hollows, b.hollows) and are_among(b.hollows, a.hollows)
 

@@ -14,6 +14,8 @@ table warning_of_loss(has_bores: Bool, has_thrown: Bool, is_free_play: Bool) -> 
   true  | true  | true  => "Your bores and throws so far will be lost."
 }
 
+// Every control starts a shift through this. The claim that none loses a bore or a throw without a
+// yes is in app.stet, since only there does it cover the whole page.
 action ask_to_start(number: Int) {
   skip if running
 
