@@ -1,7 +1,7 @@
 import test_tabs { BrowserTab, css, open_tab }
 import ./shifts
 import ./solutions
-import ./steps
+import ./steps { open_game, open_shift, place_circle, throw }
 
 with test_tabs
 
@@ -94,7 +94,7 @@ fn expect_in_view(tab: BrowserTab, selector: Str, count: Int) {
 
 test "at 390 by 800, the figures, the title and every shift's buttons are in view without scrolling" {
   set_time_limit(180s)
-  tab = steps.open_game()
+  tab = open_game()
   tab.resize(390, 800)
   for number, shift in shifts.all {
     tab.click(css("nav button:nth-child({number + 1})"))
@@ -107,16 +107,16 @@ test "at 390 by 800, the figures, the title and every shift's buttons are in vie
 
   tab.click("Lighten the load, 0 of 3 stars")
   tab.press("t")
-  steps.place_circle(tab, solutions.under_cruz)
+  place_circle(tab, solutions.under_cruz)
   expect_in_view(tab, "dd, .buttons button", 5)
   tab.click("Drill here")
-  steps.throw(tab, solutions.all[6][0].aim)
+  throw(tab, solutions.all[6][0].aim)
   expect_in_view(tab, "dd, .result button", 4)
 }
 
 test "Put back shares the row of Drill and Throw, and no button moves when it's pressed" {
   set_time_limit(120s)
-  tab = steps.open_shift("Off duty")
+  tab = open_shift("Off duty")
   for (width, height) in [(1280, 800), (390, 800), (320, 700)] {
     tab.resize(width, height)
     tab.press("t")

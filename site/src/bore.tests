@@ -1,10 +1,8 @@
 import math { tau }
 import ./plane { direction }
 import ./rock { Rock }
+import ./samples { spot }
 import ./shifts { Site }
-
-// Both are in tenths of a kilometer.
-pub fn spot(along: Steps, across: Steps) -> Spot { Spot { along, across } }
 
 fn reason_at(place: Spot, buried: [Site], crew: [Miner]) -> Text {
   place.refusal(buried.map(site => site.hollow()), crew)?.reason() else "allowed"

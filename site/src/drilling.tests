@@ -1,42 +1,43 @@
 // Placing, drilling and filling in bores, by the panel's controls.
 import test_tabs { BrowserTab, css, role }
 import ./aim { Aim }
-import ./bore { spot }
-import ./solutions { tunnel, under_cruz }
-import ./steps { drill, open_shift, place_circle, set_aim, slide_circle_to, text_of, throw }
+import ./samples { spot }
+import ./solutions { adas_ice_to_eli, daras_opal_to_cruz, tunnel, under_cruz }
+import ./steps {
+  drill, finish_flight, open_shift, place_circle, set_aim, slide_circle_to, text_of, throw,
+}
 
 with test_tabs
-
-const throw_to_cruz = Aim { lean: -62, power: 115 }
-const throw_to_eli = Aim { lean: 56, power: 62 }
 
 fn open_with_opal_aimed() -> BrowserTab {
   tab = open_shift("Lighten the load")
   tab.click("Dig out the opal")
-  set_aim(tab, throw_to_cruz)
+  set_aim(tab, daras_opal_to_cruz)
   tab
 }
 
-// The rock that's left, the forecast, and the Drill button.
-fn status(tab: BrowserTab) -> Text { text_of(tab, "#rock-left, #forecast, #drill") }
+fn rock_forecast_and_drill(tab: BrowserTab) -> Text {
+  text_of(tab, "#rock-left, #forecast, #drill")
+}
 
 test "a bore is previewed and canceled, and then drilled, and the throw flies as previewed" {
   set_time_limit(120s)
   tab = open_with_opal_aimed()
   expect text_of(tab, ".reading") == "62° left | 5.75 m/s"
-  expect status(tab) == "95% | Too fast for Cruz, at 4.3 m/s. | Drill (2 left)"
+  expect rock_forecast_and_drill(tab) == "95% | Too fast for Cruz, at 4.3 m/s. | Drill (2 left)"
   (before, kept) = (text_of(tab, ".stage, aside"), tab.stored(:local, "shift"))
   place_circle(tab, under_cruz)
   expect text_of(tab, ".reading") == "8.0 km | −1.0 km"
   tab.press("t")
-  expect status(tab) == "95% | Cruz will catch it at 3.9 m/s." and text_of(tab, "#throws") == "0"
+  expect rock_forecast_and_drill(tab) == "95% | Cruz will catch it at 3.9 m/s."
+    and text_of(tab, "#throws") == "0"
   tab.click("Cancel")
   expect text_of(tab, ".stage, aside") == before and tab.stored(:local, "shift") == kept
 
   drill(tab, under_cruz)
-  expect status(tab) == "92% | Cruz will catch it at 3.9 m/s. | Drill (1 left)"
+  expect rock_forecast_and_drill(tab) == "92% | Cruz will catch it at 3.9 m/s. | Drill (1 left)"
   expect text_of(tab, "#throws") == "0"
-  throw(tab, throw_to_cruz)
+  throw(tab, daras_opal_to_cruz)
   expect text_of(tab, "#news") == "Cruz caught it at 3.9 m/s. Order filled!"
   expect text_of(tab, ".result p") == "1 throw. Your best is 1."
   expect tab.name_of(css(".result .stars")) == "3 of 3 stars"
@@ -58,7 +59,7 @@ test "a refused spot says why and can't be drilled, and ore only stands in the w
     slide_circle_to(tab, place)
     expect tab.attribute("Drill here", "aria-disabled") == "true"
     tab.press_in("Drill here", "enter")
-    expect status(tab) == "100% | {reason}"
+    expect rock_forecast_and_drill(tab) == "100% | {reason}"
   }
 
   tab.press("t")
@@ -72,7 +73,7 @@ test "a refused spot says why and can't be drilled, and ore only stands in the w
 test "the circle first appears where it may be drilled, and goes when the shift starts over" {
   tab = open_shift(each("Lighten the load", "Straight through", "Off duty"))
   tab.click(css("#drill"))
-  expect status(tab) == "100% | No sack is in hand."
+  expect rock_forecast_and_drill(tab) == "100% | No sack is in hand."
   expect text_of(tab, "#news") == "Tap or drag to place the bore, and then press Drill here."
   tab.click("Start over")
   expect not tab.is_visible("Drill here") and tab.is_enabled(css("#drill"))
@@ -81,7 +82,7 @@ test "the circle first appears where it may be drilled, and goes when the shift 
 test "a preview is no longer than the forecast, and the last throw waits to be replayed" {
   set_time_limit(120s)
   tab = open_with_opal_aimed()
-  throw(tab, throw_to_cruz)
+  throw(tab, daras_opal_to_cruz)
   set_aim(tab, Aim { lean: 0, power: 150 })
   report = text_of(tab, ".commentary")
   place_circle(tab, under_cruz)
@@ -99,8 +100,8 @@ test "a preview is no longer than the forecast, and the last throw waits to be r
 fn open_with_tunnel() -> BrowserTab {
   tab = open_shift("Straight through")
   for sack in ["Dig Eli's gold", "Dig Ada's ice"] { tab.click(sack) }
-  set_aim(tab, throw_to_eli)
-  expect status(tab) == "90% | It will hit the ground. | Drill (5 left)"
+  set_aim(tab, adas_ice_to_eli)
+  expect rock_forecast_and_drill(tab) == "90% | It will hit the ground. | Drill (5 left)"
   for bore in tunnel { drill(tab, bore) }
   tab.reload()
   tab
@@ -109,8 +110,8 @@ fn open_with_tunnel() -> BrowserTab {
 test "a tunnel survives a reload, and both sacks go through it" {
   set_time_limit(120s)
   tab = open_with_tunnel()
-  expect status(tab) == "83% | Eli will catch it at 4.9 m/s. | Drill (1 left)"
-  throw(tab, throw_to_eli)
+  expect rock_forecast_and_drill(tab) == "83% | Eli will catch it at 4.9 m/s. | Drill (1 left)"
+  throw(tab, adas_ice_to_eli)
   expect text_of(tab, "#news") == "Eli caught it at 4.9 m/s. Order filled!"
   tab.click("Pick up the gold")
   throw(tab, Aim { lean: 65, power: 164 })
@@ -123,11 +124,11 @@ test "a reload forgets a circle, and a sack that's in the tunnel flies through i
   tab = open_with_tunnel()
   place_circle(tab, spot(-10, 0))
   tab.reload()
-  expect status(tab) == "83% | Eli will catch it at 4.9 m/s. | Drill (1 left)"
+  expect rock_forecast_and_drill(tab) == "83% | Eli will catch it at 4.9 m/s. | Drill (1 left)"
   tab.click("Throw")
   test_tabs.wait(2500ms)
   tab.reload()
-  steps.finish_flight(tab)
+  finish_flight(tab)
   expect text_of(tab, "#news, #throws") == "Eli caught it at 4.9 m/s. Order filled! | 1"
 }
 
@@ -162,16 +163,16 @@ test "of two bores in one spot, the rock only comes back once both are filled in
   set_time_limit(120s)
   tab = open_with_opal_aimed()
   for _ in 0..2 { drill(tab, under_cruz) }
-  expect status(tab) == "92% | Cruz will catch it at 3.9 m/s. | Drill (0 left)"
+  expect rock_forecast_and_drill(tab) == "92% | Cruz will catch it at 3.9 m/s. | Drill (0 left)"
   expect text_of(tab, "#bores span") == "Bore 1 at (8.0, −1.0) | Bore 2 at (8.0, −1.0)"
   tab.press("d")
   expect tab.is_disabled("Drill (0 left)")
   tab.double_click("Fill in bore 1")
-  expect status(tab) == "92% | Cruz will catch it at 3.9 m/s. | Drill (1 left)"
+  expect rock_forecast_and_drill(tab) == "92% | Cruz will catch it at 3.9 m/s. | Drill (1 left)"
   tab.click("Fill in bore 1")
-  expect status(tab) == "95% | Too fast for Cruz, at 4.3 m/s. | Drill (2 left)"
+  expect rock_forecast_and_drill(tab) == "95% | Too fast for Cruz, at 4.3 m/s. | Drill (2 left)"
   tab.reload()
-  expect status(tab) == "95% | Too fast for Cruz, at 4.3 m/s. | Drill (2 left)"
+  expect rock_forecast_and_drill(tab) == "95% | Too fast for Cruz, at 4.3 m/s. | Drill (2 left)"
 }
 
 fn expect_bores_locked(tab: BrowserTab) {
@@ -186,7 +187,7 @@ test "bores can't change during a flight or a replay, and filling them in undoes
   for button in ["Throw", "Replay"] {
     tab.click(button)
     expect_bores_locked(tab)
-    steps.finish_flight(tab)
+    finish_flight(tab)
   }
 
   tab.click("Fill in bore 2")
@@ -210,12 +211,12 @@ test "filling in a bore while another is being placed changes the preview" {
 test "off duty, a bore stays when the spin changes, and goes on starting over" {
   tab = open_shift("Off duty")
   drill(tab, spot(5, 25))
-  expect status(tab) == "97% | No sack is in hand. | Drill (4 left)"
+  expect rock_forecast_and_drill(tab) == "97% | No sack is in hand. | Drill (4 left)"
   tab.type(role(:field, "Spin"), "-0.2")
-  expect status(tab) == "97% | No sack is in hand. | Drill (4 left)"
+  expect rock_forecast_and_drill(tab) == "97% | No sack is in hand. | Drill (4 left)"
   tab.click("Start over")
   tab.click(role(:button, "Give up"))
-  expect status(tab) == "100% | No sack is in hand. | Drill (5 left)"
+  expect rock_forecast_and_drill(tab) == "100% | No sack is in hand. | Drill (5 left)"
 }
 
 test "a double click on a button of the drill does just what one click does" {

@@ -1,5 +1,6 @@
 import ./plane { origin, turned, vector }
 import ./rock { Hollow }
+import ./samples { feeble_toss }
 
 fn throw_by(thrower: Miner, aim: Aim, safe_speed: F64 = 0.0) -> Throw {
   Throw { thrower, aim, safe_speed, spin: 0.3, crew: Miner.all }
@@ -53,7 +54,7 @@ test "a sack that's tossed straight up is caught again, but not as it leaves" {
 }
 
 test "a sack that never leaves its thrower's reach falls through their hands" {
-  flight = fly(Rock([]), throw_by(each(Miner.all), Aim { lean: 0, power: 10 }, 6.0))
+  flight = fly(Rock([]), throw_by(each(Miner.all), feeble_toss, 6.0))
   for sample in flight.samples {
     expect flight.throw.thrower.distance_to(sample.position) < 1.7
     expect sample.velocity.length() < 6.0
@@ -98,7 +99,7 @@ test "a sack that escapes is given up as soon as it's beyond 42 km" {
 test "a sack that stays near is given up after ten hours" {
   // Nothing pulls or turns, so in 36,000 seconds at half a meter a second it goes 18 km.
   nothing = Rock([Hollow { center: origin, radius: 20.0 }])
-  flight = fly(nothing, Throw { ..throw_by(:eli, Aim { lean: 0, power: 10 }), spin: 0.0 })
+  flight = fly(nothing, Throw { ..throw_by(:eli, feeble_toss), spin: 0.0 })
   expect flight.ending == :adrift and flight.duration() == 36.0
   expect Miner.eli.distance_to(flight.landing().position).is_near(18.0, 1e-6)
 }

@@ -1,10 +1,8 @@
-import ./bore { spot }
 import ./flight { Ending, Sample }
 import ./plane { Vector, origin, vector }
+import ./samples { feeble_toss, spot }
 import ./shifts { Site }
 import ./solutions
-
-const feeble = Aim { lean: 0, power: 10 }
 
 // The kilometers in a pixel of the large picture, at its closest on a laptop.
 const pixel = 0.04
@@ -37,14 +35,14 @@ test "a miner keeps a sack that they didn't order" {
 test "nobody digs or throws while a sack is in the air" {
   var game = Game(shifts.all[1])
   for sack in 0..2 { game.dig(sack) }
-  for sack in 0..2 { game.throw(sack, feeble) }
+  for sack in 0..2 { game.throw(sack, feeble_toss) }
   game.dig(2)
   expect game.sacks == [:flying, :held(:fen), :buried] and game.throws == 1
 }
 
 test "each miss lengthens the forecast, until an order is filled" {
   var game = Game(shifts.all[1])
-  for _ in 0..2 { play(edit game, 0, feeble) }
+  for _ in 0..2 { play(edit game, 0, feeble_toss) }
   expect game.forecast_time() == 9.0
   play(edit game, 0, Aim { lean: 20, power: 102 })
   expect game.forecast_time() == 3.0
@@ -59,7 +57,8 @@ test "a miner who is off the shift lets by a sack that they could have caught" {
 }
 
 test "a sack that's passed on and then missed goes back to its thrower, and not its digger" {
-  (aim, ending) = each((feeble, Ending.crashed), (Aim { lean: -60, power: 180 }, Ending.adrift))
+  (aim, ending) =
+    each((feeble_toss, Ending.crashed), (Aim { lean: -60, power: 180 }, Ending.adrift))
   var game = Game(shifts.all[2])
   play(edit game, 0, Aim { lean: -54, power: 78 })
   expect game.shift.pockets[0].site.miner == :bo and game.forecast(0, aim)?.ending == ending
@@ -118,29 +117,29 @@ fn restored(game: Game, number: Int) -> Game {
 }
 
 // Known passes are often caught, which other aims seldom are.
-type Move = dig(u8) | put_back(u8) | toss(u8, Aim) | pass(u8, u8)
+type Turn = dig(u8) | put_back(u8) | toss(u8, Aim) | pass(u8, u8)
 
 test "a game that's restored at every turn goes on just as one that isn't" (
   choice: u8,
-  moves: List<Move>,
+  turns: List<Turn>,
 ) {
   set_time_limit(120s)
   number = Int(choice) % shifts.all.size
   var game = Game(shifts.all[number])
   game.set_spin(if choice % 2 == 0 { -0.66 } else { 0.66 })
-  for move in moves {
-    sack = Int(match move {
+  for turn in turns {
+    sack = Int(match turn {
       :dig(n) | :put_back(n) | :toss(n, _) | :pass(n, _) => n
     }) % game.sacks.size
 
     game.dig(sack)
-    if move is :put_back(_) {
+    if turn is :put_back(_) {
       game.put_back(sack)
       expect restored(game, number).snapshot() == game.snapshot()
     }
 
     known = solutions.passes[min(number, 5)].filter(it => it.thrower == game.holder_of(sack))
-    aim = match move {
+    aim = match turn {
       :toss(_, chosen) => chosen
       :pass(_, n) if not known.is_empty() => known[Int(n) % known.size].aim
       else => continue
@@ -242,7 +241,7 @@ test "nobody drills or fills in while a sack is in the air, and neither changes 
   var game = off_duty()
   game.drill(spot(5, 25))
   game.dig(0)
-  game.throw(0, feeble)
+  game.throw(0, feeble_toss)
   in_flight = copy game
   game.drill(spot(5, 25))
   game.fill_in(0)
@@ -257,9 +256,9 @@ test "nobody drills or fills in while a sack is in the air, and neither changes 
 expect shifts.all[..6].all(shift => Game(shift).bores_left() == 0)
 
 // These spots are a kilometer apart, so that most are on the rock and many overlap.
-type Along = Int where -10 <= it <= 10
-type Across = Int where -5 <= it <= 5
-type Work = dig(u8) | put_back(Site) | drill(Along, Across) | fill_in(u8)
+type KmAlong = Int where -10 <= it <= 10
+type KmAcross = Int where -5 <= it <= 5
+type Work = dig(u8) | put_back(Site) | drill(KmAlong, KmAcross) | fill_in(u8)
 
 // README.md's rules for where a bore may be, on a shift with the whole crew and five bores.
 fn model_allows(center: Vector, buried: [Site], bores: [Vector]) -> Bool {
@@ -342,7 +341,7 @@ test "a sack that's buried, delivered or not there can't be put back, nor any du
   expect game == landed and game.sacks == [:delivered(0), :held(:fen), :buried]
 
   game.dig(2)
-  game.throw(1, feeble)
+  game.throw(1, feeble_toss)
   in_flight = copy game
   for sack in 0..3 { game.put_back(sack) }
   expect game == in_flight
@@ -373,7 +372,7 @@ test "a sack isn't put back while a bore overlaps its pocket, and one step furth
 
 test "a sack that's put back and dug straight out again leaves every throw flying as it did" (
   dug: List<Site>,
-  places: List<(Along, Across)>,
+  places: List<(KmAlong, KmAcross)>,
   again: Site,
   thrown: Site,
   aim: Aim,

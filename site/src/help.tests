@@ -1,13 +1,12 @@
 import test_tabs { BrowserTab, css }
 import ./aim { Aim }
 import ./game { Game }
+import ./samples { feeble_toss }
 import ./shifts
 import ./solutions
-import ./steps { open_shift, set_aim, text_of, throw }
+import ./steps { open_game, open_shift, set_aim, text_of, throw }
 
 with test_tabs
-
-const feeble_toss = Aim { lean: 0, power: 10 }
 
 fn help_on_aiming(tab: BrowserTab) -> Text {
   tab.click("Help")
@@ -33,7 +32,7 @@ test "the help explains why the forecast grew after a miss, and shrank after a d
 
 test "on every shift, the forecast's length changes by just what the help says" {
   set_time_limit(120s)
-  (_, rest) = help_on_aiming(steps.open_game()).cut_text("miss adds ")
+  (_, rest) = help_on_aiming(open_game()).cut_text("miss adds ")
   minutes = rest?.cut_text(" minutes").0.to_int() else panic("the help gives no figure")
   for number, moves in solutions.all {
     var game = Game(shifts.all[number]), added = 0

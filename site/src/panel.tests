@@ -1,5 +1,7 @@
 import test_tabs { BrowserTab, css, wait }
-import ./steps { open_game, set_aim, text_of, throw }
+import ./samples { feeble_toss }
+import ./solutions { bos_ice_to_ada }
+import ./steps { close_and_forget, open_game, open_shift, set_aim, text_of, throw }
 
 with test_tabs
 
@@ -8,7 +10,7 @@ test "a sack is dug, aimed, thrown and caught as the forecast said" {
   expect text_of(tab, "dd") == "0 | 2 | 100%" and tab.is_disabled("Angle")
   tab.click("Dig out the ice")
   expect text_of(tab, "#sacks button") == "Bo has ice | Dig Ada's gold"
-  set_aim(tab, Aim { lean: -62, power: 76 })
+  set_aim(tab, bos_ice_to_ada)
   expect text_of(tab, ".reading") == "62° left | 3.80 m/s"
   expect text_of(tab, "#forecast") == "Ada will catch it at 3.7 m/s."
 
@@ -27,7 +29,7 @@ test "a sack that misses or comes too fast fills nothing, and can be thrown agai
   set_time_limit(120s)
   tab = open_game()
   tab.click("Dig Bo's ice")
-  throw(tab, Aim { lean: 0, power: 10 })
+  throw(tab, feeble_toss)
   expect text_of(tab, "#news") == "It never got clear of Bo's ring. A drone fetched it back."
   throw(tab, Aim { lean: 0, power: 100 })
   expect text_of(tab, "#news") == "It hit the ground. A drone fetched it back."
@@ -52,7 +54,7 @@ test "each miner keeps their own aim, and choosing a sack again digs nothing mor
 test "a double click throws once" {
   tab = open_game()
   tab.click("Dig Bo's ice")
-  set_aim(tab, Aim { lean: -62, power: 76 })
+  set_aim(tab, bos_ice_to_ada)
   tab.double_click("Throw")
   wait(2s)
   expect text_of(tab, "#throws") == "1"
@@ -85,7 +87,7 @@ test "a double click on a button of the panel does just what one click does" {
     tab = open_game_at(situation)
     if is_double { tab.double_click(button) } else { tab.click(button) }
     panel = text_of(tab, "dd, #sacks button, #go")
-    steps.close_and_forget(tab)
+    close_and_forget(tab)
     panel
   })
 
@@ -93,7 +95,7 @@ test "a double click on a button of the panel does just what one click does" {
 }
 
 test "off duty, the spin can be changed, and the forecast follows it" {
-  tab = steps.open_shift("Off duty")
+  tab = open_shift("Off duty")
   tab.click("Dig Ada's gold")
   set_aim(tab, Aim { lean: 0, power: 80 })
 

@@ -95,3 +95,21 @@ pub fn is_green(color: TestColor) -> Bool {
 }
 
 pub fn is_white(color: TestColor) -> Bool { min(color.r, min(color.g, color.b)) > 245 }
+
+pub fn is_red(color: TestColor) -> Bool { color.r > 220 and color.g < 130 and color.b < 130 }
+
+// The arrow is nearly opaque, so it's paler than the gray dots.
+pub fn is_pale(color: TestColor) -> Bool { min(color.r, min(color.g, color.b)) > 210 }
+
+// The sky is blue, and even in the deepest shade the rock is nearly as red as it's blue.
+pub fn shows_rock(sight: Sight, point: Vector) -> Bool {
+  color = sight.color_of(point)
+  color.r > 35 and color.r * 10 > color.b * 7
+}
+
+// The tip of a throw that goes straight up. At 14 m/s, it would be half as long as the picture's
+// shorter side.
+pub fn tip_when_upright(sight: Sight, thrower: Miner, power: Int) -> Vector {
+  length = F64(power) * 0.05 * min(sight.center.x, sight.center.y) / 14.0
+  sight.pixel_of(thrower.stance().hands, 0.0) - vector(0.0, length)
+}

@@ -1,14 +1,12 @@
 // What the browser keeps of a shift in progress.
 import random
 import test_tabs { BrowserTab, css, role, wait }
-import ./session { half_played }
+import ./samples { feeble_toss, half_played }
 import ./shifts
-import ./solutions
-import ./steps { finish_flight, open_game, open_shift, text_of }
+import ./solutions { bos_ice_to_ada, daras_opal_to_cruz }
+import ./steps { drill, finish_flight, open_game, open_shift, text_of }
 
 with test_tabs
-
-const throw_to_ada = Aim { lean: -62, power: 76 }
 
 test "a half-played shift is still there after a reload" {
   set_time_limit(120s)
@@ -31,7 +29,7 @@ test "a throw that's in the air at a reload counts once, and is caught" {
   set_time_limit(120s)
   tab = open_game()
   tab.click("Dig Bo's ice")
-  steps.set_aim(tab, throw_to_ada)
+  steps.set_aim(tab, bos_ice_to_ada)
   tab.click("Throw")
   wait(1s)
   for _ in 0..2 {
@@ -205,7 +203,7 @@ test "play goes on if the browser can keep nothing" {
   tab = open_game()
   tab.set_storage_full(true)
   tab.click("Dig Bo's ice")
-  steps.throw(tab, throw_to_ada)
+  steps.throw(tab, bos_ice_to_ada)
   expect text_of(tab, "#news") == "Ada caught it at 3.7 m/s. Order filled!"
 }
 
@@ -225,9 +223,9 @@ test "the browser keeps exactly this text while aiming, during a flight and afte
   set_time_limit(120s)
   tab = open_shift("Lighten the load")
   tab.click("Dig out the opal")
-  steps.throw(tab, Aim { lean: 0, power: 10 })
-  steps.drill(tab, solutions.under_cruz)
-  steps.set_aim(tab, Aim { lean: -62, power: 115 })
+  steps.throw(tab, feeble_toss)
+  drill(tab, solutions.under_cruz)
+  steps.set_aim(tab, daras_opal_to_cruz)
   aiming = `{"title":"Lighten the load","game":{"spin":-0.1,"sacks":[{"held":"dara"}],"throws":1,`
     + `"misses":1,"bores":[{"along":80,"across":-10}]},"miner":"dara","hand":{"holding":0},`
     + `"aims":[[0,60],[0,60],[0,60],[-62,115],[0,60],[0,60]]}`

@@ -2,8 +2,9 @@ import test_tabs { BrowserTab, css, wait }
 import ./crew { Miner }
 import ./pictures { Sight, open_still_game }
 import ./plane
+import ./samples { feeble_toss }
 import ./shifts { Site }
-import ./steps { first_camera, open_game, point_at, text_of }
+import ./steps { Tool, first_camera, open_game, open_shift, point_at, set_aim, tap_at, text_of }
 
 with test_tabs
 
@@ -13,19 +14,13 @@ fn drag_by(tab: BrowserTab, from: Vector, speeds: Vector) {
   point_at(tab, from + speeds * first_camera(tab).pixels_per_speed())
 }
 
-fn click_on(tab: BrowserTab, point: Vector) {
-  point_at(tab, first_camera(tab).place(point))
-  tab.pointer_down()
-  tab.pointer_up()
-}
-
 test "a click on ore digs it out, but a click on plain rock or a drag from the ore doesn't" {
   tab = open_game()
-  click_on(tab, vector(4.0, 0.0))
+  tap_at(tab, first_camera(tab).place(vector(4.0, 0.0)))
   drag_by(tab, first_camera(tab).place(vector(4.0, 2.3)), vector(1.0, 0.0))
   tab.pointer_up()
   expect text_of(tab, "#rock-left") == "100%"
-  click_on(tab, vector(4.0, 2.3))
+  tap_at(tab, first_camera(tab).place(vector(4.0, 2.3)))
   expect text_of(tab, "#sacks button") == "Bo has ice | Dig Ada's gold"
 }
 
@@ -34,12 +29,10 @@ test "clicks on a miner who has three sacks take up each in turn" {
   tab.click("Off duty")
   ores = ["ice", "opal", "gold"]
   for ore in ores { tab.click("Dig Fen's {ore}") }
-  steps.set_aim(tab, Aim { lean: 0, power: 10 })
+  set_aim(tab, feeble_toss)
   wait(3s)  // The camera has to settle.
   for ore in ores {
-    point_at(tab, Sight(tab, "#large", 0.0, upright: :fen).pixel_of(Miner.fen.stance().hands, 0.0))
-    tab.pointer_down()
-    tab.pointer_up()
+    tap_at(tab, Sight(tab, "#large", 0.0, upright: :fen).pixel_of(Miner.fen.stance().hands, 0.0))
     expect text_of(tab, "#sacks [aria-pressed=true]") == "Fen has {ore}"
   }
 }
@@ -137,9 +130,7 @@ test "in either view, a tap or a drag places the circle, and neither digs nor ai
   // From space, the rock is still as the page opened, with Bo upright.
   sight = Sight(tab, "#large", 0.0, upright: if is_from_space { :bo } else { :ada })
   tab.press("d")
-  point_at(tab, sight.pixel_of(vector(0.1, -0.5), 0.0))
-  tab.pointer_down()
-  tab.pointer_up()
+  tap_at(tab, sight.pixel_of(vector(0.1, -0.5), 0.0))
   expect text_of(tab, ".reading, #forecast") == "0.1 km | −0.5 km | That would spoil the ore."
 
   tab.pointer_down()
@@ -159,10 +150,10 @@ test "in either view, a tap or a drag places the circle, and neither digs nor ai
 
 test "the rock neither turns nor zooms under a circle that's being dragged" {
   set_time_limit(120s)
-  tab = steps.open_shift("Lighten the load")
+  tab = open_shift("Lighten the load")
   tab.press("v")
   tab.click("Dig out the opal")
-  steps.set_aim(tab, Aim { lean: 0, power: 140 })
+  set_aim(tab, Aim { lean: 0, power: 140 })
   tab.press("d")
   point_at(tab, first_camera(tab).center)
   tab.pointer_down()
@@ -177,7 +168,7 @@ test "the rock neither turns nor zooms under a circle that's being dragged" {
 }
 
 test "a drag that was aiming doesn't go on to move the circle, or the other way round" {
-  tab = steps.open_shift("Lighten the load")
+  tab = open_shift("Lighten the load")
   tab.click("Dig out the opal")
   drag_by(tab, vector(200.0, 500.0), vector(0.0, 2.0))
   aimed = text_of(tab, ".reading")
@@ -191,21 +182,7 @@ test "a drag that was aiming doesn't go on to move the circle, or the other way 
   expect text_of(tab, ".reading") == aimed
 }
 
-type Tool = mouse | finger
-
-fn tap_at(tab: BrowserTab, pixel: Vector, tool: Tool = :mouse) {
-  if tool == :finger {
-    tab.finger_down(css("#large"), pixel.x, pixel.y)
-    tab.finger_up()
-  } else {
-    point_at(tab, pixel)
-    tab.pointer_down()
-    tab.pointer_up()
-  }
-}
-
-// The rock that's left, and the sack in hand.
-fn status(tab: BrowserTab) -> Text { text_of(tab, "#rock-left, #sacks [aria-pressed=true]") }
+fn rock_and_hand(tab: BrowserTab) -> Text { text_of(tab, "#rock-left, #sacks [aria-pressed=true]") }
 
 // Lets the camera come to rest, and then paints often enough to show it swing between two taps.
 fn settle(tab: BrowserTab) {
@@ -218,7 +195,7 @@ fn settle(tab: BrowserTab) {
 test "a double click on Ada's opal digs nothing else, though the rock swings round under it" {
   set_time_limit(120s)
   (tool, width) = each((Tool.mouse, 1280), (Tool.finger, 390))
-  tab = steps.open_shift("Last freighter out")
+  tab = open_shift("Last freighter out")
   tab.resize(width, 800)
   opal = Sight(tab, "#large", 0.0, upright: :dara).pixel_of(Site.ada_cliff.hollow().center, 0.0)
   for gap in [60ms, 150ms, 230ms, 400ms, 490ms] {
@@ -226,7 +203,7 @@ test "a double click on Ada's opal digs nothing else, though the rock swings rou
     tap_at(tab, opal, tool)
     wait(gap)
     tap_at(tab, opal, tool)
-    expect status(tab) == "98% | Ada has opal"
+    expect rock_and_hand(tab) == "98% | Ada has opal"
     tab.click("Start over")
   }
 }
@@ -239,11 +216,11 @@ test "from space, quick taps on two pockets dig both" {
   tap_at(tab, sight.pixel_of(Site.bo_deep.hollow().center, 0.0))
   wait(200ms)
   tap_at(tab, sight.pixel_of(Site.ada_deep.hollow().center, 0.0))
-  expect status(tab) == "88% | Ada has gold"
+  expect rock_and_hand(tab) == "88% | Ada has gold"
 }
 
 test "quick taps on a miner still go round their sacks" {
-  tab = steps.open_shift("Hollow ground")
+  tab = open_shift("Hollow ground")
   for number in [1, 2] { tab.click(css("#sacks button:nth-child({number})")) }
   settle(tab)
   fen = Sight(tab, "#large", 0.0, upright: :fen).pixel_of(Miner.fen.stance().hands, 0.0)
@@ -288,7 +265,7 @@ test "whatever a tap digs or takes up, shaky repeats of it change neither the ro
     for repeat in 0..5 {
       wait(95ms)
       tap_at(tab, sight.pixel_of(target, 0.0) + plane.direction(F64(repeat + i)) * 19.0, tool)
-      expect status(tab).starts_with("{rock_left} | {site.miner.title} has")
+      expect rock_and_hand(tab).starts_with("{rock_left} | {site.miner.title} has")
     }
 
     tab.click("Start over")
@@ -313,7 +290,7 @@ test "a tap only repeats another within half a second and 20 pixels" {
   tap_at(tab, toward_the_ice(tab, 0.0))
   wait(gap)
   tap_at(tab, toward_the_ice(tab, pixels))
-  expect status(tab).ends_with(in_hand)
+  expect rock_and_hand(tab).ends_with(in_hand)
 }
 
 test "a repeat that did nothing doesn't prolong the half second, and a slow one doesn't outlast it" {
@@ -327,7 +304,7 @@ test "a repeat that did nothing doesn't prolong the half second, and a slow one 
   wait(200ms)
   if not is_held_down { tab.pointer_down() }
   tab.pointer_up()
-  expect status(tab).ends_with(in_hand)
+  expect rock_and_hand(tab).ends_with(in_hand)
 }
 
 test "a tap elsewhere doesn't end the half second, and drags and keys don't wait for it" {

@@ -1,16 +1,20 @@
 // Putting a sack back, by the panel's button and by its key.
 import test_tabs { BrowserTab, css }
 import ./aim { Aim }
-import ./bore { spot }
+import ./samples { spot }
 import ./solutions
-import ./steps { finish_flight, open_game, open_shift, set_aim, text_of, throw }
+import ./steps {
+  drill, finish_flight, open_game, open_shift, place_circle, set_aim, text_of, throw,
+}
 
 with test_tabs
 
-const throw_to_ada = Aim { lean: -60, power: 70 }
+// Bo's ice reaches Ada this way, but not once her gold has been dug.
+const easily_spoiled = Aim { lean: -60, power: 70 }
 
-// The throws, the rock that's left, and the forecast.
-fn status(tab: BrowserTab) -> Text { text_of(tab, "#throws, #rock-left, #forecast") }
+fn throws_rock_and_forecast(tab: BrowserTab) -> Text {
+  text_of(tab, "#throws, #rock-left, #forecast")
+}
 
 // All that the page says, apart from the news, and all that the browser keeps.
 fn everything(tab: BrowserTab) -> (Text, Text?) {
@@ -30,7 +34,8 @@ test "a sack that's put back can be dug again, as often as the player likes" {
     tab.click("Dig Bo's ice")
     expect text_of(tab, "#rock-left") == "95%"
     tab.click("Put back")
-    expect status(tab) == "0 | 100% | No sack is in hand." and tab.is_disabled("Put back")
+    expect throws_rock_and_forecast(tab) == "0 | 100% | No sack is in hand."
+      and tab.is_disabled("Put back")
     expect text_of(tab, "#sacks button") == "Dig Bo's ice | Dig Ada's gold"
     expect_b_does_nothing(tab)
   }
@@ -44,16 +49,16 @@ test "putting back a stray sack mends the aim that it spoiled, and undoes no del
   set_time_limit(120s)
   tab = open_game()
   tab.click("Dig Bo's ice")
-  set_aim(tab, throw_to_ada)
+  set_aim(tab, easily_spoiled)
   expect text_of(tab, ".reading") == "60° left | 3.50 m/s"
-  expect status(tab) == "0 | 95% | Ada will catch it at 4.5 m/s."
+  expect throws_rock_and_forecast(tab) == "0 | 95% | Ada will catch it at 4.5 m/s."
   for sack in ["Dig Ada's gold", "Bo has ice"] { tab.click(sack) }
-  expect status(tab) == "0 | 88% | It will hit the ground."
+  expect throws_rock_and_forecast(tab) == "0 | 88% | It will hit the ground."
   tab.click("Ada has gold")
   tab.press("b")
   expect text_of(tab, "[aria-pressed=true]") == "Ada's view"
   tab.click("Bo has ice")
-  expect status(tab) == "0 | 95% | Ada will catch it at 4.5 m/s."
+  expect throws_rock_and_forecast(tab) == "0 | 95% | Ada will catch it at 4.5 m/s."
 
   tab.click("Throw")
   finish_flight(tab)
@@ -61,7 +66,7 @@ test "putting back a stray sack mends the aim that it spoiled, and undoes no del
   expect_b_does_nothing(tab)
   for button in ["Dig Ada's gold", "Put back"] { tab.click(button) }
   tab.reload()
-  expect status(tab) == "1 | 95% | No sack is in hand."
+  expect throws_rock_and_forecast(tab) == "1 | 95% | No sack is in hand."
   expect text_of(tab, "#sacks button") == "Dig Ada's gold"
   expect text_of(tab, "#orders li") == "Ice for Ada filled | Gold for Bo under 6 m/s"
 }
@@ -86,7 +91,7 @@ test "a sack that missed is put back once it has landed, and the aim and the for
   expect text_of(tab, "#forecast") == "The forecast ends after 1 h 40 min."
   tab.click("Put back")
   tab.press("r")
-  expect status(tab) == "1 | 100% | No sack is in hand."
+  expect throws_rock_and_forecast(tab) == "1 | 100% | No sack is in hand."
   expect text_of(tab, ".commentary") == "Tap a glowing pocket of ore to dig it out."
   tab.click("Dig out the ice")
   expect text_of(tab, ".reading") == "straight up | 5.00 m/s" and not tab.is_visible("Replay")
@@ -100,7 +105,7 @@ test "of a miner's three sacks, only the one in hand is put back" {
   expect text_of(tab, "#rock-left") == "87%"
   tab.click("Put back")
   expect_b_does_nothing(tab)
-  expect status(tab) == "0 | 90% | No sack is in hand."
+  expect throws_rock_and_forecast(tab) == "0 | 90% | No sack is in hand."
   expect text_of(tab, "#sacks button") == "Fen has ice | Dig Fen's ice | Fen has ice"
 }
 
@@ -121,7 +126,7 @@ test "a bore in a sack's pocket has to be filled in first, and a reload keeps th
   set_time_limit(120s)
   tab = open_shift("Lighten the load")
   tab.click("Dig Dara's opal")
-  for place in [spot(80, -10), spot(40, -20)] { steps.drill(tab, place) }
+  for place in [spot(80, -10), spot(40, -20)] { drill(tab, place) }
   before = everything(tab)
   tab.click("Put back")
   expect text_of(tab, "#news") == "Bore 2 is in the way. Fill it in first."
@@ -131,7 +136,7 @@ test "a bore in a sack's pocket has to be filled in first, and a reload keeps th
   for button in ["Fill in bore 2", "Put back"] { tab.click(button) }
   tab.reload()
   expect text_of(tab, "#sacks button, #bores span") == "Dig Dara's opal | Bore 1 at (8.0, −1.0)"
-  steps.place_circle(tab, spot(40, -20))
+  place_circle(tab, spot(40, -20))
   expect text_of(tab, "#forecast") == "That would spoil the ore."
 }
 
@@ -163,7 +168,7 @@ test "off duty, with all ten pockets dug and five bores, just the sacks with no 
   tab = open_shift("Off duty")
   tab.click("Show gravity")
   for number in 1..=10 { tab.click(css("#sacks button:nth-child({number})")) }
-  for bore in solutions.tunnel + [solutions.under_cruz] { steps.drill(tab, bore) }
+  for bore in solutions.tunnel + [solutions.under_cruz] { drill(tab, bore) }
   for number in 1..=10 {
     tab.click(css("#sacks button:nth-child({number})"))
     tab.press("b")
@@ -182,5 +187,5 @@ test "a miner who catches their own sack is told to pass it on, and can still pu
   throw(tab, Aim { lean: 0, power: 70 })
   expect text_of(tab, "#news") == "Bo caught it at 1.5 m/s. Now pass it on."
   tab.click("Put back")
-  expect status(tab) == "1 | 100% | No sack is in hand."
+  expect throws_rock_and_forecast(tab) == "1 | 100% | No sack is in hand."
 }

@@ -1,10 +1,10 @@
 // What becomes of the last throw's trail, its report and its replay.
 import test_tabs { BrowserTab, role, wait }
 import ./aim { Aim }
-import ./bore { spot }
 import ./flight { Flight }
 import ./game { Game }
 import ./pictures { Sight, is_white, open_still_game, sharpen }
+import ./samples { feeble_toss, spot }
 import ./shifts { Site }
 import ./steps { drill, set_aim, text_of, throw }
 
@@ -35,7 +35,7 @@ fn open_after_gold_crashed() -> BrowserTab {
 // is.
 fn shows_trail(tab: BrowserTab, flight: Flight) -> Bool {
   // The next throw's forecast would cover the dot, so it's moved away for a moment.
-  set_aim(tab, Aim { lean: 0, power: 10 })
+  set_aim(tab, feeble_toss)
   wait(1500ms)  // The chips have to clear.
   sight = Sight(tab, "#large", 0.0, upright: :ada)
   has_dot = is_white(sight.color_of(flight.landing().position))

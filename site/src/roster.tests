@@ -1,14 +1,14 @@
 import test_tabs { BrowserTab, css, role }
 import ./aim { Aim }
-import ./bore { spot }
-import ./solutions
-import ./steps { drill, open_game, open_shift, text_of, throw }
+import ./samples { feeble_toss, spot }
+import ./solutions { adas_ice_to_eli, bos_ice_to_ada }
+import ./steps { drill, open_game, open_shift, place_circle, set_aim, text_of, throw }
 
 with test_tabs
 
 fn play_first_shift(tab: BrowserTab, misses: Int) {
   tab.click("Dig Bo's ice")
-  for _ in 0..misses { throw(tab, Aim { lean: 0, power: 10 }) }
+  for _ in 0..misses { throw(tab, feeble_toss) }
   throw(tab, solutions.all[0][0].aim)
   tab.click("Dig Ada's gold")
   expect not tab.is_visible("Every order filled")
@@ -51,7 +51,7 @@ test "one sack fills one of three like orders, and giving up then asks first" {
 test "digging spoils a throw that was forecast to arrive" {
   tab = open_shift("Hollow ground")
   tab.click("Dig out the ice")
-  steps.set_aim(tab, solutions.all[1][0].aim)
+  set_aim(tab, solutions.all[1][0].aim)
   tab.click(css("#sacks button:nth-child(2)"))
   throw(tab, solutions.all[1][0].aim)
   expect text_of(tab, "#news").ends_with("A drone fetched it back.")
@@ -62,7 +62,7 @@ test "a sack is passed on by a miner who didn't order it" {
   set_time_limit(120s)
   tab = open_shift("Handle with care")
   tab.click("Dig Bo's opal")
-  steps.set_aim(tab, solutions.all[2][0].aim)
+  set_aim(tab, solutions.all[2][0].aim)
   expect text_of(tab, "#forecast") == "The forecast ends after 50 min."
   throw(tab, solutions.all[2][0].aim)
   expect text_of(tab, "#news") == "Ada caught it at 2.9 m/s. Now pass it on."
@@ -74,7 +74,7 @@ test "a sack is passed on by a miner who didn't order it" {
 test "a sack that's in the air when the shift changes never lands" {
   tab = open_game()
   tab.click("Dig Bo's ice")
-  steps.set_aim(tab, solutions.all[0][0].aim)
+  set_aim(tab, solutions.all[0][0].aim)
   tab.click("Throw")
   tab.click("Hollow ground, 0 of 3 stars")
   tab.click(role(:button, "Give up"))
@@ -97,7 +97,7 @@ test "choosing another shift asks before a tunnel is lost, even after a reload" 
   set_time_limit(120s)
   tab = open_shift("Straight through")
   for sack in ["Dig Eli's gold", "Dig Ada's ice"] { tab.click(sack) }
-  steps.set_aim(tab, Aim { lean: 56, power: 62 })
+  set_aim(tab, adas_ice_to_eli)
   for bore in solutions.tunnel { drill(tab, bore) }
   kept = tab.stored(:local, "shift")
   tab.click("Lighten the load, 0 of 3 stars")
@@ -129,11 +129,11 @@ test "off duty, starting over asks about a bore, but not once it's filled in" {
 test "digging and aiming are no reason to ask, but a throw is" {
   tab = open_game()
   tab.click("Dig Bo's ice")
-  steps.set_aim(tab, Aim { lean: 15, power: 81 })
+  set_aim(tab, Aim { lean: 15, power: 81 })
   tab.click("Start over")
   expect question(tab) == "" and text_of(tab, "#rock-left") == "100%"
   tab.click("Dig Bo's ice")
-  throw(tab, Aim { lean: -62, power: 76 })
+  throw(tab, bos_ice_to_ada)
   tab.click("Start over")
   expect question(tab) == "Your throws so far will be lost, with any orders that they filled."
 }
@@ -157,9 +157,9 @@ test "either way out of a shift asks just when it should, and names what would b
   tab = open_shift(title)
   tab.press("t")
   if title == "Off duty" { tab.type(role(:field, "Spin"), "-0.2") }
-  if has_thrown { throw(tab, Aim { lean: 0, power: 10 }) }
+  if has_thrown { throw(tab, feeble_toss) }
   if has_bore { drill(tab, spot(5, 25)) }
-  steps.place_circle(tab, spot(-30, 8))
+  place_circle(tab, spot(-30, 8))
   if not has_bore and not (has_thrown and title != "Off duty") {
     tab.click("Backspin, 0 of 3 stars")
     expect question(tab) == "" and text_of(tab, "h2") == "Backspin"
@@ -180,7 +180,7 @@ test "either way out of a shift asks just when it should, and names what would b
 // Bo's first throw is given up in mid-flight, and his second reaches Ada.
 fn start_over_from_space_and_deliver_ice(tab: BrowserTab) {
   for button in ["Swap the views", "Show gravity", "Dig Bo's ice"] { tab.click(button) }
-  steps.set_aim(tab, Aim { lean: 0, power: 100 })
+  set_aim(tab, Aim { lean: 0, power: 100 })
   for button in ["Throw", "Fast forward", "Start over"] { tab.click(button) }
   expect text_of(tab, "#go, .commentary [aria-pressed=true]") == "Fast forward | In flight…"
   tab.click(role(:button, "Give up"))
@@ -188,7 +188,7 @@ fn start_over_from_space_and_deliver_ice(tab: BrowserTab) {
   expect text_of(tab, ".reading") == "straight up | 3.00 m/s"
 
   tab.click("Dig Bo's ice")
-  steps.set_aim(tab, Aim { lean: -62, power: 76 })
+  set_aim(tab, bos_ice_to_ada)
   tab.click("Throw")
   expect tab.attribute("Fast forward", "aria-pressed") == "false"
   test_tabs.wait(2s)
@@ -208,7 +208,7 @@ test "starting over keeps the view, the current shift's button does nothing, and
   expect text_of(tab, "#throws, #rock-left") == "1 | 95%" and not tab.is_visible("Replay")
 
   tab.click("Dig Ada's gold")
-  steps.set_aim(tab, Aim { lean: 20, power: 112 })
+  set_aim(tab, Aim { lean: 20, power: 112 })
   for button in ["Throw", "Start over"] { tab.click(button) }
   expect test_tabs.becomes_true(20s, () => text_of(tab, ".result h2") == "Every order filled")
   expect question(tab) == "Your throws so far will be lost, with any orders that they filled."

@@ -8,8 +8,10 @@ import ./pictures {
   Sight, color_on, is_green, is_white, open_still_game, short_flight, short_throw,
 }
 import ./plane { direction, vector }
+import ./samples { feeble_toss }
 import ./shifts
-import ./steps { finish_flight, set_aim, text_of, throw }
+import ./solutions { bos_ice_to_ada }
+import ./steps { finish_flight, open_game, open_shift, set_aim, text_of, throw }
 
 with test_tabs
 
@@ -38,7 +40,7 @@ test "both pictures mark the same landing, whichever is the large one" {
   wait(2s)
   tab.click("Dig Bo's ice")
   throw(tab, short_throw)
-  set_aim(tab, Aim { lean: 0, power: 10 })
+  set_aim(tab, feeble_toss)
   wait(1500ms)  // The dust has to clear.
 
   flight = short_flight()
@@ -62,7 +64,7 @@ test "the sky shows through a hollow once it's dug, and nowhere else" {
 }
 
 test "a replay fills no second order, and isn't offered once the rock has changed" {
-  tab = steps.open_shift("Hollow ground")
+  tab = open_shift("Hollow ground")
   tab.click("Dig out the ice")
   throw(tab, Aim { lean: 20, power: 102 })
   tab.click("Swap the views")
@@ -75,9 +77,9 @@ test "a replay fills no second order, and isn't offered once the rock has change
 }
 
 test "swapping the views all through a flight doesn't change its end" {
-  tab = steps.open_game()
+  tab = open_game()
   tab.click("Dig Bo's ice")
-  set_aim(tab, Aim { lean: -62, power: 76 })
+  set_aim(tab, bos_ice_to_ada)
   tab.click("Throw")
   for _ in 0..6 {
     tab.press("v")
@@ -135,7 +137,7 @@ test "the landing is hidden until a miss has lengthened the forecast" {
   set_aim(tab, aim)
   wait(500ms)
   expect not is_green(color_on(tab, "#large", landing.position))
-  throw(tab, Aim { lean: 0, power: 10 })
+  throw(tab, feeble_toss)
   set_aim(tab, aim)
   wait(500ms)
   expect is_green(color_on(tab, "#large", landing.position))
@@ -191,9 +193,9 @@ test "both pictures pull back for a high throw on a backspin, and agree on its l
 }
 
 test "a replay isn't offered once the spin has changed, since the views would then disagree" {
-  tab = steps.open_shift("Off duty")
+  tab = open_shift("Off duty")
   tab.click("Dig Ada's gold")
-  throw(tab, Aim { lean: 0, power: 10 })
+  throw(tab, feeble_toss)
   expect tab.is_visible("Replay")
   tab.type(test_tabs.role(:field, "Spin"), "0.2")
   expect not tab.is_visible("Replay")

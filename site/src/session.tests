@@ -1,11 +1,6 @@
 import ./game { Sack }
 import ./plane
-
-// Fen has filled one order, missed once, and has the second sack in hand. This is how it was kept
-// before there was drilling.
-pub const half_played = `{"title":"Hollow ground",`
-  + `"game":{"spin":0.42,"sacks":[{"delivered":0},{"held":"fen"},"buried"],"throws":2,"misses":1},`
-  + `"miner":"fen","hand":{"holding":1},"aims":[[5,70],[0,60],[0,60],[0,60],[0,60],[-40,90]]}`
+import ./samples { half_played }
 
 fn resumed(text: Str) -> Session? { json.try_decode<Kept>(text)?.resume() }
 

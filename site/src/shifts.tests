@@ -1,8 +1,8 @@
 import ./aim { Aim }
-import ./bore { spot }
 import ./flight { Throw, fly }
 import ./game { Game }
 import ./rock { Rock }
+import ./samples { spot }
 import ./solutions
 
 test "every shift that has orders can be finished within its par" {
@@ -79,7 +79,7 @@ test "whatever has been dug and whoever holds a sack, it can reach each miner wh
 type Along = Int where -100 <= it <= 100
 type Across = Int where -50 <= it <= 50
 
-type Work =
+type Attempt =
   | dig(Bool)
   | put_back(Bool)
   | drill(Along, Across)
@@ -87,13 +87,15 @@ type Work =
   | toss(Bool, Aim)
   | win(Bool)
 
-test "whatever has been done on a shift with a drill, it can still be finished" (work: List<Work>) {
+test "whatever has been done on a shift with a drill, it can still be finished" (
+  attempts: List<Attempt>,
+) {
   set_time_limit(120s)
   number = each(6, 7)
   var game = Game(all[number])
   moves = solutions.all[number]
-  for step in work {
-    match step {
+  for attempt in attempts {
+    match attempt {
       :dig(is_last) => game.dig(if is_last { moves.size - 1 } else { 0 })
       :put_back(is_last) => game.put_back(if is_last { moves.size - 1 } else { 0 })
       :drill(along, across) => game.drill(spot(along, across))

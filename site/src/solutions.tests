@@ -1,12 +1,18 @@
 // A way to finish each shift, found by searching over all aims, as slow/search.stet does.
 import ./aim { Aim }
-import ./bore { Spot, spot }
+import ./bore { Spot }
 import ./crew { Miner }
 import ./game { Game }
+import ./samples { spot }
 
 pub data Move { sack: Int, aim: Aim }
 
 fn move(sack: Int, lean: Int, power: Int) -> Move { Move { sack, aim: Aim { lean, power } } }
+
+// The known throws that other tests use too. Each is named for its thrower's sack and its catcher.
+pub const bos_ice_to_ada = Aim { lean: -62, power: 76 }
+pub const daras_opal_to_cruz = Aim { lean: -62, power: 115 }
+pub const adas_ice_to_eli = Aim { lean: 56, power: 62 }
 
 pub const all: List<List<Move>> = [
   [move(0, -62, 76), move(1, 20, 112)],

@@ -63,3 +63,17 @@ pub fn first_camera(tab: BrowserTab) -> Camera {
 }
 
 pub fn point_at(tab: BrowserTab, pixel: Vector) { tab.point_at(css("#large"), pixel.x, pixel.y) }
+
+pub type Tool = mouse | finger
+
+// Clicks or taps a pixel of the large picture.
+pub fn tap_at(tab: BrowserTab, pixel: Vector, tool: Tool = :mouse) {
+  if tool == :finger {
+    tab.finger_down(css("#large"), pixel.x, pixel.y)
+    tab.finger_up()
+  } else {
+    point_at(tab, pixel)
+    tab.pointer_down()
+    tab.pointer_up()
+  }
+}

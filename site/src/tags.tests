@@ -2,8 +2,10 @@ import test_tabs { BoundingBox, BrowserTab, TestColor, css, wait }
 import ./aim { Aim }
 import ./camera { Attitude }
 import ./crew { Stance }
-import ./pictures { Sight, open_aimed_game, open_still_game }
-import ./steps { throw }
+import ./pictures { Sight, is_pale, open_aimed_game, open_still_game, tip_when_upright }
+import ./samples { feeble_toss }
+import ./solutions { bos_ice_to_ada }
+import ./steps { set_aim, throw }
 
 with test_tabs
 
@@ -36,7 +38,7 @@ fn nuggets_of(sight: Sight, crew: [Miner]) -> List<List<Ore>> {
 
 test "Ada's nugget goes once she has caught her ice, and Bo's stays" {
   set_time_limit(120s)
-  aim = Aim { lean: -62, power: 76 }
+  aim = bos_ice_to_ada
   tab = open_aimed_game(aim, :miner)
   sight = Sight(tab, "#large", 0.0)
   expect nuggets_of(sight, [:ada, :bo]) == [[:ice], [:gold]]
@@ -52,7 +54,7 @@ test "a miner has a nugget for each of their like orders that's still open" {
   tab.click("Dig out the ice")
   throw(tab, Aim { lean: 10, power: 95 })
   tab.click("Dig out the ice")
-  steps.set_aim(tab, Aim { lean: 0, power: 10 })
+  set_aim(tab, feeble_toss)
   wait(4s)  // The camera has to settle.
   expect nuggets_of(Sight(tab, "#large", 0.0, upright: :fen), [:ada, :fen]) == [[:ice, :ice], []]
 }
@@ -92,27 +94,19 @@ test "on a phone that's on its side, both names and their nuggets can be seen" {
   }
 }
 
-// The tip of a throw that goes straight up. At 14 m/s, it would be half as long as the picture's
-// shorter side.
-fn tip_when_upright(sight: Sight, thrower: Miner, power: Int) -> Vector {
-  length = F64(power) * 0.05 * min(sight.center.x, sight.center.y) / 14.0
-  sight.pixel_of(thrower.stance().hands, 0.0) - vector(0.0, length)
-}
-
 test "no name or nugget hides the head of an arrow that points straight up" {
   set_time_limit(180s)
   tab = open_aimed_game(Aim {}, :miner)
   for (width, height) in [(1280, 800), (390, 800), (844, 390)] {
     tab.resize(width, height, pixel_ratio: 2.0)
     for power in [45, 60, 75] {
-      steps.set_aim(tab, Aim { lean: 0, power })
+      set_aim(tab, Aim { lean: 0, power })
       wait(250ms)
       sight = Sight(tab, "#large", 0.0)
       tip = tip_when_upright(sight, :bo, power)
       for back in [0.0, 3.0, 6.0, 9.0] {
         for side in [-0.65, 0.65] {
-          color = sight.color_at(tip + vector(side * back, back))
-          expect min(color.r, min(color.g, color.b)) > 210
+          expect is_pale(sight.color_at(tip + vector(side * back, back)))
         }
       }
 

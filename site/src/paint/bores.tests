@@ -1,19 +1,17 @@
 // These read the circle, the bores and their numbers back from the pixels.
 import math { tau }
-import test_tabs { BrowserTab, TestColor, becomes_true, css, wait }
-import ../aim { Aim }
-import ../bore { spot }
+import test_tabs { BrowserTab, becomes_true, css, wait }
 import ../camera { Attitude }
 import ../game { Game }
-import ../pictures { Sight, is_green, is_white, open_still_game, sharpen }
+import ../pictures { Sight, is_green, is_red, is_white, open_still_game, sharpen, shows_rock }
 import ../plane { direction, vector }
 import ../rock { Rock }
+import ../samples { spot }
 import ../shifts
-import ../solutions { tunnel, under_cruz }
-import ../steps { drill, place_circle, set_aim, slide_circle_to, text_of }
+import ../solutions { adas_ice_to_eli, daras_opal_to_cruz, tunnel, under_cruz }
+import ../steps { drill, finish_flight, place_circle, set_aim, slide_circle_to, text_of, throw }
 import ../tags { arrange_numbers }
 import ./gravity
-import ./ground { shows_rock }
 
 with test_tabs
 
@@ -38,14 +36,12 @@ fn rim_of(place: Spot) -> List<Vector> {
   List.filled_by(8, i => place.center() + direction(F64(i) * tau / 8.0) * 1.25)
 }
 
-fn is_red(color: TestColor) -> Bool { color.r > 220 and color.g < 130 and color.b < 130 }
-
 test "the circle is 2.5 km across in both pictures, turns with the rock, and is red if refused" {
   set_time_limit(120s)
   tab = open_still_shift(6)
   tab.click("Dig out the opal")
-  aim = Aim { lean: -62, power: 115 }
-  steps.throw(tab, aim)
+  aim = daras_opal_to_cruz
+  throw(tab, aim)
   var game = Game(shifts.all[6])
   game.dig(0)
   time = game.forecast(0, aim)?.duration() else panic("Dara has the sack")
@@ -73,7 +69,7 @@ test "the forecast is painted as it would be after drilling, and not at all for 
   set_time_limit(120s)
   tab = open_still_shift(6)
   tab.click("Dig out the opal")
-  aim = Aim { lean: -62, power: 115 }
+  aim = daras_opal_to_cruz
   set_aim(tab, aim)
   var game = Game(shifts.all[6])
   game.dig(0)
@@ -101,7 +97,7 @@ test "in both pictures, a tunnel is open, a sack goes through it, and filling in
   for bore in tunnel { drill(tab, bore) }
   var game = Game(shifts.all[7])
   solutions.prepare(edit game)
-  aim = Aim { lean: 56, power: 62 }
+  aim = adas_ice_to_eli
   flight = game.forecast(0, aim) else panic("Ada has the sack")
 
   // These are beside the second and third bores' numbers, and just past their edges.
@@ -122,7 +118,7 @@ test "in both pictures, a tunnel is open, a sack goes through it, and filling in
     expect color.g > 200 and color.b > 240
   }
 
-  steps.finish_flight(tab)
+  finish_flight(tab)
   for _ in tunnel { tab.click("Fill in bore 1") }
   wait(1500ms)  // The dust has to clear.
   for sight in sights {

@@ -1,11 +1,12 @@
 // These read the sacks back from the pixels of both pictures.
-import test_tabs { BrowserTab, TestColor, css, wait }
+import test_tabs { TestColor, css, wait }
 import ../aim { Aim }
 import ../crew { Stance }
 import ../game { Game }
 import ../pictures { Sight, first_flight, first_spin, open_aimed_game, open_still_game, sharpen }
+import ../samples { feeble_toss }
 import ../shifts
-import ../steps { finish_flight, text_of, throw }
+import ../steps { finish_flight, set_aim, text_of, throw }
 
 with test_tabs
 
@@ -59,14 +60,12 @@ test "a crash is replayed with Bo's hands empty, and then he has the sack again"
   expect text_of(tab, "#throws") == "1"
 }
 
-const feeble = Aim { lean: 0, power: 10 }
-
 test "wherever a sack has ended up, its replay takes it out of view there, and no other" {
   set_time_limit(180s)
 
   // It's fetched back to a miner who has another, passed on, or delivered.
   (number, aim) =
-    each((1, feeble), (2, Aim { lean: -56, power: 76 }), (0, Aim { lean: -60, power: 78 }))
+    each((1, feeble_toss), (2, Aim { lean: -56, power: 76 }), (0, Aim { lean: -60, power: 78 }))
   var game = Game(shifts.all[number])
   tab = open_still_game()
   tab.click(css("nav button:nth-child({number + 1})"))
@@ -88,7 +87,7 @@ test "wherever a sack has ended up, its replay takes it out of view there, and n
   }
 
   upright = game.holder_of(if takes_other { 1 } else { 0 }) else Miner.bo
-  if tab.is_enabled("Speed") { steps.set_aim(tab, feeble) }
+  if tab.is_enabled("Speed") { set_aim(tab, feeble_toss) }
   wait(2s)  // The camera has to settle.
   sharpen(tab)
 

@@ -5,6 +5,7 @@ import ../flight { fly }
 import ../pictures { Sight, first_flight, first_spin, open_aimed_game }
 import ../plane { vector }
 import ../rock { Hollow }
+import ../samples { feeble_toss }
 import ../shifts { Site }
 
 test "the needles show no change until there's a hollow, and then the most beside it" {
@@ -31,7 +32,7 @@ fn points_along(sight: Sight, spot: Vector, pull: Vector) -> Bool {
 
 test "the painted needles show the pull of the rock that remains" with test_tabs {
   set_time_limit(120s)
-  tab = open_aimed_game(Aim { lean: 0, power: 10 }, :miner)
+  tab = open_aimed_game(feeble_toss, :miner)
   tab.click("Show gravity")
   wait(250ms)
   sight = Sight(tab, "#large", 0.0)
@@ -56,7 +57,7 @@ test "the painted needles show the pull of the rock that remains" with test_tabs
 
 test "the needles beside a pocket turn blue again once its sack is put back" with test_tabs {
   set_time_limit(120s)
-  tab = open_aimed_game(Aim { lean: 0, power: 10 }, :miner)
+  tab = open_aimed_game(feeble_toss, :miner)
   tab.click("Show gravity")
   wait(250ms)
   sight = Sight(tab, "#large", 0.0)

@@ -1,23 +1,14 @@
 // The rock that's painted has to be the rock that pulls, and that sacks crash into.
 import test_tabs { TestColor, css, wait }
-import ../aim { Aim }
 import ../camera { Viewpoint }
 import ../crew { Miner }
-import ../pictures { Sight, both_sights, open_aimed_game, open_still_game, sharpen }
+import ../pictures { Sight, both_sights, open_aimed_game, open_still_game, sharpen, shows_rock }
 import ../rock { Rock }
+import ../samples { feeble_toss }
 import ../shifts { Site }
-import ../steps
+import ../steps { set_aim }
 
 with test_tabs
-
-// Its forecast stays close to the thrower, and out of the way.
-const feeble = Aim { lean: 0, power: 10 }
-
-// The sky is blue, and even in the deepest shade the rock is nearly as red as it's blue.
-pub fn shows_rock(sight: Sight, point: Vector) -> Bool {
-  color = sight.color_of(point)
-  color.r > 35 and color.r * 10 > color.b * 7
-}
 
 // Points that lie `margin` to either side of a hollow's edge, all the way round.
 fn beside_edge(hollow: Hollow, margin: F64) -> List<Vector> {
@@ -30,7 +21,7 @@ test "in both pictures, a hollow is painted as wide as it's dug" {
   set_time_limit(120s)
   large = each(Viewpoint.all)
   hollow = Site.bo_deep.hollow()
-  for sight in both_sights(open_aimed_game(feeble, large), large) {
+  for sight in both_sights(open_aimed_game(feeble_toss, large), large) {
     for point in beside_edge(hollow, 1.0 / sight.scale) {
       expect shows_rock(sight, point) == Rock([hollow]).is_solid_at(point)
     }
@@ -42,7 +33,7 @@ test "with every pocket dug, rock is painted just where it's solid" {
   tab = open_still_game()
   tab.click("Off duty")
   for number in 1..=Site.all.size { tab.click(css("#sacks button:nth-child({number})")) }
-  steps.set_aim(tab, feeble)
+  set_aim(tab, feeble_toss)
   wait(3s)
   sharpen(tab)
 

@@ -2,27 +2,26 @@
 import test_tabs { BrowserTab, TestColor, becomes_true, wait }
 import ../aim { Aim }
 import ../camera { Viewpoint }
-import ../pictures {
-  Sight, both_sights, first_flight, is_green, is_white, open_aimed_game, short_throw,
-}
 import ../crew { Miner }
 import ../outcome { time_text }
+import ../pictures {
+  Sight, both_sights, first_flight, first_spin, is_green, is_pale, is_red, is_white,
+  open_aimed_game, short_throw,
+}
 import ../plane { direction, turned }
-import ../steps { text_of }
+import ../samples { feeble_toss }
+import ../solutions { bos_ice_to_ada }
+import ../steps { close_and_forget, finish_flight, set_aim, text_of, throw }
 
 with test_tabs
-
-const throw_to_ada = Aim { lean: -62, power: 76 }
-
-fn is_red(color: TestColor) -> Bool { color.r > 220 and color.g < 130 and color.b < 130 }
 
 fn is_icy(color: TestColor) -> Bool { color.g > 120 and color.b > color.r + 50 }
 
 test "the trail of a sack in flight follows its path, and ends at the sack" {
   set_time_limit(120s)
   large = each(Viewpoint.all)
-  tab = open_aimed_game(throw_to_ada, large)
-  flight = first_flight(throw_to_ada)
+  tab = open_aimed_game(bos_ice_to_ada, large)
+  flight = first_flight(bos_ice_to_ada)
   tab.click("Throw")
 
   // That's two units of time.
@@ -53,9 +52,9 @@ test "a forecast crash is marked by a cross, where the sack will hit" {
 test "a forecast catch is marked by a dot in a ring, where the sack will be caught" {
   set_time_limit(120s)
   large = each(Viewpoint.all)
-  flight = first_flight(throw_to_ada)
+  flight = first_flight(bos_ice_to_ada)
   expect flight.ending == :caught(:ada)
-  for sight in both_sights(open_aimed_game(throw_to_ada, large), large) {
+  for sight in both_sights(open_aimed_game(bos_ice_to_ada, large), large) {
     spot = sight.pixel_of(flight.landing().position, flight.duration())
     radius = if sight.canvas == "#large" { 9.6 } else { 4.8 }
     expect is_green(sight.color_at(spot))
@@ -77,8 +76,8 @@ fn brightness(color: TestColor) -> Int { max(color.r, max(color.g, color.b)) }
 test "only from space, dots show where the rock and the rings will be at the landing" {
   set_time_limit(120s)
   large = each(Viewpoint.all)
-  sight = Sight(open_aimed_game(throw_to_ada, large), "#large", pictures.first_spin)
-  landing = first_flight(throw_to_ada).duration()
+  sight = Sight(open_aimed_game(bos_ice_to_ada, large), "#large", first_spin)
+  landing = first_flight(bos_ice_to_ada).duration()
   bos_ring = List.filled_by(60, i => Miner.bo.stance().hands + direction(F64(i)) * 1.7)
   for shape in [peanut.outline, bos_ring] {
     // Three pixels in every eight are drawn. Elsewhere, only a few lines and stars cross the shape.
@@ -92,9 +91,9 @@ test "only from space, dots show where the rock and the rings will be at the lan
 test "after the landing, a faint line shows the way that the sack went" {
   set_time_limit(120s)
   large = each(Viewpoint.all)
-  tab = open_aimed_game(throw_to_ada, large)
-  flight = first_flight(throw_to_ada)
-  steps.throw(tab, throw_to_ada)
+  tab = open_aimed_game(bos_ice_to_ada, large)
+  flight = first_flight(bos_ice_to_ada)
+  throw(tab, bos_ice_to_ada)
   wait(1250ms)  // The chips have to clear.
   for sight in both_sights(tab, large) {
     for time in [0.6, 0.9, 1.2] {
@@ -108,8 +107,8 @@ test "putting a sack back takes away the last throw's trail, in both pictures" {
   set_time_limit(120s)
   tab = open_aimed_game(short_throw, :miner)
   flight = first_flight(short_throw)
-  steps.throw(tab, short_throw)
-  steps.set_aim(tab, Aim { lean: 0, power: 10 })
+  throw(tab, short_throw)
+  set_aim(tab, feeble_toss)
   for has_trail in [true, false] {
     wait(1250ms)  // The chips have to clear.
     for sight in both_sights(tab, :miner) {
@@ -149,8 +148,8 @@ test "dots are gray until the sack first leaves the ring, and then green just wh
   sights = both_sights(tab, large)
 
   // These stay in the ring, come back to it, leave it slowly and leave it too fast.
-  for aim in [Aim {}, Aim { lean: 0, power: 70 }, throw_to_ada, Aim { lean: -95, power: 110 }] {
-    steps.set_aim(tab, aim)
+  for aim in [Aim {}, Aim { lean: 0, power: 70 }, bos_ice_to_ada, Aim { lean: -95, power: 110 }] {
+    set_aim(tab, aim)
     wait(250ms)
     flight = first_flight(aim)
     times = dot_times(flight)
@@ -220,7 +219,7 @@ fn likeness(a: [(Int, Int)], b: [(Int, Int)]) -> F64 {
 
 // How the speed looks as a sack leaves Bo's hands, when it's still the speed that was aimed.
 fn ink_at_release(tab: BrowserTab, power: Int) -> List<(Int, Int)> {
-  steps.set_aim(tab, Aim { lean: 90, power })
+  set_aim(tab, Aim { lean: 90, power })
   tab.set_frame_rate(200)
   wait(250ms)
   tab.click("Throw")
@@ -231,7 +230,7 @@ fn ink_at_release(tab: BrowserTab, power: Int) -> List<(Int, Int)> {
     :gray,
   )
   tab.set_frame_rate(4)
-  steps.finish_flight(tab)
+  finish_flight(tab)
   ink
 }
 
@@ -242,7 +241,7 @@ test "the speed beside a sack is its speed over the ground at that moment, in bo
   known = [("2.6", 53), ("2.7", 55), ("2.8", 57), ("3.7", 75), ("4.9", 99), ("5.0", 101)].map(
     ((text, power)) => (text, ink_at_release(sampler, power))
   )
-  steps.close_and_forget(sampler)
+  close_and_forget(sampler)
 
   aim = Aim { lean: 0, power: 100 }
   for large in Viewpoint.all {
@@ -254,8 +253,7 @@ test "the speed beside a sack is its speed over the ground at that moment, in bo
     expect text_of(tab, "#forecast") == "In the air for 30 min"
 
     // The camera is still pulling back, so this is only within a few pixels.
-    sight =
-      Sight(tab, "#large", if large == :space { pictures.first_spin } else { 0.0 }, radius: 16.4)
+    sight = Sight(tab, "#large", if large == :space { first_spin } else { 0.0 }, radius: 16.4)
     ink = speed_ink(
       sight,
       sight.pixel_of(first_flight(aim).at(1.8).position, 1.8),
@@ -264,7 +262,7 @@ test "the speed beside a sack is its speed over the ground at that moment, in bo
     )
     (text, likest) = known.max_by(((_, other)) => likeness(ink, other)) else panic("some are known")
     expect text == "2.7" and likeness(ink, likest) > 0.5
-    steps.close_and_forget(tab)
+    close_and_forget(tab)
   }
 }
 
@@ -292,9 +290,6 @@ test "the speed beside a sack is gray until it first leaves the ring, whatever t
   }
 }
 
-// The arrow is nearly opaque, so it's paler than the gray dots.
-fn is_pale(color: TestColor) -> Bool { min(color.r, min(color.g, color.b)) > 210 }
-
 test "the arrow runs from the thrower's hands, the way that they throw" {
   set_time_limit(120s)
   large = each(Viewpoint.all)
@@ -302,12 +297,12 @@ test "the arrow runs from the thrower's hands, the way that they throw" {
   sight = both_sights(tab, large)[0]
 
   // After a throw, Bo is no longer upright from space.
-  steps.throw(tab, Aim {})
+  throw(tab, Aim {})
   wait(1250ms)
   time = first_flight(Aim {}).duration()
   hands = sight.pixel_of(Miner.bo.stance().hands, time)
-  for aim in [throw_to_ada, Aim { lean: 35, power: 60 }, Aim { lean: -95, power: 110 }] {
-    steps.set_aim(tab, aim)
+  for aim in [bos_ice_to_ada, Aim { lean: 35, power: 60 }, Aim { lean: -95, power: 110 }] {
+    set_aim(tab, aim)
     wait(250ms)
     clockwise = F64(aim.lean).to_radians() - sight.spin * time
     way = vector(clockwise.sin(), -clockwise.cos())
