@@ -1,6 +1,6 @@
 import test_tabs { BrowserTab, css, open_tab }
 import ./shifts
-import ./solutions
+import ./solutions { daras_opal_to_cruz, under_cruz }
 import ./steps { open_game, open_shift, place_circle, throw }
 
 with test_tabs
@@ -107,10 +107,10 @@ test "at 390 by 800, the figures, the title and every shift's buttons are in vie
 
   tab.click("Lighten the load, 0 of 3 stars")
   tab.press("t")
-  place_circle(tab, solutions.under_cruz)
+  place_circle(tab, under_cruz)
   expect_in_view(tab, "dd, .buttons button", 5)
   tab.click("Drill here")
-  throw(tab, solutions.all[6][0].aim)
+  throw(tab, daras_opal_to_cruz)
   expect_in_view(tab, "dd, .result button", 4)
 }
 

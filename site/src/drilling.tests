@@ -2,7 +2,7 @@
 import test_tabs { BrowserTab, css, role }
 import ./aim { Aim }
 import ./samples { spot }
-import ./solutions { adas_ice_to_eli, daras_opal_to_cruz, tunnel, under_cruz }
+import ./solutions { adas_ice_to_eli, daras_opal_to_cruz, elis_gold_to_ada, tunnel, under_cruz }
 import ./steps {
   drill, finish_flight, open_shift, place_circle, set_aim, slide_circle_to, text_of, throw,
 }
@@ -114,7 +114,7 @@ test "a tunnel survives a reload, and both sacks go through it" {
   throw(tab, adas_ice_to_eli)
   expect text_of(tab, "#news") == "Eli caught it at 4.9 m/s. Order filled!"
   tab.click("Pick up the gold")
-  throw(tab, Aim { lean: 65, power: 164 })
+  throw(tab, elis_gold_to_ada)
   expect text_of(tab, "#news").ends_with("Ada caught it at 5.5 m/s. Order filled!")
   expect tab.is_visible("Go off duty")
 }

@@ -1,8 +1,8 @@
 import ./flight { Ending, Sample }
 import ./plane { Vector, origin, vector }
-import ./samples { feeble_toss, spot }
+import ./samples { feeble_toss, new_game, sack_from, shift_titled, spot }
 import ./shifts { Site }
-import ./solutions
+import ./solutions { bos_opal_to_ada, fens_deep_ice_to_ada, prepare, solution_to }
 
 // The kilometers in a pixel of the large picture, at its closest on a laptop.
 const pixel = 0.04
@@ -15,20 +15,20 @@ fn play(edit game: Game, sack: Int, aim: Aim) {
 
 test "one sack fills one of three identical orders, and can't be thrown again" {
   var game = Game(shifts.all[1])
-  for _ in 0..2 { play(edit game, 0, Aim { lean: 20, power: 102 }) }
+  for _ in 0..2 { play(edit game, 0, fens_deep_ice_to_ada) }
   expect game.sacks == [:delivered(0), :buried, :buried]
   expect game.open_orders().size == 2 and game.throws == 1 and game.rock.hollows.size == 1
 }
 
 test "a throw that worked misses once another hollow has been dug" {
   var game = Game(shifts.all[1])
-  for sack in 0..2 { play(edit game, sack, Aim { lean: 20, power: 102 }) }
+  for sack in 0..2 { play(edit game, sack, fens_deep_ice_to_ada) }
   expect game.sacks == [:delivered(0), :held(:fen), :buried]
 }
 
 test "a miner keeps a sack that they didn't order" {
   var game = Game(shifts.all[2])
-  play(edit game, 0, Aim { lean: -54, power: 78 })
+  play(edit game, 0, bos_opal_to_ada)
   expect game.holder_of(0) == :ada and game.open_orders().size == 2
 }
 
@@ -44,7 +44,7 @@ test "each miss lengthens the forecast, until an order is filled" {
   var game = Game(shifts.all[1])
   for _ in 0..2 { play(edit game, 0, feeble_toss) }
   expect game.forecast_time() == 9.0
-  play(edit game, 0, Aim { lean: 20, power: 102 })
+  play(edit game, 0, fens_deep_ice_to_ada)
   expect game.forecast_time() == 3.0
 }
 
@@ -60,7 +60,7 @@ test "a sack that's passed on and then missed goes back to its thrower, and not 
   (aim, ending) =
     each((feeble_toss, Ending.crashed), (Aim { lean: -60, power: 180 }, Ending.adrift))
   var game = Game(shifts.all[2])
-  play(edit game, 0, Aim { lean: -54, power: 78 })
+  play(edit game, 0, bos_opal_to_ada)
   expect game.shift.pockets[0].site.miner == :bo and game.forecast(0, aim)?.ending == ending
   play(edit game, 0, aim)
   expect game.sacks == [:held(:ada), :buried]
@@ -112,8 +112,9 @@ test "no sack is seen to go on once it has met the rock or could be caught" (
   expect longest_overrun(flight, game.rock) < pixel
 }
 
-fn restored(game: Game, number: Int) -> Game {
-  Game.restore(shifts.all[number], game.snapshot()) else panic("a real game was refused")
+fn restored(game: Game) -> Game {
+  Game.restore(shift_titled(game.shift.title), game.snapshot())
+    else panic("a real game was refused")
 }
 
 // Known passes are often caught, which other aims seldom are.
@@ -124,8 +125,11 @@ test "a game that's restored at every turn goes on just as one that isn't" (
   turns: List<Turn>,
 ) {
   set_time_limit(120s)
-  number = Int(choice) % shifts.all.size
-  var game = Game(shifts.all[number])
+  var game = Game(shifts.all[Int(choice) % shifts.all.size])
+
+  // A shift with a drill has no passes of its own, so it borrows some that the whole crew make.
+  has_drill = game.shift.max_bores > 0
+  passes = solution_to(if has_drill { "Last freighter out" } else { game.shift.title }).passes
   game.set_spin(if choice % 2 == 0 { -0.66 } else { 0.66 })
   for turn in turns {
     sack = Int(match turn {
@@ -135,10 +139,10 @@ test "a game that's restored at every turn goes on just as one that isn't" (
     game.dig(sack)
     if turn is :put_back(_) {
       game.put_back(sack)
-      expect restored(game, number).snapshot() == game.snapshot()
+      expect restored(game).snapshot() == game.snapshot()
     }
 
-    known = solutions.passes[min(number, 5)].filter(it => it.thrower == game.holder_of(sack))
+    known = passes.filter(it => it.thrower == game.holder_of(sack))
     aim = match turn {
       :toss(_, chosen) => chosen
       :pass(_, n) if not known.is_empty() => known[Int(n) % known.size].aim
@@ -146,12 +150,12 @@ test "a game that's restored at every turn goes on just as one that isn't" (
     }
 
     game.throw(sack, aim)
-    var other = restored(game, number)
+    var other = restored(game)
     other.throw(sack, aim)
     expect other.airborne == game.airborne
     game.land()
     other.land()
-    for it in [other, restored(game, number)] {
+    for it in [other, restored(game)] {
       expect (it.shift, it.sacks, it.throws, it.misses)
         == (game.shift, game.sacks, game.throws, game.misses)
     }
@@ -159,12 +163,12 @@ test "a game that's restored at every turn goes on just as one that isn't" (
 }
 
 test "every moment of every known solution can be restored" {
-  for number, moves in solutions.all {
-    var game = Game(shifts.all[number])
-    solutions.prepare(edit game)
-    for move in moves {
-      play(edit game, move.sack, move.aim)
-      expect restored(game, number).sacks == game.sacks
+  for solution in solutions.all {
+    var game = new_game(solution.title)
+    prepare(edit game)
+    for move in solution.moves {
+      play(edit game, sack_from(game, move.site), move.aim)
+      expect restored(game).sacks == game.sacks
     }
   }
 }
@@ -320,7 +324,7 @@ test "whatever is dug, put back, drilled and filled in, the rock is what a plain
   }
 
   expect game.rock.pull_at(vector(2.0, 7.0)) == pull
-  again = restored(game, 8)
+  again = restored(game)
   expect again.bores == game.bores and again.forecast(0, aim) == game.forecast(0, aim)
 }
 
@@ -334,7 +338,7 @@ test "a sack that's put back leaves the rock as if it had never been dug" {
 
 test "a sack that's buried, delivered or not there can't be put back, nor any during a flight" {
   var game = Game(shifts.all[1])
-  play(edit game, 0, Aim { lean: 20, power: 102 })
+  play(edit game, 0, fens_deep_ice_to_ada)
   game.dig(1)
   landed = copy game
   for sack in [-1, 0, 2, 3] { game.put_back(sack) }
@@ -367,7 +371,7 @@ test "a sack isn't put back while a bore overlaps its pocket, and one step furth
   expect game == drilled and game.hindrance_to(0) == :bore_in_the_way(1)
   game.fill_in(1)
   game.put_back(0)
-  expect game.sacks == [:buried] and restored(game, 6).bores == [spot(69, -26)]
+  expect game.sacks == [:buried] and restored(game).bores == [spot(69, -26)]
 }
 
 test "a sack that's put back and dug straight out again leaves every throw flying as it did" (

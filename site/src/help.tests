@@ -1,9 +1,7 @@
 import test_tabs { BrowserTab, css }
 import ./aim { Aim }
-import ./game { Game }
-import ./samples { feeble_toss }
-import ./shifts
-import ./solutions
+import ./samples { feeble_toss, new_game, sack_from }
+import ./solutions { fens_deep_ice_to_ada, prepare }
 import ./steps { open_game, open_shift, set_aim, text_of, throw }
 
 with test_tabs
@@ -20,7 +18,7 @@ test "the help explains why the forecast grew after a miss, and shrank after a d
   throw(tab, feeble_toss)
   set_aim(tab, Aim { lean: 0, power: 140 })
   expect text_of(tab, "#forecast") == "The forecast ends after 1 h 40 min."
-  throw(tab, Aim { lean: 20, power: 102 })
+  throw(tab, fens_deep_ice_to_ada)
   tab.click("Dig out the ice")
   set_aim(tab, Aim { lean: 0, power: 140 })
   expect text_of(tab, "#forecast") == "The forecast ends after 50 min."
@@ -34,14 +32,15 @@ test "on every shift, the forecast's length changes by just what the help says" 
   set_time_limit(120s)
   (_, rest) = help_on_aiming(open_game()).cut_text("miss adds ")
   minutes = rest?.cut_text(" minutes").0.to_int() else panic("the help gives no figure")
-  for number, moves in solutions.all {
-    var game = Game(shifts.all[number]), added = 0
-    solutions.prepare(edit game)
-    for move in moves {
-      game.dig(move.sack)
+  for solution in solutions.all {
+    var game = new_game(solution.title), added = 0
+    prepare(edit game)
+    for move in solution.moves {
+      sack = sack_from(game, move.site)
+      game.dig(sack)
       for aim in [feeble_toss, feeble_toss, move.aim] {
         open_orders = game.open_orders().size
-        game.throw(move.sack, aim)
+        game.throw(sack, aim)
         game.land()
         if aim == feeble_toss { added += minutes }
         if game.open_orders().size < open_orders { added = 0 }

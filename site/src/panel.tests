@@ -1,6 +1,6 @@
 import test_tabs { BrowserTab, css, wait }
 import ./samples { feeble_toss }
-import ./solutions { bos_ice_to_ada }
+import ./solutions { bos_ice_to_ada, bos_ice_to_ada_with_all_dug }
 import ./steps { close_and_forget, open_game, open_shift, set_aim, text_of, throw }
 
 with test_tabs
@@ -74,7 +74,7 @@ fn open_game_at(situation: Situation) -> BrowserTab {
   tab.click("Dig Ada's gold")
   tab.click("Dig Bo's ice")
   if situation == :about_to_throw { return tab }
-  throw(tab, Aim { lean: -60, power: 78 })
+  throw(tab, bos_ice_to_ada_with_all_dug)
   expect text_of(tab, "#go") == "Pick up the gold"
   tab
 }

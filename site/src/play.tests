@@ -1,10 +1,13 @@
 // What the browser keeps of a shift in progress.
 import random
 import test_tabs { BrowserTab, css, role, wait }
-import ./samples { feeble_toss, half_played }
+import ./samples { feeble_toss, half_played, shift_titled }
 import ./shifts
-import ./solutions { bos_ice_to_ada, daras_opal_to_cruz }
-import ./steps { drill, finish_flight, open_game, open_shift, text_of }
+import ./solutions {
+  adas_gold_to_bo, bos_ice_to_ada, bos_ice_to_ada_with_all_dug, daras_opal_to_cruz, solution_to,
+  under_cruz,
+}
+import ./steps { choose_shift, drill, finish_flight, open_game, open_shift, text_of }
 
 with test_tabs
 
@@ -51,10 +54,11 @@ test "starting over asks first after a throw that missed" {
 type Step = take_up(Int) | aim(Aim) | spin(Text) | throw
 
 // A shift's first known throws, among misses, stray aims and other sacks that the seed chooses.
-fn steps_for(number: Int, seed: u64) -> List<Step> {
+// Free play has none, so it borrows another shift's.
+fn steps_for(title: Str, seed: u64) -> List<Step> {
   var rng = random.new(seed), chosen = List<Step>()
-  is_free_play = shifts.all[number].is_free_play()
-  for move in solutions.all[if is_free_play { 2 } else { number }][..2] {
+  is_free_play = shift_titled(title).is_free_play()
+  for move in solution_to(if is_free_play { "Handle with care" } else { title }).moves[..2] {
     chosen.push(:take_up(0))
     if is_free_play { chosen.push(:spin("-0.{rng.below(6)}2")) }
     if rng.below(2) == 0 { chosen += [:aim(Aim { lean: 5, power: 12 }), :throw] }
@@ -84,10 +88,10 @@ fn take_step(tab: BrowserTab, step: Step) {
 
 test "a player who reloads after every step sees the same game as one who never does" {
   set_time_limit(240s)
-  number = each(1, 2, 8)
+  (title, seed) = each(("Hollow ground", 1), ("Handle with care", 2), ("Off duty", 8))
   (steady, reloaded) = (open_game(), open_game(browser: "other"))
-  for tab in [steady, reloaded] { tab.click(css("nav button:nth-child({number + 1})")) }
-  for step in steps_for(number, u64(number)) {
+  for tab in [steady, reloaded] { choose_shift(tab, title) }
+  for step in steps_for(title, u64(seed)) {
     reloaded.reload()
     expect text_of(reloaded, "aside, .viewpoints") == text_of(steady, "aside, .viewpoints")
     for tab in [steady, reloaded] { take_step(tab, step) }
@@ -106,9 +110,9 @@ test "a player who reloads after every step sees the same game as one who never 
 
 fn throw_last_sack_of_first_shift(tab: BrowserTab) {
   tab.click("Dig Bo's ice")
-  steps.throw(tab, solutions.all[0][0].aim)
+  steps.throw(tab, bos_ice_to_ada)
   tab.click("Dig Ada's gold")
-  steps.set_aim(tab, solutions.all[0][1].aim)
+  steps.set_aim(tab, adas_gold_to_bo)
   tab.click("Throw")
 }
 
@@ -194,7 +198,7 @@ test "of two tabs, the one last played is kept, even if the other's sack lands l
 test "with nothing left to dig, the hint after a reload is to take up a sack" {
   tab = open_game()
   for sack in ["Dig Ada's gold", "Dig Bo's ice"] { tab.click(sack) }
-  steps.throw(tab, solutions.after_digging_all[0][0].aim)
+  steps.throw(tab, bos_ice_to_ada_with_all_dug)
   tab.reload()
   expect text_of(tab, "#news") == "Tap a miner to take up their sack."
 }
@@ -224,7 +228,7 @@ test "the browser keeps exactly this text while aiming, during a flight and afte
   tab = open_shift("Lighten the load")
   tab.click("Dig out the opal")
   steps.throw(tab, feeble_toss)
-  drill(tab, solutions.under_cruz)
+  drill(tab, under_cruz)
   steps.set_aim(tab, daras_opal_to_cruz)
   aiming = `{"title":"Lighten the load","game":{"spin":-0.1,"sacks":[{"held":"dara"}],"throws":1,`
     + `"misses":1,"bores":[{"along":80,"across":-10}]},"miner":"dara","hand":{"holding":0},`

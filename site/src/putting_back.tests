@@ -2,7 +2,7 @@
 import test_tabs { BrowserTab, css }
 import ./aim { Aim }
 import ./samples { spot }
-import ./solutions
+import ./solutions { tunnel, under_cruz }
 import ./steps {
   drill, finish_flight, open_game, open_shift, place_circle, set_aim, text_of, throw,
 }
@@ -168,7 +168,7 @@ test "off duty, with all ten pockets dug and five bores, just the sacks with no 
   tab = open_shift("Off duty")
   tab.click("Show gravity")
   for number in 1..=10 { tab.click(css("#sacks button:nth-child({number})")) }
-  for bore in solutions.tunnel + [solutions.under_cruz] { drill(tab, bore) }
+  for bore in tunnel + [under_cruz] { drill(tab, bore) }
   for number in 1..=10 {
     tab.click(css("#sacks button:nth-child({number})"))
     tab.press("b")

@@ -1,7 +1,10 @@
 import test_tabs { BrowserTab, css, role }
 import ./aim { Aim }
 import ./samples { feeble_toss, spot }
-import ./solutions { adas_ice_to_eli, bos_ice_to_ada }
+import ./solutions {
+  adas_gold_round_to_bo, adas_gold_to_bo, adas_ice_to_eli, adas_opal_to_fen, bos_ice_to_ada,
+  bos_opal_to_ada, daras_opal_to_cruz, fens_deep_ice_to_ada, tunnel, under_cruz,
+}
 import ./steps { drill, open_game, open_shift, place_circle, set_aim, text_of, throw }
 
 with test_tabs
@@ -9,10 +12,10 @@ with test_tabs
 fn play_first_shift(tab: BrowserTab, misses: Int) {
   tab.click("Dig Bo's ice")
   for _ in 0..misses { throw(tab, feeble_toss) }
-  throw(tab, solutions.all[0][0].aim)
+  throw(tab, bos_ice_to_ada)
   tab.click("Dig Ada's gold")
   expect not tab.is_visible("Every order filled")
-  throw(tab, solutions.all[0][1].aim)
+  throw(tab, adas_gold_to_bo)
   expect tab.is_visible("Every order filled")
 }
 
@@ -39,7 +42,7 @@ test "the best result is kept, and the page reopens at the next shift" {
 test "one sack fills one of three like orders, and giving up then asks first" {
   tab = open_shift("Hollow ground")
   tab.click("Dig out the ice")
-  throw(tab, solutions.all[1][0].aim)
+  throw(tab, fens_deep_ice_to_ada)
   tab.click("Start over")
   tab.click("Cancel")
   expect text_of(tab, "#orders small") == "filled | under 5 m/s | under 5 m/s"
@@ -51,9 +54,9 @@ test "one sack fills one of three like orders, and giving up then asks first" {
 test "digging spoils a throw that was forecast to arrive" {
   tab = open_shift("Hollow ground")
   tab.click("Dig out the ice")
-  set_aim(tab, solutions.all[1][0].aim)
+  set_aim(tab, fens_deep_ice_to_ada)
   tab.click(css("#sacks button:nth-child(2)"))
-  throw(tab, solutions.all[1][0].aim)
+  throw(tab, fens_deep_ice_to_ada)
   expect text_of(tab, "#news").ends_with("A drone fetched it back.")
   expect text_of(tab, "#rock-left") == "92%"
 }
@@ -62,19 +65,19 @@ test "a sack is passed on by a miner who didn't order it" {
   set_time_limit(120s)
   tab = open_shift("Handle with care")
   tab.click("Dig Bo's opal")
-  set_aim(tab, solutions.all[2][0].aim)
+  set_aim(tab, bos_opal_to_ada)
   expect text_of(tab, "#forecast") == "The forecast ends after 50 min."
-  throw(tab, solutions.all[2][0].aim)
+  throw(tab, bos_opal_to_ada)
   expect text_of(tab, "#news") == "Ada caught it at 2.9 m/s. Now pass it on."
   expect tab.is_visible("Ada's view") and tab.is_visible("Ada has opal")
-  throw(tab, solutions.all[2][1].aim)
+  throw(tab, adas_opal_to_fen)
   expect text_of(tab, "#orders li") == "Opal for Fen filled | Opal for Cruz under 4 m/s"
 }
 
 test "a sack that's in the air when the shift changes never lands" {
   tab = open_game()
   tab.click("Dig Bo's ice")
-  set_aim(tab, solutions.all[0][0].aim)
+  set_aim(tab, bos_ice_to_ada)
   tab.click("Throw")
   tab.click("Hollow ground, 0 of 3 stars")
   tab.click(role(:button, "Give up"))
@@ -86,7 +89,7 @@ test "a sack that's in the air when the shift changes never lands" {
 test "a sack reaches the neighbor by going round the rock" {
   tab = open_shift("The long way round")
   tab.click("Dig out the gold")
-  throw(tab, solutions.all[4][0].aim)
+  throw(tab, adas_gold_round_to_bo)
   expect text_of(tab, "#news") == "The long way round! Bo caught it at 3.8 m/s. Order filled!"
 }
 
@@ -98,7 +101,7 @@ test "choosing another shift asks before a tunnel is lost, even after a reload" 
   tab = open_shift("Straight through")
   for sack in ["Dig Eli's gold", "Dig Ada's ice"] { tab.click(sack) }
   set_aim(tab, adas_ice_to_eli)
-  for bore in solutions.tunnel { drill(tab, bore) }
+  for bore in tunnel { drill(tab, bore) }
   kept = tab.stored(:local, "shift")
   tab.click("Lighten the load, 0 of 3 stars")
   expect question(tab) == "Your bores so far will be lost."
@@ -143,8 +146,8 @@ test "a finished shift is left without a question, though its bore is still ther
   (button, next) = each(("Start over", "Lighten the load"), ("Next shift", "Straight through"))
   tab = open_shift("Lighten the load")
   tab.click("Dig out the opal")
-  drill(tab, solutions.under_cruz)
-  throw(tab, solutions.all[6][0].aim)
+  drill(tab, under_cruz)
+  throw(tab, daras_opal_to_cruz)
   expect tab.is_visible("Every order filled") and tab.count(css("#bores li")) == 1
   tab.click(button)
   expect question(tab) == "" and text_of(tab, "h2, #rock-left") == "{next} | 100%"
@@ -208,7 +211,7 @@ test "starting over keeps the view, the current shift's button does nothing, and
   expect text_of(tab, "#throws, #rock-left") == "1 | 95%" and not tab.is_visible("Replay")
 
   tab.click("Dig Ada's gold")
-  set_aim(tab, Aim { lean: 20, power: 112 })
+  set_aim(tab, adas_gold_to_bo)
   for button in ["Throw", "Start over"] { tab.click(button) }
   expect test_tabs.becomes_true(20s, () => text_of(tab, ".result h2") == "Every order filled")
   expect question(tab) == "Your throws so far will be lost, with any orders that they filled."

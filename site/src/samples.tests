@@ -1,6 +1,24 @@
 // Values that the tests share, whether or not they open the page.
 import ./aim { Aim }
 import ./bore { Spot, Steps }
+import ./game { Game }
+import ./shifts { Shift, Site }
+
+pub fn shift_titled(title: Str) -> Shift {
+  shifts.all.first_where(shift => shift.title == title) else panic("there's no shift {title}")
+}
+
+// The number of the sack that's dug at this site.
+pub fn sack_from(game: Game, site: Site) -> Int {
+  game.shift.pockets.find_where(it => it.site == site) else panic("there's no ore at {site.name}")
+}
+
+// A shift in which just these pockets have been dug, in this order.
+pub fn new_game(title: Str, dug: [Site] = []) -> Game {
+  var game = Game(shift_titled(title))
+  for site in dug { game.dig(sack_from(game, site)) }
+  game
+}
 
 // The weakest throw. It always misses, and its forecast stays inside the thrower's ring.
 pub const feeble_toss = Aim { lean: 0, power: 10 }

@@ -1,6 +1,5 @@
 // These read pixels back from both pictures.
 import test_tabs { css, wait }
-import ./aim { Aim }
 import ./crew { Miner, Stance }
 import ./game { Game }
 import ./paint/gravity
@@ -10,7 +9,7 @@ import ./pictures {
 import ./plane { direction, vector }
 import ./samples { feeble_toss }
 import ./shifts
-import ./solutions { bos_ice_to_ada }
+import ./solutions { adas_gold_round_to_bo, bos_ice_to_ada, bos_opal_to_ada, fens_deep_ice_to_ada }
 import ./steps { finish_flight, open_game, open_shift, set_aim, text_of, throw }
 
 with test_tabs
@@ -66,7 +65,7 @@ test "the sky shows through a hollow once it's dug, and nowhere else" {
 test "a replay fills no second order, and isn't offered once the rock has changed" {
   tab = open_shift("Hollow ground")
   tab.click("Dig out the ice")
-  throw(tab, Aim { lean: 20, power: 102 })
+  throw(tab, fens_deep_ice_to_ada)
   tab.click("Swap the views")
   tab.click("Replay")
   expect text_of(tab, "#go") == "In flight…"
@@ -129,7 +128,7 @@ test "the landing is hidden until a miss has lengthened the forecast" {
   tab = open_still_game()
   tab.click("Handle with care, 0 of 3 stars")
   tab.click("Dig Bo's opal")
-  aim = Aim { lean: -54, power: 78 }
+  aim = bos_opal_to_ada
   var game = Game(shifts.all[2])
   game.dig(0)
   landing = game.forecast(0, aim)?.landing() else panic("Bo has the sack")
@@ -160,7 +159,7 @@ test "both pictures pull back for a high throw on a backspin, and agree on its l
   tab = open_still_game()
   tab.click("The long way round, 0 of 3 stars")
   tab.click("Dig Ada's gold")
-  aim = Aim { lean: 0, power: 82 }
+  aim = adas_gold_round_to_bo
   var game = Game(shifts.all[4])
   game.dig(0)
   flight = game.forecast(0, aim) else panic("Ada has the sack")

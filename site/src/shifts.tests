@@ -2,18 +2,18 @@ import ./aim { Aim }
 import ./flight { Throw, fly }
 import ./game { Game }
 import ./rock { Rock }
-import ./samples { spot }
-import ./solutions
+import ./samples { new_game, sack_from, spot }
+import ./solutions { prepare, solution_to }
 
 test "every shift that has orders can be finished within its par" {
-  number = each(0..all.size)
-  if all[number].is_free_play() { return }
-  var game = Game(all[number])
-  solutions.prepare(edit game)
-  for move in solutions.all[number] {
+  shift = each(all)
+  if shift.is_free_play() { return }
+  var game = Game(shift)
+  prepare(edit game)
+  for move in solution_to(shift.title).moves {
     expect not game.is_finished()
-    game.dig(move.sack)
-    game.throw(move.sack, move.aim)
+    game.dig(sack_from(game, move.site))
+    game.throw(sack_from(game, move.site), move.aim)
     game.land()
   }
 
@@ -21,14 +21,14 @@ test "every shift that has orders can be finished within its par" {
 }
 
 test "a player who digs every pocket first can still finish within par" {
-  number = each(0..all.size)
-  if all[number].is_free_play() { return }
-  var game = Game(all[number])
+  shift = each(all)
+  if shift.is_free_play() { return }
+  var game = Game(shift)
   for sack in reverse 0..game.sacks.size { game.dig(sack) }
   expect game.rock.hollows.size == game.shift.pockets.size
-  solutions.prepare(edit game)
-  for move in solutions.after_digging_all[number] {
-    game.throw(move.sack, move.aim)
+  prepare(edit game)
+  for move in solution_to(shift.title).after_digging_all {
+    game.throw(sack_from(game, move.site), move.aim)
     game.land()
   }
 
@@ -36,9 +36,9 @@ test "a player who digs every pocket first can still finish within par" {
 }
 
 // Who throws to whom, when each of a shift's known passes is tried with this ore over this rock.
-fn catches_over(rock: Rock, number: Int, ore: Ore) -> List<(Miner, Miner)> {
-  Shift { spin, crew, .. } = all[number]
-  solutions.passes[number].filter_map(pass => {
+fn catches_over(rock: Rock, shift: Shift, ore: Ore) -> List<(Miner, Miner)> {
+  Shift { spin, crew, .. } = shift
+  solution_to(shift.title).passes.filter_map(pass => {
     throw = Throw { thrower: pass.thrower, aim: pass.aim, safe_speed: ore.safe_speed, spin, crew }
     if fly(rock, throw).ending is :caught(catcher) { (pass.thrower, catcher) } else { none }
   })
@@ -59,8 +59,7 @@ fn senders_to(goal: Miner, catches: [(Miner, Miner)]) -> Set<Miner> {
 // The order of digging makes no difference to the rock, so this covers every order.
 test "whatever has been dug and whoever holds a sack, it can reach each miner who ordered it" {
   set_time_limit(120s)
-  number = each(0..all.size)
-  shift = all[number]
+  shift = each(all)
   if shift.is_free_play() or shift.max_bores > 0 { return }
   var dug = List<Pocket>()
   for pocket in shift.pockets {
@@ -69,7 +68,7 @@ test "whatever has been dug and whoever holds a sack, it can reach each miner wh
 
   rock = Rock(dug.map(pocket => pocket.site.hollow()))
   for ore in Set.of(dug.map(pocket => pocket.ore)) {
-    catches = catches_over(rock, number, ore)
+    catches = catches_over(rock, shift, ore)
     for order in shift.orders.filter(it => it.ore == ore) {
       expect senders_to(order.miner, catches) == Set.of(shift.crew)
     }
@@ -91,9 +90,9 @@ test "whatever has been done on a shift with a drill, it can still be finished" 
   attempts: List<Attempt>,
 ) {
   set_time_limit(120s)
-  number = each(6, 7)
-  var game = Game(all[number])
-  moves = solutions.all[number]
+  title = each("Lighten the load", "Straight through")
+  var game = new_game(title)
+  moves = solution_to(title).moves
   for attempt in attempts {
     match attempt {
       :dig(is_last) => game.dig(if is_last { moves.size - 1 } else { 0 })
@@ -102,9 +101,9 @@ test "whatever has been done on a shift with a drill, it can still be finished" 
       :fill_in(bore) => game.fill_in(Int(bore) % 5)
       :toss(is_last, aim) => game.throw(if is_last { moves.size - 1 } else { 0 }, aim)
       :win(is_last) => {
-        solutions.prepare(edit game)
+        prepare(edit game)
         move = moves[if is_last { moves.size - 1 } else { 0 }]
-        game.throw(move.sack, move.aim)
+        game.throw(sack_from(game, move.site), move.aim)
       }
     }
 
@@ -112,9 +111,9 @@ test "whatever has been done on a shift with a drill, it can still be finished" 
   }
 
   for _ in 0..game.shift.max_bores { game.fill_in(0) }
-  solutions.prepare(edit game)
+  prepare(edit game)
   for move in moves {
-    game.throw(move.sack, move.aim)
+    game.throw(sack_from(game, move.site), move.aim)
     game.land()
   }
 

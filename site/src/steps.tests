@@ -11,9 +11,11 @@ pub fn open_game(browser: Str = "tab") -> BrowserTab {
   tab
 }
 
+pub fn choose_shift(tab: BrowserTab, title: Str) { tab.click(css("nav [data-tip='{title}']")) }
+
 pub fn open_shift(title: Str) -> BrowserTab {
   tab = open_game()
-  tab.click(css("nav [data-tip='{title}']"))
+  choose_shift(tab, title)
   tab
 }
 

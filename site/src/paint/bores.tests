@@ -8,7 +8,7 @@ import ../plane { direction, vector }
 import ../rock { Rock }
 import ../samples { spot }
 import ../shifts
-import ../solutions { adas_ice_to_eli, daras_opal_to_cruz, tunnel, under_cruz }
+import ../solutions { adas_ice_to_eli, daras_opal_to_cruz, prepare, tunnel, under_cruz }
 import ../steps { drill, finish_flight, place_circle, set_aim, slide_circle_to, text_of, throw }
 import ../tags { arrange_numbers }
 import ./gravity
@@ -96,7 +96,7 @@ test "in both pictures, a tunnel is open, a sack goes through it, and filling in
   for sack in ["Dig Eli's gold", "Dig Ada's ice"] { tab.click(sack) }
   for bore in tunnel { drill(tab, bore) }
   var game = Game(shifts.all[7])
-  solutions.prepare(edit game)
+  prepare(edit game)
   aim = adas_ice_to_eli
   flight = game.forecast(0, aim) else panic("Ada has the sack")
 

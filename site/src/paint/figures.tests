@@ -6,6 +6,7 @@ import ../game { Game }
 import ../pictures { Sight, first_flight, first_spin, open_aimed_game, open_still_game, sharpen }
 import ../samples { feeble_toss }
 import ../shifts
+import ../solutions { bos_ice_to_ada_with_all_dug, bos_opal_to_ada_with_all_dug }
 import ../steps { finish_flight, set_aim, text_of, throw }
 
 with test_tabs
@@ -65,7 +66,7 @@ test "wherever a sack has ended up, its replay takes it out of view there, and n
 
   // It's fetched back to a miner who has another, passed on, or delivered.
   (number, aim) =
-    each((1, feeble_toss), (2, Aim { lean: -56, power: 76 }), (0, Aim { lean: -60, power: 78 }))
+    each((1, feeble_toss), (2, bos_opal_to_ada_with_all_dug), (0, bos_ice_to_ada_with_all_dug))
   var game = Game(shifts.all[number])
   tab = open_still_game()
   tab.click(css("nav button:nth-child({number + 1})"))
