@@ -151,6 +151,10 @@ def expect(what, seen, right):
         failures.append(f"{what}: {seen}, and not {right}")
 
 
+def shift_button(title):
+    return f'nav [data-tip="{title}"]'
+
+
 def throw(tab, lean, power):
     for slider, value in [("angle", lean), ("speed", power)]:
         tab.run(f"""document.getElementById('{slider}').value = {value}
@@ -161,10 +165,11 @@ def throw(tab, lean, power):
 
 
 def check_a_result_of_one_star(tab):
+    bos_ice_to_ada, adas_gold_to_bo, feeble_toss = (-62, 76), (20, 112), (0, 10)
     tab.click("#go")
-    throw(tab, -62, 76)
+    throw(tab, *bos_ice_to_ada)
     tab.click("#go")
-    for lean, power in [(0, 10)] * 3 + [(20, 112)]:
+    for lean, power in [feeble_toss] * 3 + [adas_gold_to_bo]:
         throw(tab, lean, power)
     expect("The result", tab.run("document.querySelector('.result p').innerText"),
            "5 throws. Your best is 5.")
@@ -180,16 +185,17 @@ def check_every_count_of_stars(tab):
     tab.run(f"localStorage.setItem('progress', {json.dumps({'fewest_throws': best})!r})")
     tab.run("window.isOld = true; location.reload()")
     tab.wait_until("!window.isOld && !!document.querySelector('nav')")
-    tab.click("nav button:nth-child(2)")
+    tab.click(shift_button("Hollow ground"))
     for theme in THEMES:
         tab.set_theme(*theme)
-        seen = stars(tab, "nav button:nth-child(-n + 4)")
-        expect(f"{theme} The first four shifts", seen, "★★★" + "★★☆" + "★☆☆" + "☆☆☆")
+        for title, right in [("First toss", "★★★"), ("Hollow ground", "★★☆"),
+                             ("Handle with care", "★☆☆"), ("Backspin", "☆☆☆")]:
+            expect(f"{theme} {title}", stars(tab, shift_button(title)), right)
 
 
 def check_every_choice(tab):
     """Whichever of a group is chosen has to be marked, and both have to be readable."""
-    tab.click("nav button:nth-child(1)")
+    tab.click(shift_button("First toss"))
     for group in ["nav", ".viewpoints", "#sacks"]:
         first, second = (f"{group} button:nth-child({number})" for number in (1, 2))
         for theme in THEMES:

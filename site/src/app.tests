@@ -1,7 +1,8 @@
 import test_tabs { BrowserTab, css, open_tab }
+import ./samples { titles_with_no_drill }
 import ./shifts
 import ./solutions { daras_opal_to_cruz, under_cruz }
-import ./steps { open_game, open_shift, place_circle, throw }
+import ./steps { choose_shift, open_game, open_shift, place_circle, throw }
 
 with test_tabs
 
@@ -40,7 +41,7 @@ test "the help lists the keys, which do nothing while it's open" {
 test "on a phone, the picture and the Throw button fit on the screen together" {
   tab = open_tab("/")
   tab.resize(360, 720)
-  tab.click(css("nav button:nth-child(6)"))
+  choose_shift(tab, "Last freighter out")
   expect not tab.overflows_horizontally(css("html"))
   button = tab.bounding_box(css("#go"))
   expect button.y + button.height <= 720.0 and tab.bounding_box(css("#large")).height >= 360.0
@@ -49,7 +50,7 @@ test "on a phone, the picture and the Throw button fit on the screen together" {
 test "in a short window, a sack that's tabbed to isn't hidden behind the controls" {
   tab = open_tab("/")
   tab.resize(1280, 600)
-  tab.click(css("nav button:nth-child(6)"))
+  choose_shift(tab, "Last freighter out")
   tab.press_in("Dig Bo's ice", "tab")
   expect tab.is_focused("Dig Ada's opal")
   expect not tab.bounding_box("Dig Ada's opal").overlaps(tab.bounding_box(css(".controls")))
@@ -61,7 +62,7 @@ test "in any window, whatever Tab reaches in the panel can be seen" {
   tab = open_tab("/")
   tab.set_frame_rate(1)
   tab.resize(width, height)
-  tab.click(css("nav button:nth-child({each(6, 9)})"))
+  choose_shift(tab, each("Last freighter out", "Off duty"))
   tab.press("t")
   tab.focus("Swap the views")
   for _ in 0..tab.count(css("aside button, aside input")) {
@@ -96,16 +97,16 @@ test "at 390 by 800, the figures, the title and every shift's buttons are in vie
   set_time_limit(180s)
   tab = open_game()
   tab.resize(390, 800)
-  for number, shift in shifts.all {
-    tab.click(css("nav button:nth-child({number + 1})"))
+  for shift in shifts.all {
+    choose_shift(tab, shift.title)
     tab.press("t")
     expect_in_view(tab, "nav button", 9)
     expect_in_view(tab, "dd", if shift.is_free_play() { 2 } else { 3 })
-    if number >= 6 { expect_in_view(tab, "#drill", 1) }
+    if not titles_with_no_drill.has(shift.title) { expect_in_view(tab, "#drill", 1) }
     expect_in_view(tab, "#put-back, #go, h2", 3)
   }
 
-  tab.click("Lighten the load, 0 of 3 stars")
+  choose_shift(tab, "Lighten the load")
   tab.press("t")
   place_circle(tab, under_cruz)
   expect_in_view(tab, "dd, .buttons button", 5)

@@ -1,6 +1,6 @@
 import ./flight { Ending, Sample }
 import ./plane { Vector, origin, vector }
-import ./samples { feeble_toss, new_game, sack_from, shift_titled, spot }
+import ./samples { feeble_toss, new_game, sack_from, shift_titled, spot, titles_with_no_drill }
 import ./shifts { Site }
 import ./solutions { bos_opal_to_ada, fens_deep_ice_to_ada, prepare, solution_to }
 
@@ -14,26 +14,26 @@ fn play(edit game: Game, sack: Int, aim: Aim) {
 }
 
 test "one sack fills one of three identical orders, and can't be thrown again" {
-  var game = Game(shifts.all[1])
+  var game = new_game("Hollow ground")
   for _ in 0..2 { play(edit game, 0, fens_deep_ice_to_ada) }
   expect game.sacks == [:delivered(0), :buried, :buried]
   expect game.open_orders().size == 2 and game.throws == 1 and game.rock.hollows.size == 1
 }
 
 test "a throw that worked misses once another hollow has been dug" {
-  var game = Game(shifts.all[1])
+  var game = new_game("Hollow ground")
   for sack in 0..2 { play(edit game, sack, fens_deep_ice_to_ada) }
   expect game.sacks == [:delivered(0), :held(:fen), :buried]
 }
 
 test "a miner keeps a sack that they didn't order" {
-  var game = Game(shifts.all[2])
+  var game = new_game("Handle with care")
   play(edit game, 0, bos_opal_to_ada)
   expect game.holder_of(0) == :ada and game.open_orders().size == 2
 }
 
 test "nobody digs or throws while a sack is in the air" {
-  var game = Game(shifts.all[1])
+  var game = new_game("Hollow ground")
   for sack in 0..2 { game.dig(sack) }
   for sack in 0..2 { game.throw(sack, feeble_toss) }
   game.dig(2)
@@ -41,7 +41,7 @@ test "nobody digs or throws while a sack is in the air" {
 }
 
 test "each miss lengthens the forecast, until an order is filled" {
-  var game = Game(shifts.all[1])
+  var game = new_game("Hollow ground")
   for _ in 0..2 { play(edit game, 0, feeble_toss) }
   expect game.forecast_time() == 9.0
   play(edit game, 0, fens_deep_ice_to_ada)
@@ -49,7 +49,7 @@ test "each miss lengthens the forecast, until an order is filled" {
 }
 
 test "a miner who is off the shift lets by a sack that they could have caught" {
-  var game = Game(shifts.all[0])
+  var game = new_game("First toss")
   game.dig(1)
   flight = game.forecast(1, Aim { lean: -90, power: 50 }) else panic("Ada has the sack")
   expect fly(game.rock, Throw { ..flight.throw, crew: Miner.all }).ending == :caught(:fen)
@@ -59,7 +59,7 @@ test "a miner who is off the shift lets by a sack that they could have caught" {
 test "a sack that's passed on and then missed goes back to its thrower, and not its digger" {
   (aim, ending) =
     each((feeble_toss, Ending.crashed), (Aim { lean: -60, power: 180 }, Ending.adrift))
-  var game = Game(shifts.all[2])
+  var game = new_game("Handle with care")
   play(edit game, 0, bos_opal_to_ada)
   expect game.shift.pockets[0].site.miner == :bo and game.forecast(0, aim)?.ending == ending
   play(edit game, 0, aim)
@@ -67,13 +67,13 @@ test "a sack that's passed on and then missed goes back to its thrower, and not 
 }
 
 test "a sack that enters a ring just under its safe speed is caught before it speeds up" {
-  var game = Game(shifts.all[0])
+  var game = new_game("First toss")
   play(edit game, 0, Aim { lean: -75, power: 82 })
   expect game.sacks == [:delivered(0), :buried]
 }
 
 test "a sack that hits the thin lip of a hollow crashes, and isn't caught beyond it" {
-  var game = Game(shifts.all[3])
+  var game = new_game("Backspin")
   for sack in 0..2 { game.dig(sack) }
   expect game.forecast(1, Aim { lean: -19, power: 84 })?.ending == :crashed
 }
@@ -181,7 +181,7 @@ test "a snapshot that breaks a rule is refused" {
     misses: 1,
   }
 
-  expect Game.restore(shifts.all[1], sound)?.rock.hollows.size == 2
+  expect Game.restore(shift_titled("Hollow ground"), sound)?.rock.hollows.size == 2
   broken = each(
     Snapshot { ..sound, spin: 0.44 },
     Snapshot { ..sound, throws: 1 },
@@ -194,36 +194,34 @@ test "a snapshot that breaks a rule is refused" {
     Snapshot { ..sound, sacks: [:held(:bo), :buried, :buried] },
     Snapshot { ..sound, sacks: [:held(:ada), :buried, :buried] },
   )
-  expect Game.restore(shifts.all[1], broken) is none
+  expect Game.restore(shift_titled("Hollow ground"), broken) is none
 }
 
 test "ice can't have filled an order for gold, and free play can't spin past its slider" {
-  first = Game(shifts.all[0]).snapshot()
+  first = new_game("First toss").snapshot()
   for order in 0..2 {
     snapshot = Snapshot { ..first, sacks: [:delivered(order), :buried], throws: 1 }
-    expect (Game.restore(shifts.all[0], snapshot) is none) == (order == 1)
+    expect (Game.restore(shift_titled("First toss"), snapshot) is none) == (order == 1)
   }
 
-  free = Game(shifts.all[8]).snapshot()
+  free = new_game("Off duty").snapshot()
   for spin in [-0.68, 0.68, F64.nan()] {
-    expect Game.restore(shifts.all[8], Snapshot { ..free, spin }) is none
+    expect Game.restore(shift_titled("Off duty"), Snapshot { ..free, spin }) is none
   }
 }
 
-fn off_duty() -> Game { Game(shifts.all[8]) }
-
 test "a bore takes rock but gives no sack, and filling it in puts the rock back" {
-  var game = off_duty()
+  var game = new_game("Off duty")
   game.drill(spot(5, 25))
   expect game.rock.share_left().is_near(0.97, 0.005) and game.bores_left() == 4
   expect not game.rock.is_solid_at(vector(0.5, 1.26)) and game.rock.is_solid_at(vector(0.5, 1.24))
-  expect game.sacks == off_duty().sacks
+  expect game.sacks == new_game("Off duty").sacks
   game.fill_in(0)
-  expect game == off_duty()
+  expect game == new_game("Off duty")
 }
 
 test "filling in a bore leaves the hollows that it overlapped" {
-  var game = off_duty()
+  var game = new_game("Off duty")
   game.dig(Int(Site.eli_deep))
   for place in [spot(0, 5), spot(0, 15)] { game.drill(place) }
   game.fill_in(0)
@@ -234,7 +232,7 @@ test "filling in a bore leaves the hollows that it overlapped" {
 }
 
 test "the newest hollow is the last, so that its rim is painted over the others" {
-  var game = off_duty()
+  var game = new_game("Off duty")
   game.dig(Int(Site.eli_deep))
   game.drill(spot(0, 15))
   game.dig(Int(Site.ada_deep))
@@ -242,7 +240,7 @@ test "the newest hollow is the last, so that its rim is painted over the others"
 }
 
 test "nobody drills or fills in while a sack is in the air, and neither changes the forecast" {
-  var game = off_duty()
+  var game = new_game("Off duty")
   game.drill(spot(5, 25))
   game.dig(0)
   game.throw(0, feeble_toss)
@@ -257,7 +255,7 @@ test "nobody drills or fills in while a sack is in the air, and neither changes 
   expect (game.throws, game.forecast_time(), game.bores.size) == (1, 43.0, 1)
 }
 
-expect shifts.all[..6].all(shift => Game(shift).bores_left() == 0)
+expect titles_with_no_drill.all(title => new_game(title).bores_left() == 0)
 
 // These spots are a kilometer apart, so that most are on the rock and many overlap.
 type KmAlong = Int where -10 <= it <= 10
@@ -284,7 +282,8 @@ test "whatever is dug, put back, drilled and filled in, the rock is what a plain
   aim: Aim,
 ) {
   set_time_limit(120s)
-  var game = off_duty(), buried = Site.all.filter(it => not first_dug.has(it) and it != :ada_deep)
+  var game = new_game("Off duty")
+  var buried = Site.all.filter(it => not first_dug.has(it) and it != :ada_deep)
   var bores = List<Vector>()
   for site in first_dug + [:ada_deep] { game.dig(Int(site)) }
   for step in work {
@@ -329,7 +328,7 @@ test "whatever is dug, put back, drilled and filled in, the rock is what a plain
 }
 
 test "a sack that's put back leaves the rock as if it had never been dug" {
-  var game = Game(shifts.all[each(0..shifts.all.size)])
+  var game = Game(each(shifts.all))
   untouched = copy game
   for sack in 0..game.sacks.size { game.dig(sack) }
   for sack in 0..game.sacks.size { game.put_back(sack) }
@@ -337,7 +336,7 @@ test "a sack that's put back leaves the rock as if it had never been dug" {
 }
 
 test "a sack that's buried, delivered or not there can't be put back, nor any during a flight" {
-  var game = Game(shifts.all[1])
+  var game = new_game("Hollow ground")
   play(edit game, 0, fens_deep_ice_to_ada)
   game.dig(1)
   landed = copy game
@@ -352,7 +351,7 @@ test "a sack that's buried, delivered or not there can't be put back, nor any du
 }
 
 test "a sack that's been passed on can only be put back once it's been passed back" {
-  var game = Game(shifts.all[2])
+  var game = new_game("Handle with care")
   play(edit game, 0, Aim { lean: -70, power: 90 })
   game.put_back(0)
   expect game.sacks == [:held(:ada), :buried] and game.hindrance_to(0) == :dug_by(:bo)
@@ -363,7 +362,7 @@ test "a sack that's been passed on can only be put back once it's been passed ba
 
 test "a sack isn't put back while a bore overlaps its pocket, and one step further off is clear" {
   // The opal is 1.5 km in radius, so a bore's center has to be 2.75 km from (4.1, -2.6).
-  var game = Game(shifts.all[6])
+  var game = new_game("Lighten the load")
   game.dig(0)
   for place in [spot(69, -26), spot(68, -26)] { game.drill(place) }
   drilled = copy game
@@ -382,7 +381,7 @@ test "a sack that's put back and dug straight out again leaves every throw flyin
   aim: Aim,
 ) {
   set_time_limit(120s)
-  var game = off_duty()
+  var game = new_game("Off duty")
   for site in [again] + dug + [thrown] { game.dig(Int(site)) }
   for (x, y) in places { game.drill(spot(10 * x, 10 * y)) }
   before = game.forecast(Int(thrown), aim) else panic("it has been dug")

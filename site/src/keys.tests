@@ -1,5 +1,6 @@
 import test_tabs { BrowserTab, css, role, wait }
-import ./steps { open_game, open_shift, text_of }
+import ./samples { titles_with_no_drill }
+import ./steps { choose_shift, open_game, open_shift, text_of }
 
 with test_tabs
 
@@ -63,8 +64,8 @@ test "each arrow key moves the slider that has the focus by one step, and no oth
 test "the six shifts with no drill have no button for it, and D does nothing" {
   set_time_limit(120s)
   tab = open_game()
-  for number in 1..=6 {
-    tab.click(css("nav button:nth-child({number})"))
+  for title in titles_with_no_drill {
+    choose_shift(tab, title)
     tab.press("t")
     before = text_of(tab, ".stage, aside")
     tab.press("d")

@@ -4,10 +4,9 @@ import ./aim { Aim }
 import ./camera { Attitude, Viewpoint }
 import ./crew { Miner }
 import ./flight { Flight }
-import ./game { Game }
 import ./plane { Vector, vector }
-import ./shifts
-import ./steps { set_aim }
+import ./samples { new_game }
+import ./steps { choose_shift, set_aim }
 
 pub const first_spin = 0.38
 
@@ -23,9 +22,15 @@ pub fn open_still_game() -> BrowserTab {
   tab
 }
 
+pub fn open_still_shift(title: Str) -> BrowserTab {
+  tab = open_still_game()
+  choose_shift(tab, title)
+  tab
+}
+
 // How Bo's ice flies on the first shift.
 pub fn first_flight(aim: Aim) -> Flight {
-  var game = Game(shifts.all[0])
+  var game = new_game("First toss")
   game.dig(0)
   game.forecast(0, aim) else panic("Bo has the sack")
 }

@@ -1,8 +1,7 @@
 // What the browser keeps of a shift in progress.
 import random
 import test_tabs { BrowserTab, css, role, wait }
-import ./samples { feeble_toss, half_played, shift_titled }
-import ./shifts
+import ./samples { feeble_toss, half_played, shift_titled, titles_with_no_drill }
 import ./solutions {
   adas_gold_to_bo, bos_ice_to_ada, bos_ice_to_ada_with_all_dug, daras_opal_to_cruz, solution_to,
   under_cruz,
@@ -152,7 +151,7 @@ test "best results from before shifts were kept still load" {
 
 test "with results for the first six shifts, the page opens at the first one with a drill" {
   tab = open_game()
-  results = shifts.all[..6].map(shift => `"` + shift.title + `":9`).join(",")
+  results = titles_with_no_drill.map(title => `"` + title + `":9`).join(",")
   tab.store(:local, "progress", `{"fewest_throws":{` + results + "}}")
   tab.reload()
   expect text_of(tab, "h2, dd") == "Lighten the load | 0 | 2 | 100%"

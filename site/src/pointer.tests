@@ -1,10 +1,12 @@
 import test_tabs { BrowserTab, css, wait }
 import ./crew { Miner }
-import ./pictures { Sight, open_still_game }
+import ./pictures { Sight, open_still_game, open_still_shift }
 import ./plane
 import ./samples { feeble_toss }
 import ./shifts { Site }
-import ./steps { Tool, first_camera, open_game, open_shift, point_at, set_aim, tap_at, text_of }
+import ./steps {
+  Tool, choose_shift, first_camera, open_game, open_shift, point_at, set_aim, tap_at, text_of,
+}
 
 with test_tabs
 
@@ -25,8 +27,7 @@ test "a click on ore digs it out, but a click on plain rock or a drag from the o
 }
 
 test "clicks on a miner who has three sacks take up each in turn" {
-  tab = open_still_game()
-  tab.click("Off duty")
+  tab = open_still_shift("Off duty")
   ores = ["ice", "opal", "gold"]
   for ore in ores { tab.click("Dig Fen's {ore}") }
   set_aim(tab, feeble_toss)
@@ -123,7 +124,7 @@ test "in either view, a tap or a drag places the circle, and neither digs nor ai
   is_from_space = each(false, true)
   if is_from_space { tab.press("v") }
   wait(3s)
-  tab.click("Straight through, 0 of 3 stars")
+  choose_shift(tab, "Straight through")
   tab.click("Dig Ada's ice")
   wait(3s)  // The camera has to settle.
 
@@ -237,7 +238,7 @@ fn open_off_duty(is_from_space: Bool) -> BrowserTab {
   tab.resize(390, 800)
   if is_from_space { tab.press("v") }
   settle(tab)
-  tab.click("Off duty")
+  choose_shift(tab, "Off duty")
   tab
 }
 

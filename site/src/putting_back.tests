@@ -2,9 +2,10 @@
 import test_tabs { BrowserTab, css }
 import ./aim { Aim }
 import ./samples { spot }
+import ./shifts
 import ./solutions { tunnel, under_cruz }
 import ./steps {
-  drill, finish_flight, open_game, open_shift, place_circle, set_aim, text_of, throw,
+  choose_shift, drill, finish_flight, open_game, open_shift, place_circle, set_aim, text_of, throw,
 }
 
 with test_tabs
@@ -154,8 +155,8 @@ test "nothing is put back while a bore is being placed, or by a double click on 
 test "in every shift, a double click on Put back puts one sack back and does no more" {
   set_time_limit(120s)
   tab = open_game()
-  for number in 1..=9 {
-    tab.click(css("nav button:nth-child({number})"))
+  for shift in shifts.all {
+    choose_shift(tab, shift.title)
     fresh = text_of(tab, ".stage, aside")
     tab.press("t")
     tab.double_click("Put back")

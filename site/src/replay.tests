@@ -2,9 +2,9 @@
 import test_tabs { BrowserTab, role, wait }
 import ./aim { Aim }
 import ./flight { Flight }
-import ./game { Game }
-import ./pictures { Sight, is_white, open_still_game, sharpen }
-import ./samples { feeble_toss, spot }
+import ./game
+import ./pictures { Sight, is_white, open_still_shift, sharpen }
+import ./samples { feeble_toss, new_game, spot }
 import ./shifts { Site }
 import ./steps { drill, set_aim, text_of, throw }
 
@@ -16,14 +16,13 @@ const hint = "Drag anywhere to aim. Drill takes away rock, to weaken the pull or
 
 // How Ada's gold flies off duty, once these pockets have been dug.
 fn flight_of_gold(dug: [Site]) -> Flight {
-  var game = Game(shifts.all[8])
+  var game = new_game("Off duty")
   for site in dug { game.dig(Int(site)) }
   game.forecast(Int(Site.ada_deep), straight_up) else panic("Ada has the sack")
 }
 
 fn open_after_gold_crashed() -> BrowserTab {
-  tab = open_still_game()
-  tab.click("Off duty")
+  tab = open_still_shift("Off duty")
   tab.click("Dig Ada's gold")
   throw(tab, straight_up)
   expect text_of(tab, "#news") == report_of_crash and tab.is_visible("Replay")

@@ -1,11 +1,13 @@
 import test_tabs { BrowserTab, css, role }
 import ./aim { Aim }
-import ./samples { feeble_toss, spot }
+import ./samples { feeble_toss, spot, titles_with_no_drill }
 import ./solutions {
   adas_gold_round_to_bo, adas_gold_to_bo, adas_ice_to_eli, adas_opal_to_fen, bos_ice_to_ada,
   bos_opal_to_ada, daras_opal_to_cruz, fens_deep_ice_to_ada, tunnel, under_cruz,
 }
-import ./steps { drill, open_game, open_shift, place_circle, set_aim, text_of, throw }
+import ./steps {
+  choose_shift, drill, open_game, open_shift, place_circle, set_aim, shift_button, text_of, throw,
+}
 
 with test_tabs
 
@@ -17,6 +19,18 @@ fn play_first_shift(tab: BrowserTab, misses: Int) {
   expect not tab.is_visible("Every order filled")
   throw(tab, adas_gold_to_bo)
   expect tab.is_visible("Every order filled")
+}
+
+test "the row has every shift in order, each with its title and its stars" {
+  tab = open_game()
+  titles = titles_with_no_drill + ["Lighten the load", "Straight through"]
+  for i, title in titles {
+    button = css("nav button:nth-child({i + 1})", text: "{i + 1}")
+    expect tab.name_of(button) == "{title}, 0 of 3 stars"
+  }
+
+  expect tab.name_of(css("nav button:last-child")) == "Off duty"
+  expect tab.count(css("nav button")) == 9
 }
 
 test "the best result is kept, and the page reopens at the next shift" {
@@ -79,7 +93,7 @@ test "a sack that's in the air when the shift changes never lands" {
   tab.click("Dig Bo's ice")
   set_aim(tab, bos_ice_to_ada)
   tab.click("Throw")
-  tab.click("Hollow ground, 0 of 3 stars")
+  choose_shift(tab, "Hollow ground")
   tab.click(role(:button, "Give up"))
   test_tabs.wait(4s)
   expect text_of(tab, "aside dd") == "0 | 4 | 100%" and tab.count(css("#orders .done")) == 0
@@ -103,7 +117,7 @@ test "choosing another shift asks before a tunnel is lost, even after a reload" 
   set_aim(tab, adas_ice_to_eli)
   for bore in tunnel { drill(tab, bore) }
   kept = tab.stored(:local, "shift")
-  tab.click("Lighten the load, 0 of 3 stars")
+  choose_shift(tab, "Lighten the load")
   expect question(tab) == "Your bores so far will be lost."
   tab.click("Cancel")
   expect text_of(tab, "#rock-left, #forecast, #drill")
@@ -111,7 +125,7 @@ test "choosing another shift asks before a tunnel is lost, even after a reload" 
   expect tab.stored(:local, "shift") == kept
 
   tab.reload()
-  tab.click("Lighten the load, 0 of 3 stars")
+  choose_shift(tab, "Lighten the load")
   tab.click(role(:button, "Give up"))
   expect text_of(tab, "h2, #rock-left") == "Lighten the load | 100%"
 }
@@ -164,13 +178,13 @@ test "either way out of a shift asks just when it should, and names what would b
   if has_bore { drill(tab, spot(5, 25)) }
   place_circle(tab, spot(-30, 8))
   if not has_bore and not (has_thrown and title != "Off duty") {
-    tab.click("Backspin, 0 of 3 stars")
+    choose_shift(tab, "Backspin")
     expect question(tab) == "" and text_of(tab, "h2") == "Backspin"
     return
   }
 
   before = (text_of(tab, ".stage, aside"), tab.stored(:local, "shift"))
-  for button in ["Start over", "Backspin, 0 of 3 stars"] {
+  for button in ["Start over", shift_button("Backspin")] {
     tab.click(button)
     expect question(tab).contains("bores") == has_bore
     expect question(tab).contains("throws") == has_thrown
@@ -203,7 +217,7 @@ test "starting over keeps the view, the current shift's button does nothing, and
   set_time_limit(120s)
   tab = open_game()
   start_over_from_space_and_deliver_ice(tab)
-  tab.click("First toss, 0 of 3 stars")
+  choose_shift(tab, "First toss")
   expect question(tab) == "" and tab.is_visible("Replay")
   expect text_of(tab, "#news, #throws") == "Ada caught it at 3.7 m/s. Order filled! | 1"
   tab.reload()

@@ -4,6 +4,12 @@ import ./bore { Spot, Steps }
 import ./game { Game }
 import ./shifts { Shift, Site }
 
+// These are written out, so that they check which shifts have a drill.
+pub const titles_with_no_drill: List<Text> = [
+  "First toss", "Hollow ground", "Handle with care", "Backspin", "The long way round",
+  "Last freighter out",
+]
+
 pub fn shift_titled(title: Str) -> Shift {
   shifts.all.first_where(shift => shift.title == title) else panic("there's no shift {title}")
 }

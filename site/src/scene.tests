@@ -1,14 +1,12 @@
 // These read pixels back from both pictures.
 import test_tabs { css, wait }
 import ./crew { Miner, Stance }
-import ./game { Game }
 import ./paint/gravity
 import ./pictures {
-  Sight, color_on, is_green, is_white, open_still_game, short_flight, short_throw,
+  Sight, color_on, is_green, is_white, open_still_game, open_still_shift, short_flight, short_throw,
 }
 import ./plane { direction, vector }
-import ./samples { feeble_toss }
-import ./shifts
+import ./samples { feeble_toss, new_game }
 import ./solutions { adas_gold_round_to_bo, bos_ice_to_ada, bos_opal_to_ada, fens_deep_ice_to_ada }
 import ./steps { finish_flight, open_game, open_shift, set_aim, text_of, throw }
 
@@ -90,7 +88,7 @@ test "swapping the views all through a flight doesn't change its end" {
 
 test "the gravity switch draws needles over the sky, and takes them away" {
   tab = open_still_game()
-  field = gravity.needles_around(Game(shifts.all[0]).rock)
+  field = gravity.needles_around(new_game("First toss").rock)
   below = field.first_where(needle => needle.position.y < -7.0) else panic("there are needles")
   tab.click("Show gravity")
   wait(500ms)
@@ -125,11 +123,10 @@ test "both pictures show the sack at the same point of its flight" {
 }
 
 test "the landing is hidden until a miss has lengthened the forecast" {
-  tab = open_still_game()
-  tab.click("Handle with care, 0 of 3 stars")
+  tab = open_still_shift("Handle with care")
   tab.click("Dig Bo's opal")
   aim = bos_opal_to_ada
-  var game = Game(shifts.all[2])
+  var game = new_game("Handle with care")
   game.dig(0)
   landing = game.forecast(0, aim)?.landing() else panic("Bo has the sack")
 
@@ -156,11 +153,10 @@ test "a ring is drawn for each miner on the shift, and for nobody else" {
 
 test "both pictures pull back for a high throw on a backspin, and agree on its landing" {
   set_time_limit(120s)
-  tab = open_still_game()
-  tab.click("The long way round, 0 of 3 stars")
+  tab = open_still_shift("The long way round")
   tab.click("Dig Ada's gold")
   aim = adas_gold_round_to_bo
-  var game = Game(shifts.all[4])
+  var game = new_game("The long way round")
   game.dig(0)
   flight = game.forecast(0, aim) else panic("Ada has the sack")
   highest = flight.samples.map(it => it.position.length()).max() else panic("there are samples")

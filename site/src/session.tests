@@ -1,6 +1,6 @@
 import ./game { Sack }
 import ./plane
-import ./samples { half_played }
+import ./samples { half_played, shift_titled }
 
 fn resumed(text: Str) -> Session? { json.try_decode<Kept>(text)?.resume() }
 
@@ -64,9 +64,11 @@ test "a kept shift is dropped if any one part of it is wrong" {
 }
 
 test "a finished shift isn't resumed, so it can't be passed off as a result" {
-  kept = Session(4).kept() else panic("it has just begun")
+  shift = shift_titled("The long way round")
+  number = shifts.all.find(shift) else panic("it's one of them")
+  kept = Session(number).kept() else panic("it has just begun")
   finished = Snapshot { ..kept.game, sacks: [:delivered(0)], throws: 1 }
-  expect Game.restore(shifts.all[4], finished) is not none
+  expect Game.restore(shift, finished) is not none
   expect Kept { ..kept, game: finished }.resume() is none
 }
 

@@ -2,7 +2,7 @@ import ./aim { Aim }
 import ./flight { Throw, fly }
 import ./game { Game }
 import ./rock { Rock }
-import ./samples { new_game, sack_from, spot }
+import ./samples { new_game, sack_from, shift_titled, spot }
 import ./solutions { prepare, solution_to }
 
 test "every shift that has orders can be finished within its par" {
@@ -123,13 +123,16 @@ test "whatever has been done on a shift with a drill, it can still be finished" 
 // slow/needs_drilling.sh tries every aim.
 test "without drilling, no aim on a coarse grid gets the opal to Cruz or the ice to Eli" {
   set_time_limit(120s)
-  (number, pockets_dug) = each((6, 1), (7, 1), (7, 2))
-  var game = Game(all[number])
-  for sack in 0..pockets_dug { game.dig(sack) }
+  (game, thrown, catcher) = each(
+    (new_game("Lighten the load", dug: [:dara_deep]), Site.dara_deep, Miner.cruz),
+    (new_game("Straight through", dug: [:ada_deep]), Site.ada_deep, Miner.eli),
+    (new_game("Straight through", dug: [:ada_deep, :eli_deep]), Site.ada_deep, Miner.eli),
+  )
   for lean in -100..=100 by 8 {
     for power in 10..=180 by 5 {
-      flight = game.forecast(0, Aim { lean, power }) else panic("it has been dug")
-      expect flight.ending != :caught(game.shift.orders[0].miner)
+      flight =
+        game.forecast(sack_from(game, thrown), Aim { lean, power }) else panic("it has been dug")
+      expect flight.ending != :caught(catcher)
     }
   }
 }
@@ -145,7 +148,7 @@ test "there's a sack for every order, and nobody digs the ore that they ordered"
 }
 
 test "on the long way round, the throws that reach Bo go around the rock" {
-  var game = Game(all[4]), catches = 0
+  var game = new_game("The long way round"), catches = 0
   game.dig(0)
   for lean in -100..=100 by 10 {
     for power in 10..=180 by 8 {
@@ -170,4 +173,4 @@ test "no pockets overlap, and digging them all leaves everyone ground to stand o
   expect Miner.all.all(miner => rock.is_solid_at(miner.stance().feet - miner.stance().up * 0.5))
 }
 
-expect [4, 5, 8, 9].map(throws => all[1].stars_for(throws)) == [3, 2, 2, 1]
+expect [4, 5, 8, 9].map(throws => shift_titled("Hollow ground").stars_for(throws)) == [3, 2, 2, 1]

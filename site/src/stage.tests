@@ -2,8 +2,8 @@
 import test_tabs { BoundingBox, BrowserTab, css, wait }
 import ./aim { Aim }
 import ./crew { Miner, reach }
-import ./game { Game }
 import ./pictures { Sight, tip_when_upright }
+import ./samples { new_game }
 import ./shifts
 import ./steps { open_shift }
 
@@ -41,7 +41,7 @@ fn dig_for(tab: BrowserTab, miner: Miner) -> Int {
 test "off duty in a small window, each thrower's ring and arrowhead can be seen, and the switch" {
   set_time_limit(180s)
   tab = open_shift("Off duty")
-  var game = Game(shifts.all[8])
+  var game = new_game("Off duty")
   for thrower in Miner.all {
     sack = dig_for(tab, thrower)
     game.dig(sack)

@@ -11,7 +11,9 @@ pub fn open_game(browser: Str = "tab") -> BrowserTab {
   tab
 }
 
-pub fn choose_shift(tab: BrowserTab, title: Str) { tab.click(css("nav [data-tip='{title}']")) }
+pub fn shift_button(title: Str) -> Text { css("nav [data-tip='{title}']") }
+
+pub fn choose_shift(tab: BrowserTab, title: Str) { tab.click(shift_button(title)) }
 
 pub fn open_shift(title: Str) -> BrowserTab {
   tab = open_game()

@@ -2,8 +2,8 @@ import test_tabs { BoundingBox, BrowserTab, TestColor, css, wait }
 import ./aim { Aim }
 import ./camera { Attitude }
 import ./crew { Stance }
-import ./pictures { Sight, is_pale, open_aimed_game, open_still_game, tip_when_upright }
-import ./samples { feeble_toss }
+import ./pictures { Sight, is_pale, open_aimed_game, open_still_shift, tip_when_upright }
+import ./samples { feeble_toss, shift_titled }
 import ./solutions { bos_ice_to_ada }
 import ./steps { set_aim, throw }
 
@@ -49,8 +49,7 @@ test "Ada's nugget goes once she has caught her ice, and Bo's stays" {
 
 test "a miner has a nugget for each of their like orders that's still open" {
   set_time_limit(120s)
-  tab = open_still_game()
-  tab.click("Hollow ground, 0 of 3 stars")
+  tab = open_still_shift("Hollow ground")
   tab.click("Dig out the ice")
   throw(tab, Aim { lean: 10, power: 95 })
   tab.click("Dig out the ice")
@@ -116,7 +115,7 @@ test "no name or nugget hides the head of an arrow that points straight up" {
 }
 
 // "Last freighter out" has the most names and nuggets.
-const busiest = shifts.all[5]
+const busiest = shift_titled("Last freighter out")
 
 fn busiest_tags() -> List<Tag> {
   busiest.crew.map(miner => Tag {
@@ -126,8 +125,7 @@ fn busiest_tags() -> List<Tag> {
 }
 
 fn open_busiest_shift() -> BrowserTab {
-  tab = open_still_game()
-  tab.click("Last freighter out, 0 of 3 stars")
+  tab = open_still_shift("Last freighter out")
   tab.click("Dig Dara's gold")
   tab
 }

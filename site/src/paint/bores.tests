@@ -1,13 +1,11 @@
 // These read the circle, the bores and their numbers back from the pixels.
 import math { tau }
-import test_tabs { BrowserTab, becomes_true, css, wait }
+import test_tabs { BrowserTab, becomes_true, wait }
 import ../camera { Attitude }
-import ../game { Game }
-import ../pictures { Sight, is_green, is_red, is_white, open_still_game, sharpen, shows_rock }
+import ../pictures { Sight, is_green, is_red, is_white, open_still_shift, sharpen, shows_rock }
 import ../plane { direction, vector }
 import ../rock { Rock }
-import ../samples { spot }
-import ../shifts
+import ../samples { new_game, shift_titled, spot }
 import ../solutions { adas_ice_to_eli, daras_opal_to_cruz, prepare, tunnel, under_cruz }
 import ../steps { drill, finish_flight, place_circle, set_aim, slide_circle_to, text_of, throw }
 import ../tags { arrange_numbers }
@@ -15,15 +13,9 @@ import ./gravity
 
 with test_tabs
 
-fn open_still_shift(number: Int) -> BrowserTab {
-  tab = open_still_game()
-  tab.click(css("nav button:nth-child({number + 1})"))
-  tab
-}
-
 // The large picture has the miner upright. The small one began with Bo upright, and then spins.
-fn settled_sights(tab: BrowserTab, number: Int) -> List<Sight> {
-  shift = shifts.all[number]
+fn settled_sights(tab: BrowserTab, title: Str) -> List<Sight> {
+  shift = shift_titled(title)
   wait(3s)
   sharpen(tab)
   [
@@ -38,16 +30,16 @@ fn rim_of(place: Spot) -> List<Vector> {
 
 test "the circle is 2.5 km across in both pictures, turns with the rock, and is red if refused" {
   set_time_limit(120s)
-  tab = open_still_shift(6)
+  tab = open_still_shift("Lighten the load")
   tab.click("Dig out the opal")
   aim = daras_opal_to_cruz
   throw(tab, aim)
-  var game = Game(shifts.all[6])
+  var game = new_game("Lighten the load")
   game.dig(0)
   time = game.forecast(0, aim)?.duration() else panic("Dara has the sack")
 
   place_circle(tab, spot(-60, 0))
-  sights = settled_sights(tab, 6)
+  sights = settled_sights(tab, "Lighten the load")
   for sight in sights {
     expect rim_of(spot(-60, 0)).all(point => is_white(sight.color_of(point, time)))
   }
@@ -67,16 +59,16 @@ test "the circle is 2.5 km across in both pictures, turns with the rock, and is 
 
 test "the forecast is painted as it would be after drilling, and not at all for a refused spot" {
   set_time_limit(120s)
-  tab = open_still_shift(6)
+  tab = open_still_shift("Lighten the load")
   tab.click("Dig out the opal")
   aim = daras_opal_to_cruz
   set_aim(tab, aim)
-  var game = Game(shifts.all[6])
+  var game = new_game("Lighten the load")
   game.dig(0)
   game.drill(under_cruz)
   flight = game.forecast(0, aim) else panic("Dara has the sack")
 
-  sights = settled_sights(tab, 6)
+  sights = settled_sights(tab, "Lighten the load")
   for (place, is_caught) in [(under_cruz, true), (spot(95, -10), false), (spot(-60, 0), false)] {
     place_circle(tab, place)
     wait(250ms)
@@ -92,10 +84,10 @@ test "the forecast is painted as it would be after drilling, and not at all for 
 
 test "in both pictures, a tunnel is open, a sack goes through it, and filling in closes it" {
   set_time_limit(120s)
-  tab = open_still_shift(7)
+  tab = open_still_shift("Straight through")
   for sack in ["Dig Eli's gold", "Dig Ada's ice"] { tab.click(sack) }
   for bore in tunnel { drill(tab, bore) }
-  var game = Game(shifts.all[7])
+  var game = new_game("Straight through")
   prepare(edit game)
   aim = adas_ice_to_eli
   flight = game.forecast(0, aim) else panic("Ada has the sack")
@@ -103,7 +95,7 @@ test "in both pictures, a tunnel is open, a sack goes through it, and filling in
   // These are beside the second and third bores' numbers, and just past their edges.
   (inside, outside) =
     ([vector(1.8, -1.6), vector(-1.1, 1.6)], [vector(2.6, -1.4), vector(-1.9, 1.6)])
-  sights = settled_sights(tab, 7)
+  sights = settled_sights(tab, "Straight through")
   for sight in sights {
     expect not inside.any(it => shows_rock(sight, it)) and outside.all(it => shows_rock(sight, it))
   }
@@ -129,11 +121,11 @@ test "in both pictures, a tunnel is open, a sack goes through it, and filling in
 
 test "needles beside a bore turn orange, with nothing dug" {
   set_time_limit(120s)
-  tab = open_still_shift(8)
+  tab = open_still_shift("Off duty")
   drill(tab, spot(5, 25))
   tab.click("Show gravity")
-  sight = settled_sights(tab, 8)[0]
-  var game = Game(shifts.all[8])
+  sight = settled_sights(tab, "Off duty")[0]
+  var game = new_game("Off duty")
   game.drill(spot(5, 25))
   changed = gravity.needles_around(game.rock).filter(needle => {
     needle.change > 0.2 and (needle.position - vector(0.5, 2.5)).length() > 0.6
@@ -159,10 +151,10 @@ fn differences(a: [Bool], b: [Bool]) -> Int {
 
 test "each bore shows the number that it has in the list" {
   set_time_limit(120s)
-  tab = open_still_shift(6)
+  tab = open_still_shift("Lighten the load")
   (first, second) = (spot(-60, 0), spot(50, 20))
   for bore in [first, second] { drill(tab, bore) }
-  sight = settled_sights(tab, 6)[0]
+  sight = settled_sights(tab, "Lighten the load")[0]
   (one, two) = (
     ink_at(sight, sight.pixel_of(first.center(), 0.0)),
     ink_at(sight, sight.pixel_of(second.center(), 0.0)),

@@ -3,9 +3,8 @@ import test_tabs { TestColor, css, wait }
 import ../aim { Aim }
 import ../crew { Stance }
 import ../game { Game }
-import ../pictures { Sight, first_flight, first_spin, open_aimed_game, open_still_game, sharpen }
-import ../samples { feeble_toss }
-import ../shifts
+import ../pictures { Sight, first_flight, first_spin, open_aimed_game, open_still_shift, sharpen }
+import ../samples { feeble_toss, new_game }
 import ../solutions { bos_ice_to_ada_with_all_dug, bos_opal_to_ada_with_all_dug }
 import ../steps { finish_flight, set_aim, text_of, throw }
 
@@ -65,11 +64,13 @@ test "wherever a sack has ended up, its replay takes it out of view there, and n
   set_time_limit(180s)
 
   // It's fetched back to a miner who has another, passed on, or delivered.
-  (number, aim) =
-    each((1, feeble_toss), (2, bos_opal_to_ada_with_all_dug), (0, bos_ice_to_ada_with_all_dug))
-  var game = Game(shifts.all[number])
-  tab = open_still_game()
-  tab.click(css("nav button:nth-child({number + 1})"))
+  (title, aim) = each(
+    ("Hollow ground", feeble_toss),
+    ("Handle with care", bos_opal_to_ada_with_all_dug),
+    ("First toss", bos_ice_to_ada_with_all_dug),
+  )
+  var game = new_game(title)
+  tab = open_still_shift(title)
   for sack in [1, 0] {
     game.dig(sack)
     tab.click(css("#sacks button:nth-child({sack + 1})"))

@@ -2,7 +2,9 @@
 import test_tabs { TestColor, css, wait }
 import ../camera { Viewpoint }
 import ../crew { Miner }
-import ../pictures { Sight, both_sights, open_aimed_game, open_still_game, sharpen, shows_rock }
+import ../pictures {
+  Sight, both_sights, open_aimed_game, open_still_game, open_still_shift, sharpen, shows_rock,
+}
 import ../rock { Rock }
 import ../samples { feeble_toss }
 import ../shifts { Site }
@@ -30,8 +32,7 @@ test "in both pictures, a hollow is painted as wide as it's dug" {
 
 test "with every pocket dug, rock is painted just where it's solid" {
   set_time_limit(120s)
-  tab = open_still_game()
-  tab.click("Off duty")
+  tab = open_still_shift("Off duty")
   for number in 1..=Site.all.size { tab.click(css("#sacks button:nth-child({number})")) }
   set_aim(tab, feeble_toss)
   wait(3s)
@@ -80,8 +81,7 @@ test "in both pictures, a pocket glows as it did at first once its sack is put b
 
 test "of three pockets that were dug, only the one that's put back glows" {
   set_time_limit(120s)
-  tab = open_still_game()
-  tab.click(css("nav button:nth-child(2)"))
+  tab = open_still_shift("Hollow ground")
   for number in [1, 2, 3, 2] { tab.click(css("#sacks button:nth-child({number})")) }
   tab.click("Put back")
   wait(3s)
