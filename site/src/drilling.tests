@@ -2,9 +2,10 @@
 import test_tabs { BrowserTab, css, role }
 import ./aim { Aim }
 import ./samples { spot }
+import ./shifts { Site }
 import ./solutions { adas_ice_to_eli, daras_opal_to_cruz, elis_gold_to_ada, tunnel, under_cruz }
 import ./steps {
-  drill, finish_flight, open_shift, place_circle, set_aim, slide_circle_to, text_of, throw,
+  drill, finish_flight, open_shift, place_circle, set_aim, slide_circle_to, take_up, text_of, throw,
 }
 
 with test_tabs
@@ -152,7 +153,7 @@ test "Escape closes the help, and leaves the circle where it is" {
 test "off duty, everything can be dug and five bores drilled, and a reload keeps it all" {
   set_time_limit(120s)
   tab = open_shift("Off duty")
-  for number in 1..=10 { tab.click(css("#sacks button:nth-child({number})")) }
+  for site in Site.all { take_up(tab, site) }
   for bore in tunnel + [under_cruz] { drill(tab, bore) }
   before = text_of(tab, "aside")
   tab.reload()

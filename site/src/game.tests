@@ -1,13 +1,16 @@
 import ./flight { Ending, Sample }
 import ./plane { Vector, origin, vector }
-import ./samples { feeble_toss, new_game, sack_from, shift_titled, spot, titles_with_no_drill }
+import ./samples {
+  feeble_toss, flight_of, new_game, sack_from, shift_titled, spot, titles_with_no_drill,
+}
 import ./shifts { Site }
 import ./solutions { bos_opal_to_ada, fens_deep_ice_to_ada, prepare, solution_to }
 
 // The kilometers in a pixel of the large picture, at its closest on a laptop.
 const pixel = 0.04
 
-fn play(edit game: Game, sack: Int, aim: Aim) {
+fn play(edit game: Game, site: Site, aim: Aim) {
+  sack = sack_from(game, site)
   game.dig(sack)
   game.throw(sack, aim)
   game.land()
@@ -15,43 +18,41 @@ fn play(edit game: Game, sack: Int, aim: Aim) {
 
 test "one sack fills one of three identical orders, and can't be thrown again" {
   var game = new_game("Hollow ground")
-  for _ in 0..2 { play(edit game, 0, fens_deep_ice_to_ada) }
+  for _ in 0..2 { play(edit game, :fen_deep, fens_deep_ice_to_ada) }
   expect game.sacks == [:delivered(0), :buried, :buried]
   expect game.open_orders().size == 2 and game.throws == 1 and game.rock.hollows.size == 1
 }
 
 test "a throw that worked misses once another hollow has been dug" {
   var game = new_game("Hollow ground")
-  for sack in 0..2 { play(edit game, sack, fens_deep_ice_to_ada) }
+  for site in [Site.fen_deep, :fen_cliff] { play(edit game, site, fens_deep_ice_to_ada) }
   expect game.sacks == [:delivered(0), :held(:fen), :buried]
 }
 
 test "a miner keeps a sack that they didn't order" {
   var game = new_game("Handle with care")
-  play(edit game, 0, bos_opal_to_ada)
-  expect game.holder_of(0) == :ada and game.open_orders().size == 2
+  play(edit game, :bo_cliff, bos_opal_to_ada)
+  expect game.holder_of(sack_from(game, :bo_cliff)) == :ada and game.open_orders().size == 2
 }
 
 test "nobody digs or throws while a sack is in the air" {
-  var game = new_game("Hollow ground")
-  for sack in 0..2 { game.dig(sack) }
-  for sack in 0..2 { game.throw(sack, feeble_toss) }
-  game.dig(2)
+  var game = new_game("Hollow ground", dug: [:fen_deep, :fen_cliff])
+  for site in [Site.fen_deep, :fen_cliff] { game.throw(sack_from(game, site), feeble_toss) }
+  game.dig(sack_from(game, :fen_far))
   expect game.sacks == [:flying, :held(:fen), :buried] and game.throws == 1
 }
 
 test "each miss lengthens the forecast, until an order is filled" {
   var game = new_game("Hollow ground")
-  for _ in 0..2 { play(edit game, 0, feeble_toss) }
+  for _ in 0..2 { play(edit game, :fen_deep, feeble_toss) }
   expect game.forecast_time() == 9.0
-  play(edit game, 0, fens_deep_ice_to_ada)
+  play(edit game, :fen_deep, fens_deep_ice_to_ada)
   expect game.forecast_time() == 3.0
 }
 
 test "a miner who is off the shift lets by a sack that they could have caught" {
-  var game = new_game("First toss")
-  game.dig(1)
-  flight = game.forecast(1, Aim { lean: -90, power: 50 }) else panic("Ada has the sack")
+  game = new_game("First toss", dug: [:ada_deep])
+  flight = flight_of(game, :ada_deep, Aim { lean: -90, power: 50 })
   expect fly(game.rock, Throw { ..flight.throw, crew: Miner.all }).ending == :caught(:fen)
   expect flight.ending == :crashed
 }
@@ -60,22 +61,21 @@ test "a sack that's passed on and then missed goes back to its thrower, and not 
   (aim, ending) =
     each((feeble_toss, Ending.crashed), (Aim { lean: -60, power: 180 }, Ending.adrift))
   var game = new_game("Handle with care")
-  play(edit game, 0, bos_opal_to_ada)
-  expect game.shift.pockets[0].site.miner == :bo and game.forecast(0, aim)?.ending == ending
-  play(edit game, 0, aim)
+  play(edit game, :bo_cliff, bos_opal_to_ada)
+  expect Site.bo_cliff.miner == :bo and flight_of(game, :bo_cliff, aim).ending == ending
+  play(edit game, :bo_cliff, aim)
   expect game.sacks == [:held(:ada), :buried]
 }
 
 test "a sack that enters a ring just under its safe speed is caught before it speeds up" {
   var game = new_game("First toss")
-  play(edit game, 0, Aim { lean: -75, power: 82 })
+  play(edit game, :bo_deep, Aim { lean: -75, power: 82 })
   expect game.sacks == [:delivered(0), :buried]
 }
 
 test "a sack that hits the thin lip of a hollow crashes, and isn't caught beyond it" {
-  var game = new_game("Backspin")
-  for sack in 0..2 { game.dig(sack) }
-  expect game.forecast(1, Aim { lean: -19, power: 84 })?.ending == :crashed
+  game = new_game("Backspin", dug: [:dara_deep, :fen_cliff])
+  expect flight_of(game, :fen_cliff, Aim { lean: -19, power: 84 }).ending == :crashed
 }
 
 // The longest stretch of the path on the screen, in kilometers, for which the sack was inside the
@@ -167,7 +167,7 @@ test "every moment of every known solution can be restored" {
     var game = new_game(solution.title)
     prepare(edit game)
     for move in solution.moves {
-      play(edit game, sack_from(game, move.site), move.aim)
+      play(edit game, move.site, move.aim)
       expect restored(game).sacks == game.sacks
     }
   }
@@ -221,8 +221,7 @@ test "a bore takes rock but gives no sack, and filling it in puts the rock back"
 }
 
 test "filling in a bore leaves the hollows that it overlapped" {
-  var game = new_game("Off duty")
-  game.dig(Int(Site.eli_deep))
+  var game = new_game("Off duty", dug: [:eli_deep])
   for place in [spot(0, 5), spot(0, 15)] { game.drill(place) }
   game.fill_in(0)
   expect game.bores == [spot(0, 15)]
@@ -232,18 +231,18 @@ test "filling in a bore leaves the hollows that it overlapped" {
 }
 
 test "the newest hollow is the last, so that its rim is painted over the others" {
-  var game = new_game("Off duty")
-  game.dig(Int(Site.eli_deep))
+  var game = new_game("Off duty", dug: [:eli_deep])
   game.drill(spot(0, 15))
-  game.dig(Int(Site.ada_deep))
+  game.dig(sack_from(game, :ada_deep))
   expect game.rock.hollows == [Site.eli_deep.hollow(), spot(0, 15).hollow(), Site.ada_deep.hollow()]
 }
 
 test "nobody drills or fills in while a sack is in the air, and neither changes the forecast" {
   var game = new_game("Off duty")
   game.drill(spot(5, 25))
-  game.dig(0)
-  game.throw(0, feeble_toss)
+  gold = sack_from(game, :ada_deep)
+  game.dig(gold)
+  game.throw(gold, feeble_toss)
   in_flight = copy game
   game.drill(spot(5, 25))
   game.fill_in(0)
@@ -282,28 +281,29 @@ test "whatever is dug, put back, drilled and filled in, the rock is what a plain
   aim: Aim,
 ) {
   set_time_limit(120s)
-  var game = new_game("Off duty")
+  var game = new_game("Off duty", dug: first_dug + [:ada_deep])
   var buried = Site.all.filter(it => not first_dug.has(it) and it != :ada_deep)
   var bores = List<Vector>()
-  for site in first_dug + [:ada_deep] { game.dig(Int(site)) }
+  gold = sack_from(game, :ada_deep)
   for step in work {
     match step {
       :dig(n) => {
-        game.dig(Int(n) % 10)
-        buried.retain(site => Int(site) != Int(n) % 10)
+        site = Site.all[Int(n) % Site.all.size]
+        game.dig(sack_from(game, site))
+        buried.retain(it => it != site)
       }
       :put_back(site) => {
-        game.put_back(Int(site))
+        game.put_back(sack_from(game, site))
         is_clear =
           bores.all(it => (it - vector(site.x, site.y)).length() >= site.radius + 2.5 / 2.0)
         if is_clear and not buried.has(site) { buried.push(site) }
       }
       :drill(x, y) => {
-        preview = game.preview(spot(10 * x, 10 * y), 0, aim)
+        preview = game.preview(spot(10 * x, 10 * y), gold, aim)
         game.drill(spot(10 * x, 10 * y))
         is_allowed = model_allows(vector(F64(x), F64(y)), buried, bores)
         if is_allowed { bores.push(vector(F64(x), F64(y))) }
-        expect preview == if is_allowed { game.forecast(0, aim) } else { none }
+        expect preview == if is_allowed { game.forecast(gold, aim) } else { none }
       }
       :fill_in(n) => {
         game.fill_in(Int(n) % 6)
@@ -312,7 +312,7 @@ test "whatever is dug, put back, drilled and filled in, the rock is what a plain
     }
 
     expect game.bores.map(bore => bore.center()) == bores
-    expect Site.all.all(site => game.can_dig(Int(site)) == buried.has(site))
+    expect Site.all.all(site => game.can_dig(sack_from(game, site)) == buried.has(site))
   }
 
   var pull = origin
@@ -324,7 +324,7 @@ test "whatever is dug, put back, drilled and filled in, the rock is what a plain
 
   expect game.rock.pull_at(vector(2.0, 7.0)) == pull
   again = restored(game)
-  expect again.bores == game.bores and again.forecast(0, aim) == game.forecast(0, aim)
+  expect again.bores == game.bores and again.forecast(gold, aim) == game.forecast(gold, aim)
 }
 
 test "a sack that's put back leaves the rock as if it had never been dug" {
@@ -337,39 +337,42 @@ test "a sack that's put back leaves the rock as if it had never been dug" {
 
 test "a sack that's buried, delivered or not there can't be put back, nor any during a flight" {
   var game = new_game("Hollow ground")
-  play(edit game, 0, fens_deep_ice_to_ada)
-  game.dig(1)
+  play(edit game, :fen_deep, fens_deep_ice_to_ada)
+  (delivered, held, buried) =
+    (sack_from(game, :fen_deep), sack_from(game, :fen_cliff), sack_from(game, :fen_far))
+  game.dig(held)
   landed = copy game
-  for sack in [-1, 0, 2, 3] { game.put_back(sack) }
+  for sack in [-1, delivered, buried, game.sacks.size] { game.put_back(sack) }
   expect game == landed and game.sacks == [:delivered(0), :held(:fen), :buried]
 
-  game.dig(2)
-  game.throw(1, feeble_toss)
+  game.dig(buried)
+  game.throw(held, feeble_toss)
   in_flight = copy game
-  for sack in 0..3 { game.put_back(sack) }
+  for sack in 0..game.sacks.size { game.put_back(sack) }
   expect game == in_flight
 }
 
 test "a sack that's been passed on can only be put back once it's been passed back" {
   var game = new_game("Handle with care")
-  play(edit game, 0, Aim { lean: -70, power: 90 })
-  game.put_back(0)
-  expect game.sacks == [:held(:ada), :buried] and game.hindrance_to(0) == :dug_by(:bo)
-  play(edit game, 0, Aim { lean: -50, power: 85 })
-  game.put_back(0)
+  opal = sack_from(game, :bo_cliff)
+  play(edit game, :bo_cliff, Aim { lean: -70, power: 90 })
+  game.put_back(opal)
+  expect game.sacks == [:held(:ada), :buried] and game.hindrance_to(opal) == :dug_by(:bo)
+  play(edit game, :bo_cliff, Aim { lean: -50, power: 85 })
+  game.put_back(opal)
   expect game.sacks == [:buried, :buried] and game.throws == 2
 }
 
 test "a sack isn't put back while a bore overlaps its pocket, and one step further off is clear" {
   // The opal is 1.5 km in radius, so a bore's center has to be 2.75 km from (4.1, -2.6).
-  var game = new_game("Lighten the load")
-  game.dig(0)
+  var game = new_game("Lighten the load", dug: [:dara_deep])
+  opal = sack_from(game, :dara_deep)
   for place in [spot(69, -26), spot(68, -26)] { game.drill(place) }
   drilled = copy game
-  game.put_back(0)
-  expect game == drilled and game.hindrance_to(0) == :bore_in_the_way(1)
+  game.put_back(opal)
+  expect game == drilled and game.hindrance_to(opal) == :bore_in_the_way(1)
   game.fill_in(1)
-  game.put_back(0)
+  game.put_back(opal)
   expect game.sacks == [:buried] and restored(game).bores == [spot(69, -26)]
 }
 
@@ -381,11 +384,10 @@ test "a sack that's put back and dug straight out again leaves every throw flyin
   aim: Aim,
 ) {
   set_time_limit(120s)
-  var game = new_game("Off duty")
-  for site in [again] + dug + [thrown] { game.dig(Int(site)) }
+  var game = new_game("Off duty", dug: [again] + dug + [thrown])
   for (x, y) in places { game.drill(spot(10 * x, 10 * y)) }
-  before = game.forecast(Int(thrown), aim) else panic("it has been dug")
-  game.put_back(Int(again))
-  game.dig(Int(again))
-  expect game.forecast(Int(thrown), aim) == before
+  before = flight_of(game, thrown, aim)
+  game.put_back(sack_from(game, again))
+  game.dig(sack_from(game, again))
+  expect flight_of(game, thrown, aim) == before
 }

@@ -82,7 +82,7 @@ fn open_game_at(situation: Situation) -> BrowserTab {
 test "a double click on a button of the panel does just what one click does" {
   set_time_limit(120s)
   situation = each(Situation.all)
-  button = css(each("#go", "#sacks button:last-child"))
+  button = each(css("#go"), css("#sacks button", showing: "gold"))
   panels = [false, true].map(is_double => {
     tab = open_game_at(situation)
     if is_double { tab.double_click(button) } else { tab.click(button) }

@@ -5,7 +5,7 @@ import ./camera { Attitude, Viewpoint }
 import ./crew { Miner }
 import ./flight { Flight }
 import ./plane { Vector, vector }
-import ./samples { new_game }
+import ./samples { flight_of, new_game }
 import ./steps { choose_shift, set_aim }
 
 pub const first_spin = 0.38
@@ -30,9 +30,7 @@ pub fn open_still_shift(title: Str) -> BrowserTab {
 
 // How Bo's ice flies on the first shift.
 pub fn first_flight(aim: Aim) -> Flight {
-  var game = new_game("First toss")
-  game.dig(0)
-  game.forecast(0, aim) else panic("Bo has the sack")
+  flight_of(new_game("First toss", dug: [:bo_deep]), :bo_deep, aim)
 }
 
 pub fn short_flight() -> Flight { first_flight(short_throw) }

@@ -2,11 +2,12 @@
 import random
 import test_tabs { BrowserTab, css, role, wait }
 import ./samples { feeble_toss, half_played, shift_titled, titles_with_no_drill }
+import ./shifts { Site }
 import ./solutions {
   adas_gold_to_bo, bos_ice_to_ada, bos_ice_to_ada_with_all_dug, daras_opal_to_cruz, solution_to,
   under_cruz,
 }
-import ./steps { choose_shift, drill, finish_flight, open_game, open_shift, text_of }
+import ./steps { choose_shift, drill, finish_flight, open_game, open_shift, take_up, text_of }
 
 with test_tabs
 
@@ -50,7 +51,10 @@ test "starting over asks first after a throw that missed" {
   expect tab.is_visible("Give up this shift?")
 }
 
+// `take_up` picks among the sacks that are left by their place in the panel, so any number will do.
 type Step = take_up(Int) | aim(Aim) | spin(Text) | throw
+
+const first_sack_left = 0
 
 // A shift's first known throws, among misses, stray aims and other sacks that the seed chooses.
 // Free play has none, so it borrows another shift's.
@@ -58,7 +62,7 @@ fn steps_for(title: Str, seed: u64) -> List<Step> {
   var rng = random.new(seed), chosen = List<Step>()
   is_free_play = shift_titled(title).is_free_play()
   for move in solution_to(if is_free_play { "Handle with care" } else { title }).moves[..2] {
-    chosen.push(:take_up(0))
+    chosen.push(:take_up(first_sack_left))
     if is_free_play { chosen.push(:spin("-0.{rng.below(6)}2")) }
     if rng.below(2) == 0 { chosen += [:aim(Aim { lean: 5, power: 12 }), :throw] }
     chosen += [:aim(move.aim), :throw]
@@ -213,7 +217,7 @@ test "play goes on if the browser can keep nothing" {
 test "free play is kept with every pocket dug, at either end of the Spin slider" {
   set_time_limit(120s)
   tab = open_shift("Off duty")
-  for number in 1..=10 { tab.click(css("#sacks button:nth-child({number})")) }
+  for site in Site.all { take_up(tab, site) }
   for key in ["home", "end"] {
     tab.press_in(role(:field, "Spin"), key)
     before = text_of(tab, "aside")

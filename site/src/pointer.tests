@@ -5,7 +5,8 @@ import ./plane
 import ./samples { feeble_toss }
 import ./shifts { Site }
 import ./steps {
-  Tool, choose_shift, first_camera, open_game, open_shift, point_at, set_aim, tap_at, text_of,
+  Tool, choose_shift, first_camera, open_game, open_shift, point_at, sack_button, set_aim, take_up,
+  tap_at, text_of,
 }
 
 with test_tabs
@@ -222,12 +223,13 @@ test "from space, quick taps on two pockets dig both" {
 
 test "quick taps on a miner still go round their sacks" {
   tab = open_shift("Hollow ground")
-  for number in [1, 2] { tab.click(css("#sacks button:nth-child({number})")) }
+  sites: List<Site> = [:fen_deep, :fen_cliff]
+  for site in sites { take_up(tab, site) }
   settle(tab)
   fen = Sight(tab, "#large", 0.0, upright: :fen).pixel_of(Miner.fen.stance().hands, 0.0)
-  for number in [1, 2] {
+  for site in sites {
     tap_at(tab, fen)
-    expect tab.attribute(css("#sacks button:nth-child({number})"), "aria-pressed") == "true"
+    expect tab.attribute(sack_button(tab, site), "aria-pressed") == "true"
     wait(200ms)
   }
 }
@@ -252,15 +254,12 @@ test "whatever a tap digs or takes up, shaky repeats of it change neither the ro
   dug: List<Site> = [:bo_cliff, :eli_deep, :dara_deep]
   for i, site in Site.all {
     if site == :dara_deep { continue }
-    for earlier in dug {
-      tab.click(css("#sacks button:nth-child({Int(earlier) + 1})"))
-    }
-
+    for earlier in dug { take_up(tab, earlier) }
     settle(tab)
     target = if dug.has(site) { site.miner.stance().hands } else { site.hollow().center }
     tool: Tool = if i % 2 == 0 { :mouse } else { :finger }
     tap_at(tab, sight.pixel_of(target, 0.0), tool)
-    expect tab.attribute(css("#sacks button:nth-child({i + 1})"), "aria-pressed") == "true"
+    expect tab.attribute(sack_button(tab, site), "aria-pressed") == "true"
 
     rock_left = text_of(tab, "#rock-left")
     for repeat in 0..5 {

@@ -2,10 +2,11 @@
 import test_tabs { BrowserTab, css }
 import ./aim { Aim }
 import ./samples { spot }
-import ./shifts
+import ./shifts { Site }
 import ./solutions { tunnel, under_cruz }
 import ./steps {
-  choose_shift, drill, finish_flight, open_game, open_shift, place_circle, set_aim, text_of, throw,
+  choose_shift, drill, finish_flight, open_game, open_shift, place_circle, set_aim, take_up,
+  text_of, throw,
 }
 
 with test_tabs
@@ -102,7 +103,7 @@ test "a sack that missed is put back once it has landed, and the aim and the for
 test "of a miner's three sacks, only the one in hand is put back" {
   set_time_limit(120s)
   tab = open_shift("Hollow ground")
-  for number in [1, 2, 3, 2] { tab.click(css("#sacks button:nth-child({number})")) }
+  for site in [Site.fen_deep, :fen_cliff, :fen_far, :fen_cliff] { take_up(tab, site) }
   expect text_of(tab, "#rock-left") == "87%"
   tab.click("Put back")
   expect_b_does_nothing(tab)
@@ -127,7 +128,7 @@ test "a bore in a sack's pocket has to be filled in first, and a reload keeps th
   set_time_limit(120s)
   tab = open_shift("Lighten the load")
   tab.click("Dig Dara's opal")
-  for place in [spot(80, -10), spot(40, -20)] { drill(tab, place) }
+  for place in [under_cruz, spot(40, -20)] { drill(tab, place) }
   before = everything(tab)
   tab.click("Put back")
   expect text_of(tab, "#news") == "Bore 2 is in the way. Fill it in first."
@@ -168,10 +169,10 @@ test "off duty, with all ten pockets dug and five bores, just the sacks with no 
   set_time_limit(120s)
   tab = open_shift("Off duty")
   tab.click("Show gravity")
-  for number in 1..=10 { tab.click(css("#sacks button:nth-child({number})")) }
+  for site in Site.all { take_up(tab, site) }
   for bore in tunnel + [under_cruz] { drill(tab, bore) }
-  for number in 1..=10 {
-    tab.click(css("#sacks button:nth-child({number})"))
+  for site in Site.all {
+    take_up(tab, site)
     tab.press("b")
   }
 

@@ -2,9 +2,8 @@
 import test_tabs { BrowserTab, role, wait }
 import ./aim { Aim }
 import ./flight { Flight }
-import ./game
 import ./pictures { Sight, is_white, open_still_shift, sharpen }
-import ./samples { feeble_toss, new_game, spot }
+import ./samples { feeble_toss, flight_of, new_game, spot }
 import ./shifts { Site }
 import ./steps { drill, set_aim, text_of, throw }
 
@@ -16,9 +15,7 @@ const hint = "Drag anywhere to aim. Drill takes away rock, to weaken the pull or
 
 // How Ada's gold flies off duty, once these pockets have been dug.
 fn flight_of_gold(dug: [Site]) -> Flight {
-  var game = new_game("Off duty")
-  for site in dug { game.dig(Int(site)) }
-  game.forecast(Int(Site.ada_deep), straight_up) else panic("Ada has the sack")
+  flight_of(new_game("Off duty", dug: dug), :ada_deep, straight_up)
 }
 
 fn open_after_gold_crashed() -> BrowserTab {

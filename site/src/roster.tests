@@ -6,7 +6,8 @@ import ./solutions {
   bos_opal_to_ada, daras_opal_to_cruz, fens_deep_ice_to_ada, tunnel, under_cruz,
 }
 import ./steps {
-  choose_shift, drill, open_game, open_shift, place_circle, set_aim, shift_button, text_of, throw,
+  choose_shift, drill, open_game, open_shift, place_circle, set_aim, shift_button, take_up, text_of,
+  throw,
 }
 
 with test_tabs
@@ -69,7 +70,7 @@ test "digging spoils a throw that was forecast to arrive" {
   tab = open_shift("Hollow ground")
   tab.click("Dig out the ice")
   set_aim(tab, fens_deep_ice_to_ada)
-  tab.click(css("#sacks button:nth-child(2)"))
+  take_up(tab, :fen_cliff)
   throw(tab, fens_deep_ice_to_ada)
   expect text_of(tab, "#news").ends_with("A drone fetched it back.")
   expect text_of(tab, "#rock-left") == "92%"

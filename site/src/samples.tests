@@ -1,6 +1,7 @@
 // Values that the tests share, whether or not they open the page.
 import ./aim { Aim }
 import ./bore { Spot, Steps }
+import ./flight { Flight }
 import ./game { Game }
 import ./shifts { Shift, Site }
 
@@ -24,6 +25,10 @@ pub fn new_game(title: Str, dug: [Site] = []) -> Game {
   var game = Game(shift_titled(title))
   for site in dug { game.dig(sack_from(game, site)) }
   game
+}
+
+pub fn flight_of(game: Game, site: Site, aim: Aim) -> Flight {
+  game.forecast(sack_from(game, site), aim) else panic("nobody can throw that sack")
 }
 
 // The weakest throw. It always misses, and its forecast stays inside the thrower's ring.

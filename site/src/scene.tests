@@ -6,7 +6,7 @@ import ./pictures {
   Sight, color_on, is_green, is_white, open_still_game, open_still_shift, short_flight, short_throw,
 }
 import ./plane { direction, vector }
-import ./samples { feeble_toss, new_game }
+import ./samples { feeble_toss, flight_of, new_game }
 import ./solutions { adas_gold_round_to_bo, bos_ice_to_ada, bos_opal_to_ada, fens_deep_ice_to_ada }
 import ./steps { finish_flight, open_game, open_shift, set_aim, text_of, throw }
 
@@ -126,9 +126,7 @@ test "the landing is hidden until a miss has lengthened the forecast" {
   tab = open_still_shift("Handle with care")
   tab.click("Dig Bo's opal")
   aim = bos_opal_to_ada
-  var game = new_game("Handle with care")
-  game.dig(0)
-  landing = game.forecast(0, aim)?.landing() else panic("Bo has the sack")
+  landing = flight_of(new_game("Handle with care", dug: [:bo_cliff]), :bo_cliff, aim).landing()
 
   set_aim(tab, aim)
   wait(500ms)
@@ -156,9 +154,7 @@ test "both pictures pull back for a high throw on a backspin, and agree on its l
   tab = open_still_shift("The long way round")
   tab.click("Dig Ada's gold")
   aim = adas_gold_round_to_bo
-  var game = new_game("The long way round")
-  game.dig(0)
-  flight = game.forecast(0, aim) else panic("Ada has the sack")
+  flight = flight_of(new_game("The long way round", dug: [:ada_deep]), :ada_deep, aim)
   highest = flight.samples.map(it => it.position.length()).max() else panic("there are samples")
   expect highest > 15.0
 

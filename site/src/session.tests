@@ -1,6 +1,7 @@
 import ./game { Sack }
 import ./plane
 import ./samples { half_played, shift_titled }
+import ./shifts
 
 fn resumed(text: Str) -> Session? { json.try_decode<Kept>(text)?.resume() }
 

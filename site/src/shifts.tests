@@ -2,7 +2,7 @@ import ./aim { Aim }
 import ./flight { Throw, fly }
 import ./game { Game }
 import ./rock { Rock }
-import ./samples { new_game, sack_from, shift_titled, spot }
+import ./samples { flight_of, new_game, sack_from, shift_titled, spot }
 import ./solutions { prepare, solution_to }
 
 test "every shift that has orders can be finished within its par" {
@@ -93,13 +93,14 @@ test "whatever has been done on a shift with a drill, it can still be finished" 
   title = each("Lighten the load", "Straight through")
   var game = new_game(title)
   moves = solution_to(title).moves
+  (first_sack, last_sack) = (0, game.sacks.size - 1)
   for attempt in attempts {
     match attempt {
-      :dig(is_last) => game.dig(if is_last { moves.size - 1 } else { 0 })
-      :put_back(is_last) => game.put_back(if is_last { moves.size - 1 } else { 0 })
+      :dig(is_last) => game.dig(if is_last { last_sack } else { first_sack })
+      :put_back(is_last) => game.put_back(if is_last { last_sack } else { first_sack })
       :drill(along, across) => game.drill(spot(along, across))
       :fill_in(bore) => game.fill_in(Int(bore) % 5)
-      :toss(is_last, aim) => game.throw(if is_last { moves.size - 1 } else { 0 }, aim)
+      :toss(is_last, aim) => game.throw(if is_last { last_sack } else { first_sack }, aim)
       :win(is_last) => {
         prepare(edit game)
         move = moves[if is_last { moves.size - 1 } else { 0 }]
@@ -130,8 +131,7 @@ test "without drilling, no aim on a coarse grid gets the opal to Cruz or the ice
   )
   for lean in -100..=100 by 8 {
     for power in 10..=180 by 5 {
-      flight =
-        game.forecast(sack_from(game, thrown), Aim { lean, power }) else panic("it has been dug")
+      flight = flight_of(game, thrown, Aim { lean, power })
       expect flight.ending != :caught(catcher)
     }
   }
@@ -148,11 +148,11 @@ test "there's a sack for every order, and nobody digs the ore that they ordered"
 }
 
 test "on the long way round, the throws that reach Bo go around the rock" {
-  var game = new_game("The long way round"), catches = 0
-  game.dig(0)
+  game = new_game("The long way round", dug: [:ada_deep])
+  var catches = 0
   for lean in -100..=100 by 10 {
     for power in 10..=180 by 8 {
-      flight = game.forecast(0, Aim { lean, power }) else panic("Ada has the sack")
+      flight = flight_of(game, :ada_deep, Aim { lean, power })
       if flight.ending != :caught(:bo) { continue }
       expect flight.laps() > 0.7
       catches += 1

@@ -3,9 +3,9 @@ import test_tabs { BoundingBox, BrowserTab, css, wait }
 import ./aim { Aim }
 import ./crew { Miner, reach }
 import ./pictures { Sight, tip_when_upright }
-import ./samples { new_game }
-import ./shifts
-import ./steps { open_shift }
+import ./samples { flight_of, new_game, sack_from }
+import ./shifts { Site }
+import ./steps { open_shift, take_up }
 
 with test_tabs
 
@@ -31,11 +31,8 @@ fn expect_whole_switch(tab: BrowserTab) {
   expect not tab.overflows_horizontally(css(".viewpoints, .viewpoints button"))
 }
 
-// Off duty, this digs a miner's first pocket, and returns its number.
-fn dig_for(tab: BrowserTab, miner: Miner) -> Int {
-  sack = shifts.Site.all.find_where(site => site.miner == miner) else panic("everyone has one")
-  tab.click(css("#sacks button:nth-child({sack + 1})"))
-  sack
+fn first_site_of(miner: Miner) -> Site {
+  Site.all.first_where(site => site.miner == miner) else panic("everyone has one")
 }
 
 test "off duty in a small window, each thrower's ring and arrowhead can be seen, and the switch" {
@@ -43,12 +40,13 @@ test "off duty in a small window, each thrower's ring and arrowhead can be seen,
   tab = open_shift("Off duty")
   var game = new_game("Off duty")
   for thrower in Miner.all {
-    sack = dig_for(tab, thrower)
-    game.dig(sack)
+    site = first_site_of(thrower)
+    take_up(tab, site)
+    game.dig(sack_from(game, site))
     wait(4s)  // The camera has to settle.
 
     // It pulls back to fit the forecast.
-    flight = game.forecast(sack, Aim {}) else panic("it's in hand")
+    flight = flight_of(game, site, Aim {})
     radius = flight.samples.map(it => it.position.length() * 1.2).max() else panic("it flies")
     for (width, height) in small_windows {
       tab.resize(width, height, pixel_ratio: 2.0)
@@ -71,7 +69,7 @@ test "in a small window, nothing covers a thrower's starting aim, however far th
   set_time_limit(180s)
   tab = open_shift("Off duty")
   for thrower in Miner.all {
-    _ = dig_for(tab, thrower)
+    take_up(tab, first_site_of(thrower))
     for (width, height) in small_windows[..] + [(360, 720), (667, 375), (844, 390), (1024, 400)] {
       tab.resize(width, height)
       picture = tab.bounding_box(css("#large"))
@@ -90,7 +88,7 @@ test "in a small window, nothing covers a thrower's starting aim, however far th
 test "from 320 pixels wide, the whole switch is clear of the small picture, with the longest names" {
   set_time_limit(180s)
   tab = open_shift("Off duty")
-  _ = dig_for(tab, each(Miner.cruz, Miner.dara))
+  take_up(tab, first_site_of(each(Miner.cruz, Miner.dara)))
   for width in List.filled_by(24, i => 320 + 32 * i) + [760, 761, 1920] {
     tab.resize(width, 568)
     expect_whole_switch(tab)

@@ -4,6 +4,8 @@ import ./aim { Aim }
 import ./bore { Spot }
 import ./camera { Attitude, Camera }
 import ./plane { Vector, vector }
+import ./samples { new_game, sack_from }
+import ./shifts { Site }
 
 pub fn open_game(browser: Str = "tab") -> BrowserTab {
   tab = open_tab("/", browser: browser)
@@ -28,6 +30,18 @@ pub fn close_and_forget(tab: BrowserTab) {
 }
 
 pub fn text_of(tab: BrowserTab, selector: Str) -> Text { tab.texts(css(selector)).join(" | ") }
+
+// The panel's button for the sack from this site, since its label may be shared or may change.
+pub fn sack_button(tab: BrowserTab, site: Site) -> Text {
+  game = new_game(text_of(tab, ".briefing h2"))
+
+  // A delivered sack has no button, so the rest would have moved up.
+  expect tab.count(css("#sacks button")) == game.sacks.size
+  css("#sacks button:nth-child({sack_from(game, site) + 1})")
+}
+
+// Takes up a sack, and digs it out first if it's still buried.
+pub fn take_up(tab: BrowserTab, site: Site) { tab.click(sack_button(tab, site)) }
 
 pub fn set_aim(tab: BrowserTab, aim: Aim) {
   tab.type("Angle", "{aim.lean}")

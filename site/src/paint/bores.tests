@@ -5,7 +5,7 @@ import ../camera { Attitude }
 import ../pictures { Sight, is_green, is_red, is_white, open_still_shift, sharpen, shows_rock }
 import ../plane { direction, vector }
 import ../rock { Rock }
-import ../samples { new_game, shift_titled, spot }
+import ../samples { flight_of, new_game, shift_titled, spot }
 import ../solutions { adas_ice_to_eli, daras_opal_to_cruz, prepare, tunnel, under_cruz }
 import ../steps { drill, finish_flight, place_circle, set_aim, slide_circle_to, text_of, throw }
 import ../tags { arrange_numbers }
@@ -34,9 +34,7 @@ test "the circle is 2.5 km across in both pictures, turns with the rock, and is 
   tab.click("Dig out the opal")
   aim = daras_opal_to_cruz
   throw(tab, aim)
-  var game = new_game("Lighten the load")
-  game.dig(0)
-  time = game.forecast(0, aim)?.duration() else panic("Dara has the sack")
+  time = flight_of(new_game("Lighten the load", dug: [:dara_deep]), :dara_deep, aim).duration()
 
   place_circle(tab, spot(-60, 0))
   sights = settled_sights(tab, "Lighten the load")
@@ -63,10 +61,9 @@ test "the forecast is painted as it would be after drilling, and not at all for 
   tab.click("Dig out the opal")
   aim = daras_opal_to_cruz
   set_aim(tab, aim)
-  var game = new_game("Lighten the load")
-  game.dig(0)
+  var game = new_game("Lighten the load", dug: [:dara_deep])
   game.drill(under_cruz)
-  flight = game.forecast(0, aim) else panic("Dara has the sack")
+  flight = flight_of(game, :dara_deep, aim)
 
   sights = settled_sights(tab, "Lighten the load")
   for (place, is_caught) in [(under_cruz, true), (spot(95, -10), false), (spot(-60, 0), false)] {
@@ -90,7 +87,7 @@ test "in both pictures, a tunnel is open, a sack goes through it, and filling in
   var game = new_game("Straight through")
   prepare(edit game)
   aim = adas_ice_to_eli
-  flight = game.forecast(0, aim) else panic("Ada has the sack")
+  flight = flight_of(game, :ada_deep, aim)
 
   // These are beside the second and third bores' numbers, and just past their edges.
   (inside, outside) =

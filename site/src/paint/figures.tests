@@ -4,9 +4,10 @@ import ../aim { Aim }
 import ../crew { Stance }
 import ../game { Game }
 import ../pictures { Sight, first_flight, first_spin, open_aimed_game, open_still_shift, sharpen }
-import ../samples { feeble_toss, new_game }
+import ../samples { feeble_toss, new_game, sack_from }
+import ../shifts { Site }
 import ../solutions { bos_ice_to_ada_with_all_dug, bos_opal_to_ada_with_all_dug }
-import ../steps { finish_flight, set_aim, text_of, throw }
+import ../steps { finish_flight, set_aim, take_up, text_of, throw }
 
 with test_tabs
 
@@ -64,19 +65,15 @@ test "wherever a sack has ended up, its replay takes it out of view there, and n
   set_time_limit(180s)
 
   // It's fetched back to a miner who has another, passed on, or delivered.
-  (title, aim) = each(
-    ("Hollow ground", feeble_toss),
-    ("Handle with care", bos_opal_to_ada_with_all_dug),
-    ("First toss", bos_ice_to_ada_with_all_dug),
+  (title, thrown, other, aim) = each(
+    ("Hollow ground", Site.fen_deep, Site.fen_cliff, feeble_toss),
+    ("Handle with care", Site.bo_cliff, Site.eli_deep, bos_opal_to_ada_with_all_dug),
+    ("First toss", Site.bo_deep, Site.ada_deep, bos_ice_to_ada_with_all_dug),
   )
-  var game = new_game(title)
+  var game = new_game(title, dug: [other, thrown])
   tab = open_still_shift(title)
-  for sack in [1, 0] {
-    game.dig(sack)
-    tab.click(css("#sacks button:nth-child({sack + 1})"))
-  }
-
-  game.throw(0, aim)
+  for site in [other, thrown] { take_up(tab, site) }
+  game.throw(sack_from(game, thrown), aim)
   in_flight = copy game
   duration = game.airborne?.flight.duration() else panic("it was thrown")
   game.land()
@@ -88,7 +85,7 @@ test "wherever a sack has ended up, its replay takes it out of view there, and n
     tab.click(css("#sacks [aria-pressed=false]", showing: " has "))
   }
 
-  upright = game.holder_of(if takes_other { 1 } else { 0 }) else Miner.bo
+  upright = game.holder_of(sack_from(game, if takes_other { other } else { thrown })) else Miner.bo
   if tab.is_enabled("Speed") { set_aim(tab, feeble_toss) }
   wait(2s)  // The camera has to settle.
   sharpen(tab)

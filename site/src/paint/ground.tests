@@ -1,5 +1,5 @@
 // The rock that's painted has to be the rock that pulls, and that sacks crash into.
-import test_tabs { TestColor, css, wait }
+import test_tabs { TestColor, wait }
 import ../camera { Viewpoint }
 import ../crew { Miner }
 import ../pictures {
@@ -8,7 +8,7 @@ import ../pictures {
 import ../rock { Rock }
 import ../samples { feeble_toss }
 import ../shifts { Site }
-import ../steps { set_aim }
+import ../steps { set_aim, take_up }
 
 with test_tabs
 
@@ -33,7 +33,7 @@ test "in both pictures, a hollow is painted as wide as it's dug" {
 test "with every pocket dug, rock is painted just where it's solid" {
   set_time_limit(120s)
   tab = open_still_shift("Off duty")
-  for number in 1..=Site.all.size { tab.click(css("#sacks button:nth-child({number})")) }
+  for site in Site.all { take_up(tab, site) }
   set_aim(tab, feeble_toss)
   wait(3s)
   sharpen(tab)
@@ -82,7 +82,7 @@ test "in both pictures, a pocket glows as it did at first once its sack is put b
 test "of three pockets that were dug, only the one that's put back glows" {
   set_time_limit(120s)
   tab = open_still_shift("Hollow ground")
-  for number in [1, 2, 3, 2] { tab.click(css("#sacks button:nth-child({number})")) }
+  for site in [Site.fen_deep, :fen_cliff, :fen_far, :fen_cliff] { take_up(tab, site) }
   tab.click("Put back")
   wait(3s)
   sharpen(tab)
