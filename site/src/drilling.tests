@@ -2,24 +2,13 @@
 import test_tabs { BrowserTab, css, role }
 import ./aim { Aim }
 import ./samples { spot }
-import ./shifts { Site }
-import ./solutions { adas_ice_to_eli, daras_opal_to_cruz, elis_gold_to_ada, tunnel, under_cruz }
+import ./solutions { adas_ice_to_eli, daras_opal_to_cruz, elis_gold_to_ada, under_cruz }
 import ./steps {
-  drill, finish_flight, open_shift, place_circle, set_aim, slide_circle_to, take_up, text_of, throw,
+  drill, finish_flight, open_shift, open_with_opal_aimed, open_with_tunnel, place_circle,
+  rock_forecast_and_drill, set_aim, slide_circle_to, text_of, throw,
 }
 
 with test_tabs
-
-fn open_with_opal_aimed() -> BrowserTab {
-  tab = open_shift("Lighten the load")
-  tab.click("Dig out the opal")
-  set_aim(tab, daras_opal_to_cruz)
-  tab
-}
-
-fn rock_forecast_and_drill(tab: BrowserTab) -> Text {
-  text_of(tab, "#rock-left, #forecast, #drill")
-}
 
 test "a bore is previewed and canceled, and then drilled, and the throw flies as previewed" {
   set_time_limit(120s)
@@ -98,16 +87,6 @@ test "a preview is no longer than the forecast, and the last throw waits to be r
   expect text_of(tab, "#throws, #forecast") == "1 | The forecast ends after 5 h 17 min."
 }
 
-fn open_with_tunnel() -> BrowserTab {
-  tab = open_shift("Straight through")
-  for sack in ["Dig Eli's gold", "Dig Ada's ice"] { tab.click(sack) }
-  set_aim(tab, adas_ice_to_eli)
-  expect rock_forecast_and_drill(tab) == "90% | It will hit the ground. | Drill (5 left)"
-  for bore in tunnel { drill(tab, bore) }
-  tab.reload()
-  tab
-}
-
 test "a tunnel survives a reload, and both sacks go through it" {
   set_time_limit(120s)
   tab = open_with_tunnel()
@@ -120,44 +99,12 @@ test "a tunnel survives a reload, and both sacks go through it" {
   expect tab.is_visible("Go off duty")
 }
 
-test "a reload forgets a circle, and a sack that's in the tunnel flies through it again" {
-  set_time_limit(120s)
-  tab = open_with_tunnel()
-  place_circle(tab, spot(-10, 0))
-  tab.reload()
-  expect rock_forecast_and_drill(tab) == "83% | Eli will catch it at 4.9 m/s. | Drill (1 left)"
-  tab.click("Throw")
-  test_tabs.wait(2500ms)
-  tab.reload()
-  finish_flight(tab)
-  expect text_of(tab, "#news, #throws") == "Eli caught it at 4.9 m/s. Order filled! | 1"
-}
-
-test "a kept shift with a refused bore is dropped whole" {
-  tab = open_with_opal_aimed()
-  drill(tab, under_cruz)
-  text = tab.stored(:local, "shift") else panic("the shift is kept")
-  tab.store(:local, "shift", text.replace(`"along":80`, `"along":95`))
-  tab.reload()
-  expect text_of(tab, "h2, dd") == "First toss | 0 | 2 | 100%"
-}
-
 test "Escape closes the help, and leaves the circle where it is" {
   tab = open_shift("Off duty")
   place_circle(tab, spot(5, 25))
   tab.click("Help")
   tab.press("escape")
   expect not tab.is_visible("Back to work") and text_of(tab, ".reading") == "0.5 km | 2.5 km"
-}
-
-test "off duty, everything can be dug and five bores drilled, and a reload keeps it all" {
-  set_time_limit(120s)
-  tab = open_shift("Off duty")
-  for site in Site.all { take_up(tab, site) }
-  for bore in tunnel + [under_cruz] { drill(tab, bore) }
-  before = text_of(tab, "aside")
-  tab.reload()
-  expect text_of(tab, "aside") == before and tab.is_disabled("Drill (0 left)")
 }
 
 test "of two bores in one spot, the rock only comes back once both are filled in" {

@@ -6,6 +6,7 @@ import ./camera { Attitude, Camera }
 import ./plane { Vector, vector }
 import ./samples { new_game, sack_from }
 import ./shifts { Site }
+import ./solutions { adas_ice_to_eli, daras_opal_to_cruz, tunnel }
 
 pub fn open_game(browser: Str = "tab") -> BrowserTab {
   tab = open_tab("/", browser: browser)
@@ -94,4 +95,25 @@ pub fn tap_at(tab: BrowserTab, pixel: Vector, tool: Tool = :mouse) {
     tab.pointer_down()
     tab.pointer_up()
   }
+}
+
+pub fn rock_forecast_and_drill(tab: BrowserTab) -> Text {
+  text_of(tab, "#rock-left, #forecast, #drill")
+}
+
+pub fn open_with_opal_aimed() -> BrowserTab {
+  tab = open_shift("Lighten the load")
+  tab.click("Dig out the opal")
+  set_aim(tab, daras_opal_to_cruz)
+  tab
+}
+
+pub fn open_with_tunnel() -> BrowserTab {
+  tab = open_shift("Straight through")
+  for sack in ["Dig Eli's gold", "Dig Ada's ice"] { tab.click(sack) }
+  set_aim(tab, adas_ice_to_eli)
+  expect rock_forecast_and_drill(tab) == "90% | It will hit the ground. | Drill (5 left)"
+  for bore in tunnel { drill(tab, bore) }
+  tab.reload()
+  tab
 }

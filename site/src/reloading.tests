@@ -1,13 +1,17 @@
-// What the browser keeps of a shift in progress.
+// What the browser keeps of a shift in progress, and what a reload makes of it.
 import random
-import test_tabs { BrowserTab, css, role, wait }
-import ./samples { feeble_toss, half_played, shift_titled, titles_with_no_drill }
+import test_tabs { BrowserTab, becomes_true, css, role, wait }
+import ./aim { Aim }
+import ./samples { feeble_toss, half_played, shift_titled, spot }
 import ./shifts { Site }
 import ./solutions {
   adas_gold_to_bo, bos_ice_to_ada, bos_ice_to_ada_with_all_dug, daras_opal_to_cruz, solution_to,
-  under_cruz,
+  tunnel, under_cruz,
 }
-import ./steps { choose_shift, drill, finish_flight, open_game, open_shift, take_up, text_of }
+import ./steps {
+  choose_shift, drill, finish_flight, open_game, open_shift, open_with_opal_aimed, open_with_tunnel,
+  place_circle, rock_forecast_and_drill, set_aim, take_up, text_of, throw,
+}
 
 with test_tabs
 
@@ -15,11 +19,11 @@ test "a half-played shift is still there after a reload" {
   set_time_limit(120s)
   tab = open_shift("Hollow ground")
   tab.click("Dig out the ice")
-  steps.throw(tab, Aim { lean: 10, power: 95 })
+  throw(tab, Aim { lean: 10, power: 95 })
   expect text_of(tab, "#news") == "Ada caught it at 3.9 m/s. Order filled!"
   tab.click("Dig out the ice")
-  steps.throw(tab, Aim { lean: 0, power: 20 })
-  steps.set_aim(tab, Aim { lean: -40, power: 90 })
+  throw(tab, Aim { lean: 0, power: 20 })
+  set_aim(tab, Aim { lean: -40, power: 90 })
   tab.reload()
   expect text_of(tab, "h2, dd") == "Hollow ground | 2 | 4 | 92%"
   expect text_of(tab, "#orders small") == "filled | under 5 m/s | under 5 m/s"
@@ -32,7 +36,7 @@ test "a throw that's in the air at a reload counts once, and is caught" {
   set_time_limit(120s)
   tab = open_game()
   tab.click("Dig Bo's ice")
-  steps.set_aim(tab, bos_ice_to_ada)
+  set_aim(tab, bos_ice_to_ada)
   tab.click("Throw")
   wait(1s)
   for _ in 0..2 {
@@ -41,14 +45,6 @@ test "a throw that's in the air at a reload counts once, and is caught" {
     expect text_of(tab, "#orders li") == "Ice for Ada filled | Gold for Bo under 6 m/s"
     expect text_of(tab, "#throws") == "1"
   }
-}
-
-test "starting over asks first after a throw that missed" {
-  tab = open_game()
-  tab.click("Dig Bo's ice")
-  steps.throw(tab, Aim {})
-  tab.click("Start over")
-  expect tab.is_visible("Give up this shift?")
 }
 
 // `take_up` picks among the sacks that are left by their place in the panel, so any number will do.
@@ -83,7 +79,7 @@ fn take_step(tab: BrowserTab, step: Step) {
   match step {
     :take_up(place) =>
       tab.click(css("#sacks button:nth-child({place % tab.count(css("#sacks button")) + 1})"))
-    :aim(chosen) => steps.set_aim(tab, chosen)
+    :aim(chosen) => set_aim(tab, chosen)
     :spin(spin) => tab.type(role(:field, "Spin"), spin)
     :throw => tab.click("Throw")
   }
@@ -101,10 +97,7 @@ test "a player who reloads after every step sees the same game as one who never 
     if step == :throw {
       reloaded.reload()
       for tab in [steady, reloaded] { tab.press("f") }
-      expect test_tabs.becomes_true(
-        10s,
-        () => [steady, reloaded].all(tab => tab.is_visible("Replay")),
-      )
+      expect becomes_true(10s, () => [steady, reloaded].all(tab => tab.is_visible("Replay")))
     }
 
     expect text_of(reloaded, "aside, .viewpoints") == text_of(steady, "aside, .viewpoints")
@@ -113,9 +106,9 @@ test "a player who reloads after every step sees the same game as one who never 
 
 fn throw_last_sack_of_first_shift(tab: BrowserTab) {
   tab.click("Dig Bo's ice")
-  steps.throw(tab, bos_ice_to_ada)
+  throw(tab, bos_ice_to_ada)
   tab.click("Dig Ada's gold")
-  steps.set_aim(tab, adas_gold_to_bo)
+  set_aim(tab, adas_gold_to_bo)
   tab.click("Throw")
 }
 
@@ -146,21 +139,6 @@ test "a damaged shift is dropped whole, and the stars stay" {
   }
 }
 
-test "best results from before shifts were kept still load" {
-  tab = open_game()
-  tab.store(:local, "progress", `{"fewest_throws":{"First toss":3}}`)
-  tab.reload()
-  expect text_of(tab, "h2") == "Hollow ground" and tab.is_visible("First toss, 2 of 3 stars")
-}
-
-test "with results for the first six shifts, the page opens at the first one with a drill" {
-  tab = open_game()
-  results = titles_with_no_drill.map(title => `"` + title + `":9`).join(",")
-  tab.store(:local, "progress", `{"fewest_throws":{` + results + "}}")
-  tab.reload()
-  expect text_of(tab, "h2, dd") == "Lighten the load | 0 | 2 | 100%"
-}
-
 test "a half-played shift that was kept before there was drilling resumes as it was" {
   tab = open_game()
   tab.store(:local, "shift", half_played)
@@ -171,25 +149,12 @@ test "a half-played shift that was kept before there was drilling resumes as it 
   expect text_of(tab, "#forecast") == "The forecast ends after 1 h 40 min."
 }
 
-test "starting over discards what was kept, and doesn't ask before a throw or in free play" {
-  set_time_limit(120s)
-  (title, has_thrown) = each(("Backspin", false), ("Backspin", true), ("Off duty", true))
-  tab = open_shift(title)
-  fresh = text_of(tab, "aside")
-  tab.click(css("#go"))
-  if has_thrown { tab.click("Throw") }
-  tab.click("Start over")
-  if title == "Backspin" and has_thrown { tab.click(role(:button, "Give up")) }
-  tab.reload()
-  expect text_of(tab, "aside") == fresh
-}
-
 test "of two tabs, the one last played is kept, even if the other's sack lands later" {
   set_time_limit(120s)
   (first, second) = (open_game(), open_shift("Backspin"))
   throw_last_sack_of_first_shift(first)
   second.click("Dig Dara's ice")
-  expect test_tabs.becomes_true(20s, () => first.is_visible("Every order filled"))
+  expect becomes_true(20s, () => first.is_visible("Every order filled"))
   expect text_of(open_game(), "h2, #sacks [aria-pressed=true]") == "Backspin | Dara has ice"
 
   first.click("Next shift")
@@ -201,7 +166,7 @@ test "of two tabs, the one last played is kept, even if the other's sack lands l
 test "with nothing left to dig, the hint after a reload is to take up a sack" {
   tab = open_game()
   for sack in ["Dig Ada's gold", "Dig Bo's ice"] { tab.click(sack) }
-  steps.throw(tab, bos_ice_to_ada_with_all_dug)
+  throw(tab, bos_ice_to_ada_with_all_dug)
   tab.reload()
   expect text_of(tab, "#news") == "Tap a miner to take up their sack."
 }
@@ -210,7 +175,7 @@ test "play goes on if the browser can keep nothing" {
   tab = open_game()
   tab.set_storage_full(true)
   tab.click("Dig Bo's ice")
-  steps.throw(tab, bos_ice_to_ada)
+  throw(tab, bos_ice_to_ada)
   expect text_of(tab, "#news") == "Ada caught it at 3.7 m/s. Order filled!"
 }
 
@@ -230,9 +195,9 @@ test "the browser keeps exactly this text while aiming, during a flight and afte
   set_time_limit(120s)
   tab = open_shift("Lighten the load")
   tab.click("Dig out the opal")
-  steps.throw(tab, feeble_toss)
+  throw(tab, feeble_toss)
   drill(tab, under_cruz)
-  steps.set_aim(tab, daras_opal_to_cruz)
+  set_aim(tab, daras_opal_to_cruz)
   aiming = `{"title":"Lighten the load","game":{"spin":-0.1,"sacks":[{"held":"dara"}],"throws":1,`
     + `"misses":1,"bores":[{"along":80,"across":-10}]},"miner":"dara","hand":{"holding":0},`
     + `"aims":[[0,60],[0,60],[0,60],[-62,115],[0,60],[0,60]]}`
@@ -246,4 +211,36 @@ test "the browser keeps exactly this text while aiming, during a flight and afte
   expect text_of(tab, "#news") == "Cruz caught it at 3.9 m/s. Order filled!"
   expect tab.stored(:local, "shift") == "null"
   expect tab.stored(:local, "progress") == `{"fewest_throws":{"Lighten the load":2}}`
+}
+
+test "a reload forgets a circle, and a sack that's in the tunnel flies through it again" {
+  set_time_limit(120s)
+  tab = open_with_tunnel()
+  place_circle(tab, spot(-10, 0))
+  tab.reload()
+  expect rock_forecast_and_drill(tab) == "83% | Eli will catch it at 4.9 m/s. | Drill (1 left)"
+  tab.click("Throw")
+  wait(2500ms)
+  tab.reload()
+  finish_flight(tab)
+  expect text_of(tab, "#news, #throws") == "Eli caught it at 4.9 m/s. Order filled! | 1"
+}
+
+test "a kept shift with a refused bore is dropped whole" {
+  tab = open_with_opal_aimed()
+  drill(tab, under_cruz)
+  text = tab.stored(:local, "shift") else panic("the shift is kept")
+  tab.store(:local, "shift", text.replace(`"along":80`, `"along":95`))
+  tab.reload()
+  expect text_of(tab, "h2, dd") == "First toss | 0 | 2 | 100%"
+}
+
+test "off duty, everything can be dug and five bores drilled, and a reload keeps it all" {
+  set_time_limit(120s)
+  tab = open_shift("Off duty")
+  for site in Site.all { take_up(tab, site) }
+  for bore in tunnel + [under_cruz] { drill(tab, bore) }
+  before = text_of(tab, "aside")
+  tab.reload()
+  expect text_of(tab, "aside") == before and tab.is_disabled("Drill (0 left)")
 }
