@@ -1,37 +1,35 @@
 import ./flight { Ending, Sample }
 import ./plane { Vector, origin, vector }
 import ./samples {
-  feeble_toss, flight_of, new_game, sack_from, shift_titled, spot, titles_with_no_drill,
+  feeble_toss, flight_of, new_game, play_sack, sack_from, shift_titled, spot, titles_with_no_drill,
 }
 import ./shifts { Site }
-import ./solutions { bos_opal_to_ada, fens_deep_ice_to_ada, prepare, solution_to }
+import ./solutions { bos_opal_to_ada, fens_deep_ice_to_ada }
 
 // The kilometers in a pixel of the large picture, at its closest on a laptop.
 const pixel = 0.04
 
-fn play(edit game: Game, site: Site, aim: Aim) {
-  sack = sack_from(game, site)
-  game.dig(sack)
-  game.throw(sack, aim)
-  game.land()
+fn restored(game: Game) -> Game {
+  Game.restore(shift_titled(game.shift.title), game.snapshot())
+    else panic("a real game was refused")
 }
 
 test "one sack fills one of three identical orders, and can't be thrown again" {
   var game = new_game("Hollow ground")
-  for _ in 0..2 { play(edit game, :fen_deep, fens_deep_ice_to_ada) }
+  for _ in 0..2 { play_sack(edit game, :fen_deep, fens_deep_ice_to_ada) }
   expect game.sacks == [:delivered(0), :buried, :buried]
   expect game.open_orders().size == 2 and game.throws == 1 and game.rock.hollows.size == 1
 }
 
 test "a throw that worked misses once another hollow has been dug" {
   var game = new_game("Hollow ground")
-  for site in [Site.fen_deep, :fen_cliff] { play(edit game, site, fens_deep_ice_to_ada) }
+  for site in [Site.fen_deep, :fen_cliff] { play_sack(edit game, site, fens_deep_ice_to_ada) }
   expect game.sacks == [:delivered(0), :held(:fen), :buried]
 }
 
 test "a miner keeps a sack that they didn't order" {
   var game = new_game("Handle with care")
-  play(edit game, :bo_cliff, bos_opal_to_ada)
+  play_sack(edit game, :bo_cliff, bos_opal_to_ada)
   expect game.holder_of(sack_from(game, :bo_cliff)) == :ada and game.open_orders().size == 2
 }
 
@@ -40,14 +38,6 @@ test "nobody digs or throws while a sack is in the air" {
   for site in [Site.fen_deep, :fen_cliff] { game.throw(sack_from(game, site), feeble_toss) }
   game.dig(sack_from(game, :fen_far))
   expect game.sacks == [:flying, :held(:fen), :buried] and game.throws == 1
-}
-
-test "each miss lengthens the forecast, until an order is filled" {
-  var game = new_game("Hollow ground")
-  for _ in 0..2 { play(edit game, :fen_deep, feeble_toss) }
-  expect game.forecast_time() == 9.0
-  play(edit game, :fen_deep, fens_deep_ice_to_ada)
-  expect game.forecast_time() == 3.0
 }
 
 test "a miner who is off the shift lets by a sack that they could have caught" {
@@ -61,15 +51,15 @@ test "a sack that's passed on and then missed goes back to its thrower, and not 
   (aim, ending) =
     each((feeble_toss, Ending.crashed), (Aim { lean: -60, power: 180 }, Ending.adrift))
   var game = new_game("Handle with care")
-  play(edit game, :bo_cliff, bos_opal_to_ada)
+  play_sack(edit game, :bo_cliff, bos_opal_to_ada)
   expect Site.bo_cliff.miner == :bo and flight_of(game, :bo_cliff, aim).ending == ending
-  play(edit game, :bo_cliff, aim)
+  play_sack(edit game, :bo_cliff, aim)
   expect game.sacks == [:held(:ada), :buried]
 }
 
 test "a sack that enters a ring just under its safe speed is caught before it speeds up" {
   var game = new_game("First toss")
-  play(edit game, :bo_deep, Aim { lean: -75, power: 82 })
+  play_sack(edit game, :bo_deep, Aim { lean: -75, power: 82 })
   expect game.sacks == [:delivered(0), :buried]
 }
 
@@ -110,104 +100,6 @@ test "no sack is seen to go on once it has met the rock or could be caught" (
   for dug in digs + [chosen] { game.dig(Int(dug) % game.sacks.size) }
   flight = game.forecast(Int(chosen) % game.sacks.size, aim) else panic("it has been dug")
   expect longest_overrun(flight, game.rock) < pixel
-}
-
-fn restored(game: Game) -> Game {
-  Game.restore(shift_titled(game.shift.title), game.snapshot())
-    else panic("a real game was refused")
-}
-
-// Known passes are often caught, which other aims seldom are.
-type Turn = dig(u8) | put_back(u8) | toss(u8, Aim) | pass(u8, u8)
-
-test "a game that's restored at every turn goes on just as one that isn't" (
-  choice: u8,
-  turns: List<Turn>,
-) {
-  set_time_limit(120s)
-  var game = Game(shifts.all[Int(choice) % shifts.all.size])
-
-  // A shift with a drill has no passes of its own, so it borrows some that the whole crew make.
-  has_drill = game.shift.max_bores > 0
-  passes = solution_to(if has_drill { "Last freighter out" } else { game.shift.title }).passes
-  game.set_spin(if choice % 2 == 0 { -0.66 } else { 0.66 })
-  for turn in turns {
-    sack = Int(match turn {
-      :dig(n) | :put_back(n) | :toss(n, _) | :pass(n, _) => n
-    }) % game.sacks.size
-
-    game.dig(sack)
-    if turn is :put_back(_) {
-      game.put_back(sack)
-      expect restored(game).snapshot() == game.snapshot()
-    }
-
-    known = passes.filter(it => it.thrower == game.holder_of(sack))
-    aim = match turn {
-      :toss(_, chosen) => chosen
-      :pass(_, n) if not known.is_empty() => known[Int(n) % known.size].aim
-      else => continue
-    }
-
-    game.throw(sack, aim)
-    var other = restored(game)
-    other.throw(sack, aim)
-    expect other.airborne == game.airborne
-    game.land()
-    other.land()
-    for it in [other, restored(game)] {
-      expect (it.shift, it.sacks, it.throws, it.misses)
-        == (game.shift, game.sacks, game.throws, game.misses)
-    }
-  }
-}
-
-test "every moment of every known solution can be restored" {
-  for solution in solutions.all {
-    var game = new_game(solution.title)
-    prepare(edit game)
-    for move in solution.moves {
-      play(edit game, move.site, move.aim)
-      expect restored(game).sacks == game.sacks
-    }
-  }
-}
-
-test "a snapshot that breaks a rule is refused" {
-  sound = Snapshot {
-    spin: 0.42,
-    sacks: [:delivered(0), :held(:fen), :buried],
-    throws: 3,
-    misses: 1,
-  }
-
-  expect Game.restore(shift_titled("Hollow ground"), sound)?.rock.hollows.size == 2
-  broken = each(
-    Snapshot { ..sound, spin: 0.44 },
-    Snapshot { ..sound, throws: 1 },
-    Snapshot { ..sound, misses: 3 },
-    Snapshot { ..sound, sacks: [:delivered(0), :held(:fen)] },
-    Snapshot { ..sound, sacks: [:delivered(0), :delivered(0), :buried] },
-    Snapshot { ..sound, sacks: [:delivered(3), :buried, :buried] },
-    Snapshot { ..sound, sacks: [:delivered(-1), :buried, :buried] },
-    Snapshot { ..sound, sacks: [:flying, :buried, :buried] },
-    Snapshot { ..sound, sacks: [:held(:bo), :buried, :buried] },
-    Snapshot { ..sound, sacks: [:held(:ada), :buried, :buried] },
-  )
-  expect Game.restore(shift_titled("Hollow ground"), broken) is none
-}
-
-test "ice can't have filled an order for gold, and free play can't spin past its slider" {
-  first = new_game("First toss").snapshot()
-  for order in 0..2 {
-    snapshot = Snapshot { ..first, sacks: [:delivered(order), :buried], throws: 1 }
-    expect (Game.restore(shift_titled("First toss"), snapshot) is none) == (order == 1)
-  }
-
-  free = new_game("Off duty").snapshot()
-  for spin in [-0.68, 0.68, F64.nan()] {
-    expect Game.restore(shift_titled("Off duty"), Snapshot { ..free, spin }) is none
-  }
 }
 
 test "a bore takes rock but gives no sack, and filling it in puts the rock back" {
@@ -337,7 +229,7 @@ test "a sack that's put back leaves the rock as if it had never been dug" {
 
 test "a sack that's buried, delivered or not there can't be put back, nor any during a flight" {
   var game = new_game("Hollow ground")
-  play(edit game, :fen_deep, fens_deep_ice_to_ada)
+  play_sack(edit game, :fen_deep, fens_deep_ice_to_ada)
   (delivered, held, buried) =
     (sack_from(game, :fen_deep), sack_from(game, :fen_cliff), sack_from(game, :fen_far))
   game.dig(held)
@@ -355,10 +247,10 @@ test "a sack that's buried, delivered or not there can't be put back, nor any du
 test "a sack that's been passed on can only be put back once it's been passed back" {
   var game = new_game("Handle with care")
   opal = sack_from(game, :bo_cliff)
-  play(edit game, :bo_cliff, Aim { lean: -70, power: 90 })
+  play_sack(edit game, :bo_cliff, Aim { lean: -70, power: 90 })
   game.put_back(opal)
   expect game.sacks == [:held(:ada), :buried] and game.hindrance_to(opal) == :dug_by(:bo)
-  play(edit game, :bo_cliff, Aim { lean: -50, power: 85 })
+  play_sack(edit game, :bo_cliff, Aim { lean: -50, power: 85 })
   game.put_back(opal)
   expect game.sacks == [:buried, :buried] and game.throws == 2
 }

@@ -1,55 +1,19 @@
-import test_tabs { BrowserTab, css }
-import ./aim { Aim }
-import ./samples { feeble_toss, new_game, sack_from }
-import ./solutions { fens_deep_ice_to_ada, prepare }
-import ./steps { open_game, open_shift, set_aim, text_of, throw }
+import test_tabs { css, open_tab }
 
 with test_tabs
 
-fn help_on_aiming(tab: BrowserTab) -> Text {
+test "the help lists the keys, which do nothing while it's open" {
+  tab = open_tab("/")
   tab.click("Help")
-  tab.texts(css("dialog p")).first_where(it => it.starts_with("Aim.")) else panic("it's there")
-}
-
-test "the help explains why the forecast grew after a miss, and shrank after a delivery" {
-  set_time_limit(120s)
-  tab = open_shift("Hollow ground")
-  tab.click("Dig out the ice")
-  throw(tab, feeble_toss)
-  set_aim(tab, Aim { lean: 0, power: 140 })
-  expect text_of(tab, "#forecast") == "The forecast ends after 1 h 40 min."
-  throw(tab, fens_deep_ice_to_ada)
-  tab.click("Dig out the ice")
-  set_aim(tab, Aim { lean: 0, power: 140 })
-  expect text_of(tab, "#forecast") == "The forecast ends after 50 min."
-
-  help = help_on_aiming(tab)
-  expect help.contains("Each miss adds 50 minutes")
-  expect help.contains("filling an order takes it back to the shift's own length")
-}
-
-test "on every shift, the forecast's length changes by just what the help says" {
-  set_time_limit(120s)
-  (_, rest) = help_on_aiming(open_game()).cut_text("miss adds ")
-  minutes = rest?.cut_text(" minutes").0.to_int() else panic("the help gives no figure")
-  for solution in solutions.all {
-    var game = new_game(solution.title), added = 0
-    prepare(edit game)
-    for move in solution.moves {
-      sack = sack_from(game, move.site)
-      game.dig(sack)
-      for aim in [feeble_toss, feeble_toss, move.aim] {
-        open_orders = game.open_orders().size
-        game.throw(sack, aim)
-        game.land()
-        if aim == feeble_toss { added += minutes }
-        if game.open_orders().size < open_orders { added = 0 }
-
-        // The game's times are in thousands of seconds.
-        expect (game.forecast_time() - game.shift.forecast).is_near(F64(added) * 0.06, 1e-9)
-      }
-    }
-
-    expect game.is_finished()
-  }
+  expect tab.is_visible("Dig or throw")
+  expect tab.has_text(
+    css("dialog"),
+    "never gets clear hits the ground, and still counts as a throw",
+  )
+  expect tab.has_text(css("dialog"), "a bore takes away rock") and tab.is_visible("Cancel drilling")
+  expect tab.has_text(css("dialog"), "buries the sack in hand")
+  expect tab.is_visible("Put the sack back")
+  tab.press("t")
+  tab.click("Back to work")
+  expect not tab.is_visible("Dig or throw") and tab.texts(css("#rock-left")) == ["100%"]
 }

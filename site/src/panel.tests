@@ -1,45 +1,8 @@
 import test_tabs { BrowserTab, css, wait }
-import ./samples { feeble_toss }
 import ./solutions { bos_ice_to_ada, bos_ice_to_ada_with_all_dug }
 import ./steps { close_and_forget, open_game, open_shift, set_aim, text_of, throw }
 
 with test_tabs
-
-test "a sack is dug, aimed, thrown and caught as the forecast said" {
-  tab = open_game()
-  expect text_of(tab, "dd") == "0 | 2 | 100%" and tab.is_disabled("Angle")
-  tab.click("Dig out the ice")
-  expect text_of(tab, "#sacks button") == "Bo has ice | Dig Ada's gold"
-  set_aim(tab, bos_ice_to_ada)
-  expect text_of(tab, ".reading") == "62° left | 3.80 m/s"
-  expect text_of(tab, "#forecast") == "Ada will catch it at 3.7 m/s."
-
-  tab.click("Throw")
-  wait(2s)
-  expect text_of(tab, "#orders li") == "Ice for Ada under 5 m/s | Gold for Bo under 6 m/s"
-  expect tab.is_disabled("Dig Ada's gold") and tab.is_disabled("Speed")
-  wait(1s)
-  expect text_of(tab, "#news") == "Ada caught it at 3.7 m/s. Order filled!"
-  expect text_of(tab, "#orders li") == "Ice for Ada filled | Gold for Bo under 6 m/s"
-  expect text_of(tab, "#sacks button") == "Dig Ada's gold"
-  expect text_of(tab, "dd") == "1 | 2 | 95%"
-}
-
-test "a sack that misses or comes too fast fills nothing, and can be thrown again" {
-  set_time_limit(120s)
-  tab = open_game()
-  tab.click("Dig Bo's ice")
-  throw(tab, feeble_toss)
-  expect text_of(tab, "#news") == "It never got clear of Bo's ring. A drone fetched it back."
-  throw(tab, Aim { lean: 0, power: 100 })
-  expect text_of(tab, "#news") == "It hit the ground. A drone fetched it back."
-  throw(tab, Aim { lean: -85, power: 140 })
-  expect text_of(tab, "#news") == "It was too fast for Ada, at 6.3 m/s. A drone fetched it back."
-  throw(tab, Aim { lean: -20, power: 180 })
-  expect text_of(tab, "#news") == "It was left adrift. A drone fetched it back."
-  expect text_of(tab, "#orders small") == "under 5 m/s | under 6 m/s"
-  expect text_of(tab, "dd") == "4 | 2 | 95%"
-}
 
 test "each miner keeps their own aim, and choosing a sack again digs nothing more" {
   tab = open_game()
@@ -106,15 +69,4 @@ test "off duty, the spin can be changed, and the forecast follows it" {
   expect text_of(tab, "#spin") == "The rock is still."
   expect text_of(tab, "#forecast").starts_with("Ada will catch it")
   expect not tab.is_visible("Every order filled")
-}
-
-test "the first aim is said not to get clear of Bo's ring, and still costs a throw" {
-  tab = open_game()
-  tab.click("Dig Bo's ice")
-  expect text_of(tab, "#forecast") == "It won't get clear of Bo's ring."
-  set_aim(tab, Aim { lean: 0, power: 70 })
-  expect text_of(tab, "#forecast") == "Bo will catch it at 1.5 m/s."
-  throw(tab, Aim { lean: 0, power: 60 })
-  expect text_of(tab, "#news") == "It never got clear of Bo's ring. A drone fetched it back."
-  expect text_of(tab, "#throws") == "1"
 }

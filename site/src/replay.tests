@@ -1,11 +1,15 @@
 // What becomes of the last throw's trail, its report and its replay.
-import test_tabs { BrowserTab, role, wait }
+import test_tabs { BrowserTab, css, role, wait }
 import ./aim { Aim }
 import ./flight { Flight }
-import ./pictures { Sight, is_white, open_still_shift, sharpen }
+import ./pictures {
+  Sight, both_sights, first_flight, is_white, open_aimed_game, open_still_shift, sharpen,
+  short_throw,
+}
 import ./samples { feeble_toss, flight_of, new_game, spot }
 import ./shifts { Site }
-import ./steps { drill, set_aim, text_of, throw }
+import ./solutions { fens_deep_ice_to_ada }
+import ./steps { drill, finish_flight, open_shift, set_aim, text_of, throw }
 
 with test_tabs
 
@@ -74,4 +78,42 @@ test "a new spin takes away the trail and the replay, but leaves the report" {
   expect text_of(tab, "#spin") == "One turn in 8 h 44 min, counterclockwise."
   expect text_of(tab, "#news") == report_of_crash and not tab.is_visible("Replay")
   expect not shows_trail(tab, flight)
+}
+
+test "a replay isn't offered once the spin has changed, since the views would then disagree" {
+  tab = open_shift("Off duty")
+  tab.click("Dig Ada's gold")
+  throw(tab, feeble_toss)
+  expect tab.is_visible("Replay")
+  tab.type(test_tabs.role(:field, "Spin"), "0.2")
+  expect not tab.is_visible("Replay")
+}
+
+test "putting a sack back takes away the last throw's trail, in both pictures" {
+  set_time_limit(120s)
+  tab = open_aimed_game(short_throw, :miner)
+  flight = first_flight(short_throw)
+  throw(tab, short_throw)
+  set_aim(tab, feeble_toss)
+  for has_trail in [true, false] {
+    wait(1250ms)  // The chips have to clear.
+    for sight in both_sights(tab, :miner) {
+      expect is_white(sight.color_of(flight.landing().position, flight.duration())) == has_trail
+    }
+
+    tab.press("b")
+  }
+}
+
+test "a replay fills no second order, and isn't offered once the rock has changed" {
+  tab = open_shift("Hollow ground")
+  tab.click("Dig out the ice")
+  throw(tab, fens_deep_ice_to_ada)
+  tab.click("Swap the views")
+  tab.click("Replay")
+  expect text_of(tab, "#go") == "In flight…"
+  finish_flight(tab)
+  expect tab.count(css("#orders .done")) == 1 and text_of(tab, "#throws") == "1"
+  tab.click("Dig out the ice")
+  expect not tab.is_visible("Replay")
 }

@@ -42,3 +42,11 @@ pub fn spot(along: Steps, across: Steps) -> Spot { Spot { along, across } }
 pub const half_played = `{"title":"Hollow ground",`
   + `"game":{"spin":0.42,"sacks":[{"delivered":0},{"held":"fen"},"buried"],"throws":2,"misses":1},`
   + `"miner":"fen","hand":{"holding":1},"aims":[[5,70],[0,60],[0,60],[0,60],[0,60],[-40,90]]}`
+
+// Digs the sack if it's still buried, throws it, and lets it land.
+pub fn play_sack(edit game: Game, site: Site, aim: Aim) {
+  sack = sack_from(game, site)
+  game.dig(sack)
+  game.throw(sack, aim)
+  game.land()
+}

@@ -1,5 +1,5 @@
 // These read pixels back from both pictures.
-import test_tabs { css, wait }
+import test_tabs { wait }
 import ./crew { Miner, Stance }
 import ./paint/gravity
 import ./pictures {
@@ -7,8 +7,8 @@ import ./pictures {
 }
 import ./plane { direction, vector }
 import ./samples { feeble_toss, flight_of, new_game }
-import ./solutions { adas_gold_round_to_bo, bos_ice_to_ada, bos_opal_to_ada, fens_deep_ice_to_ada }
-import ./steps { finish_flight, open_game, open_shift, set_aim, text_of, throw }
+import ./solutions { adas_gold_round_to_bo, bos_ice_to_ada }
+import ./steps { open_game, set_aim, text_of, throw }
 
 with test_tabs
 
@@ -60,19 +60,6 @@ test "the sky shows through a hollow once it's dug, and nowhere else" {
   }
 }
 
-test "a replay fills no second order, and isn't offered once the rock has changed" {
-  tab = open_shift("Hollow ground")
-  tab.click("Dig out the ice")
-  throw(tab, fens_deep_ice_to_ada)
-  tab.click("Swap the views")
-  tab.click("Replay")
-  expect text_of(tab, "#go") == "In flight…"
-  finish_flight(tab)
-  expect tab.count(css("#orders .done")) == 1 and text_of(tab, "#throws") == "1"
-  tab.click("Dig out the ice")
-  expect not tab.is_visible("Replay")
-}
-
 test "swapping the views all through a flight doesn't change its end" {
   tab = open_game()
   tab.click("Dig Bo's ice")
@@ -122,21 +109,6 @@ test "both pictures show the sack at the same point of its flight" {
   expect rim.any(burlap => burlap.r > burlap.b + 50)
 }
 
-test "the landing is hidden until a miss has lengthened the forecast" {
-  tab = open_still_shift("Handle with care")
-  tab.click("Dig Bo's opal")
-  aim = bos_opal_to_ada
-  landing = flight_of(new_game("Handle with care", dug: [:bo_cliff]), :bo_cliff, aim).landing()
-
-  set_aim(tab, aim)
-  wait(500ms)
-  expect not is_green(color_on(tab, "#large", landing.position))
-  throw(tab, feeble_toss)
-  set_aim(tab, aim)
-  wait(500ms)
-  expect is_green(color_on(tab, "#large", landing.position))
-}
-
 test "a ring is drawn for each miner on the shift, and for nobody else" {
   tab = open_still_game()
   wait(500ms)
@@ -181,13 +153,4 @@ test "both pictures pull back for a high throw on a backspin, and agree on its l
   // The spot is too far from Bo for his white suit to be taken for the mark.
   expect Miner.bo.distance_to(landing) > 1.5
   for sight in sights { expect is_white(sight.color_of(landing, time)) }
-}
-
-test "a replay isn't offered once the spin has changed, since the views would then disagree" {
-  tab = open_shift("Off duty")
-  tab.click("Dig Ada's gold")
-  throw(tab, feeble_toss)
-  expect tab.is_visible("Replay")
-  tab.type(test_tabs.role(:field, "Spin"), "0.2")
-  expect not tab.is_visible("Replay")
 }

@@ -5,11 +5,10 @@ import ../camera { Viewpoint }
 import ../crew { Miner }
 import ../outcome { time_text }
 import ../pictures {
-  Sight, both_sights, first_flight, first_spin, is_green, is_pale, is_red, is_white,
-  open_aimed_game, short_throw,
+  Sight, both_sights, first_flight, first_spin, is_green, is_pale, is_red, open_aimed_game,
+  short_throw,
 }
 import ../plane { direction, turned }
-import ../samples { feeble_toss }
 import ../solutions { bos_ice_to_ada }
 import ../steps { close_and_forget, finish_flight, set_aim, text_of, throw }
 
@@ -100,22 +99,6 @@ test "after the landing, a faint line shows the way that the sack went" {
       spot = sight.pixel_of(flight.at(time).position, time)
       expect sight.color_at(spot).g > sight.color_at(spot + vector(0.0, 3.0)).g + 20
     }
-  }
-}
-
-test "putting a sack back takes away the last throw's trail, in both pictures" {
-  set_time_limit(120s)
-  tab = open_aimed_game(short_throw, :miner)
-  flight = first_flight(short_throw)
-  throw(tab, short_throw)
-  set_aim(tab, feeble_toss)
-  for has_trail in [true, false] {
-    wait(1250ms)  // The chips have to clear.
-    for sight in both_sights(tab, :miner) {
-      expect is_white(sight.color_of(flight.landing().position, flight.duration())) == has_trail
-    }
-
-    tab.press("b")
   }
 }
 
