@@ -1,10 +1,33 @@
 import test_tabs { BrowserTab, css, open_tab }
 import ./samples { titles_with_no_drill }
 import ./shifts
-import ./solutions { daras_opal_to_cruz, under_cruz }
-import ./steps { choose_shift, open_game, open_shift, place_circle, throw }
+import ./solutions { adas_gold_to_bo, bos_ice_to_ada, daras_opal_to_cruz, under_cruz }
+import ./steps {
+  choose_shift, finish_flight, open_game, open_shift, place_circle, set_aim, text_of, throw,
+}
 
 with test_tabs
+
+test "First toss is won just as README.md shows" {
+  set_time_limit(120s)
+  tab = open_game()
+  tab.click("Dig Bo's ice")
+  set_aim(tab, bos_ice_to_ada)
+  expect text_of(tab, ".reading, #forecast")
+    == "62° left | 3.80 m/s | Ada will catch it at 3.7 m/s."
+  tab.click("Throw")
+  finish_flight(tab)
+  expect text_of(tab, "#news") == "Ada caught it at 3.7 m/s. Order filled!"
+
+  tab.click("Dig Ada's gold")
+  set_aim(tab, adas_gold_to_bo)
+  expect text_of(tab, ".reading, #forecast")
+    == "20° right | 5.60 m/s | Bo will catch it at 5.1 m/s."
+  tab.click("Throw")
+  finish_flight(tab)
+  expect text_of(tab, ".result p") == "2 throws. Your best is 2."
+  expect tab.name_of(css(".result .stars")) == "3 of 3 stars"
+}
 
 test "the switch and the small picture both swap the views" {
   tab = open_tab("/")
@@ -13,6 +36,13 @@ test "the switch and the small picture both swap the views" {
   expect tab.texts(css("[aria-pressed=true], .inset")) == ["From space", "Bo's view"]
   tab.click("Swap the views")
   expect tab.texts(css("[aria-pressed=true], .inset")) == ["Bo's view", "From space"]
+}
+
+test "the small picture swaps the views while a bore is being placed, and the circle stays put" {
+  tab = open_shift("Lighten the load")
+  place_circle(tab, under_cruz)
+  tab.click("Swap the views")
+  expect text_of(tab, ".inset, .reading") == "Dara's view | 8.0 km | −1.0 km"
 }
 
 test "the sound stays off after a reload" {
