@@ -39,7 +39,7 @@ pub fn follow(seconds: F64, turn: F64) {
 fn wanted_radius() -> F64 {
   // They hold still under a circle that's being dragged, or that has no forecast to fit.
   if play.is_placing and (pointer.is_dragging or play.forecast is none) { return @radius }
-  if play.forecast is some(flight) { return radius_to_fit(flight, play.game.forecast_time()) }
+  if play.forecast is some(flight) { return radius_to_fit(flight, play.forecast_time) }
   last = play.last_throw else return closest_radius
   radius_to_fit(last.flight, (play.flight_time else last.flight.duration()) + 1.5)
 }

@@ -186,7 +186,7 @@ fn forecast_text() -> Text {
   if play.refusal is some(refusal) { return refusal.reason() }
   if play.foreseen_outcome is some(outcome) { return outcome.prediction() }
   if play.forecast is not none {
-    return "The forecast ends after {time_text(play.game.forecast_time())}."
+    return "The forecast ends after {time_text(play.forecast_time)}."
   }
 
   "No sack is in hand."

@@ -53,9 +53,11 @@ pub live forecast = if @chosen_sack is some(sack) and @flight_time is none {
 
 pub live is_aiming = @forecast is not none and not @is_placing
 
+pub live forecast_time = @game.forecast_time()
+
 // It's none if the flight goes on for longer than the crew can foresee.
 pub live foreseen_outcome: Outcome? = match @forecast {
-  some(flight) if flight.duration() <= @game.forecast_time() => Outcome.of(flight)
+  some(flight) if flight.duration() <= @forecast_time => Outcome.of(flight)
   else => none
 }
 

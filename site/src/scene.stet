@@ -115,7 +115,7 @@ fn paint_flying_sack(pen: Pen, camera: Camera, picture: Picture) {
 
 fn paint_next_throw(pen: Pen, camera: Camera, picture: Picture) {
   flight = play.forecast else return
-  horizon = play.game.forecast_time()
+  horizon = play.forecast_time
   if @undug_flight is some(undug) { trails.paint_undug(pen, camera, undug, horizon) }
   trails.paint_forecast(pen, camera, flight, horizon)
   if picture == :large {

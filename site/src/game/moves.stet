@@ -162,8 +162,7 @@ fn Game.find_open(self, wanted: Order) -> Int? {
 
 // The rock is made in two ways. `the_sacks_and_bores_decide_the_rock` proves that they pull alike
 // and are solid alike, but they don't look alike, since the hollows' rims are painted in order. A
-// new hollow goes last, so that its rim lies over its neighbors' and the rest of the picture stays
-// put.
+// new hollow goes last, so that its rim lies over its neighbors', and theirs stay as they were.
 fn rock_with(rock: Rock, hollow: Hollow) -> Rock { Rock(rock.hollows + [hollow]) }
 
 // A hollow doesn't say what made it, and a snapshot has none. So when rock comes back, or a game is
