@@ -86,6 +86,8 @@ class Tab:
 
     def pictures(self, script):
         """Rows of (red, green, blue) for each element or range in a list, enlarged three times."""
+        # A button's colors fade over a tenth of a second, and halfway there its words are faint.
+        self.wait_until("!document.getAnimations().some(it => it instanceof CSSTransition)")
         boxes = self.run(f"[...{script}].map(it => it.getBoundingClientRect().toJSON())")
         shots = [self.call("Page.captureScreenshot", clip={**box, "scale": 3}) for box in boxes]
         return [read_png(base64.b64decode(shot["data"])) for shot in shots]
